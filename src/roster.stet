@@ -1,0 +1,130 @@
+// Who works a building on each day, and so who earns its fees.
+import decimal
+import time { Date, YearMonth }
+import ./book { Cover, Handover, Percent }
+import ./money { Money, Rupees }
+
+// One building's first collector, with its own handovers and covers in any order.
+pub data Roster { first_collector: Text, handovers: List<Handover> = [], covers: List<Cover> = [] }
+
+pub data Share { collector: Text, rupees: Money }
+
+// Returns the collector whose route the building is on.
+pub fn Roster.collector_on(self, day: Date) -> Str {
+  claim if @handovers.all(handover => day < handover.on) { result == @first_collector }
+  claim if @handovers.any(handover => handover.on <= day) {
+    any latest in @handovers {
+      latest.to == result
+        and latest.on <= day
+        and every other in @handovers { other.on <= latest.on or day < other.on }
+    }
+  }
+
+  var latest: Size? = none
+  for at, handover in @handovers {
+    invariant if latest is some(found) { found < at and @handovers[found].on <= day }
+    invariant every i in 0..at {
+      day < @handovers[i].on or (latest is some(found) and @handovers[i].on <= @handovers[found].on)
+    }
+
+    if handover.on <= day and (latest is not some(other) or @handovers[other].on < handover.on) {
+      latest = at
+    }
+  }
+
+  if latest is some(at) { @handovers[at].to } else { @first_collector }
+}
+
+// Returns whoever did the day's round, which is the route's own collector unless it was covered.
+pub fn Roster.worker_on(self, day: Date) -> Str {
+  claim if @covers.any(cover => cover.from <= day <= cover.through) {
+    any cover in @covers {
+      cover.substitute == result and cover.from <= day <= cover.through
+    }
+  } else {
+    result == @collector_on(day)
+  }
+
+  if @covers.first_where(cover => cover.from <= day <= cover.through) is some(cover) {
+    return cover.substitute
+  }
+
+  @collector_on(day)
+}
+
+pub fn days_of(month: YearMonth) -> List<Date> { month.first_day().through(month.last_day()) }
+
+// How a building's fees for one month are divided. Each day counts for 100.
+pub type Split { weights: Map<Text, Int> }
+  claim every _, weight in @weights { weight > 0 }
+
+spec fn Split.weight_of(self, name: Str) -> Int { @weights.get(name) else 0 }
+
+spec fn Roster.weight_on(self, day: Date, name: Str, substitute_percent: Int) -> Int {
+  as_worker = if @worker_on(day) == name { substitute_percent } else { 0 }
+  as_collector = if @collector_on(day) == name { 100 - substitute_percent } else { 0 }
+  as_worker + as_collector
+}
+
+// A covered day is shared between the substitute, who gets `substitute_percent` of it, and the
+// route's own collector.
+pub fn Roster.split(self, month: YearMonth, substitute_percent: Percent) -> Split {
+  // Each collector's weight is their own days' work.
+  claim every name: Text {
+    result.weight_of(name) == days_of(month).sum(day => @weight_on(day, name, substitute_percent))
+  }
+
+  var weights = Map<Text, Int>()
+  days = days_of(month)
+  for at, day in days {
+    invariant every _, weight in weights { weight > 0 }
+    invariant every name: Text {
+      (weights.get(name) else 0)
+        == days[..at].sum(each => @weight_on(each, name, substitute_percent))
+    }
+
+    add_weight(edit weights, @worker_on(day), substitute_percent)
+    add_weight(edit weights, @collector_on(day), 100 - substitute_percent)
+  }
+
+  Split { weights }
+}
+
+fn add_weight(edit weights: Map<Text, Int>, collector: Str, weight: Percent) {
+  if weight > 0 { weights.get_or_insert(collector, 0) += weight }
+}
+
+// Divides some or all of the month's fee. A spare paisa goes to whoever lost most by rounding.
+pub fn Split.shares(self, rupees: Rupees) -> List<Share> {
+  claim result.sum(share => share.rupees.units) == rupees * 100
+
+  // Only those who have a weight get a share, which is within a paisa of their exact part.
+  spec whole = @weights.values().sum()
+  claim every share in result { @weight_of(share.collector) > 0 }
+  claim every share in result {
+    -whole < share.rupees.units * whole - rupees * 100 * @weight_of(share.collector) < whole
+  }
+
+  paise =
+    decimal.split_by_weights(rupees * 100, @weights.values()) else panic("somebody works every day")
+  var shares = List<Share>()
+  for at, collector in @weights.keys() {
+    shares.push(Share { collector, rupees: Money.units(paise[at]) })
+  }
+
+  shares
+}
+
+// Nobody gets any of a month's fee unless they worked the building, or had it on their route, on a
+// day of that month.
+pub proof fn only_workers_earn(roster: Roster, month: YearMonth, percent: Percent, rupees: Rupees) {
+  claim if roster.split(month, percent) returns split {
+    if split.shares(rupees) returns shares {
+      every share in shares {
+        any day in days_of(month) {
+          roster.worker_on(day) == share.collector or roster.collector_on(day) == share.collector
+        }
+      }
+    }
+  }
+}
