@@ -1,4 +1,6 @@
-// The cooperative's records, which are all that a settlement is worked out from.
+// The cooperative's records, which are all that a settlement is worked out from. Every list may be
+// in any order.
+import json { Json }
 import time { Date, YearMonth }
 import ./money { Rupees }
 
@@ -6,9 +8,33 @@ import ./money { Rupees }
 pub type Name = Text where not it.is_blank(), "can't be blank"
 pub type Percent = Int where 0 <= it <= 100
 
+pub data Book is Json {
+  rules: Rules = Rules {},
+  collectors: List<Name>,  // This includes substitutes, and people who have left.
+  buildings: List<Building>,
+  redraws: List<Redraw> = [],
+  covers: List<Cover> = [],
+  payments: List<Payment> = [],
+  past_transfers: List<PastTransfer> = [],
+}
+
+pub data Rules {
+  // The substitute's part of a covered day's fee. The route's own collector keeps the rest.
+  substitute_percent: Percent = 100,
+}
+
+// `first_collector` had the building until its first handover.
+pub data Building { name: Name, first_collector: Name, households: List<Household> }
+
+// The earliest fee should be for the oldest month that the household owed when the book began.
+pub data Household { name: Name, fees: List<Fee> }
+
 // A household's monthly fee, from this month until its next fee begins. A fee of 0 stops the
 // charges, as when the household moves out.
 pub data Fee { from: YearMonth, rupees: Rupees }
+
+// Handovers that were decided together, even if they happen on different days.
+pub data Redraw { name: Name, handovers: List<Handover> }
 
 // `on` is the first day that the building is on the route of `to`.
 pub data Handover { building: Name, to: Name, on: Date }
@@ -16,3 +42,43 @@ pub data Handover { building: Name, to: Name, on: Date }
 // A substitute worked these buildings on each day of a period, including its first and last.
 pub data Cover { substitute: Name, buildings: List<Name>, from: Date, through: Date }
   where from <= through, "ends before it begins"
+
+pub data Payment {
+  receipt: Name,
+  household: Name,
+  on: Date,
+  rupees: Rupees,
+  collected_by: Name,
+  for_month: YearMonth? = none,  // The first month that it's for, if the household said.
+}
+
+// Money that one collector has already handed to another, usually after an earlier settlement.
+pub data PastTransfer { from: Name, to: Name, on: Date, rupees: Rupees }
+  where from != to, "is from a collector to themselves"
+
+pub fn Book.handovers(self) -> List<Handover> { @redraws.flat_map(redraw => redraw.handovers) }
+
+// Returns the book as it stood at the close of `day`. Fees are kept, since a payment may be for
+// later months.
+pub fn Book.as_of(self, day: Date) -> Book {
+  claim result.payments == @payments.filter(payment => payment.on <= day)
+
+  Book {
+    rules: @rules,
+    collectors: @collectors,
+    buildings: @buildings,
+    redraws: @redraws.filter_map(redraw => redraw.as_of(day)),
+    covers: @covers.filter_map(cover => cover.as_of(day)),
+    payments: @payments.filter(payment => payment.on <= day),
+    past_transfers: @past_transfers.filter(transfer => transfer.on <= day),
+  }
+}
+
+fn Redraw.as_of(self, day: Date) -> Redraw? {
+  handovers = @handovers.filter(handover => handover.on <= day)
+  if handovers.is_empty() { none } else { Redraw { name: @name, handovers } }
+}
+
+fn Cover.as_of(self, day: Date) -> Cover? {
+  if @from <= day { Cover { ..self, through: min(@through, day) } } else { none }
+}

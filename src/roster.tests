@@ -1,10 +1,4 @@
-import ./helpers { date, month }
-
-fn handover(to: Str, on: Str) -> Handover { Handover { building: "lotus", to, on: date(on) } }
-
-fn cover(substitute: Str, from: Str, through: Str) -> Cover {
-  Cover { substitute, buildings: ["lotus"], from: date(from), through: date(through) }
-}
+import ./helpers { cover, handover, month }
 
 fn divided(roster: Roster, in_month: Str, rupees: Rupees, percent: Percent = 100) -> Text {
   shares = roster.split(month(in_month), percent).shares(rupees)
@@ -12,28 +6,28 @@ fn divided(roster: Roster, in_month: Str, rupees: Rupees, percent: Percent = 100
 }
 
 test "the day of a handover is the new collector's" {
-  roster = Roster { first_collector: "asha", handovers: [handover("bina", "2026-04-11")] }
+  roster = Roster { first_collector: "asha", handovers: [handover("lotus", "bina", "2026-04-11")] }
   expect divided(roster, "2026-03", 90) == "asha 90.00"
   expect divided(roster, "2026-04", 90) == "asha 30.00, bina 60.00"
   expect divided(roster, "2026-05", 90) == "bina 90.00"
 }
 
 test "handovers may be in any order, and a building may come back" {
-  handovers = [handover("asha", "2026-04-21"), handover("bina", "2026-04-11")]
+  handovers = [handover("lotus", "asha", "2026-04-21"), handover("lotus", "bina", "2026-04-11")]
   expect divided(Roster { first_collector: "asha", handovers }, "2026-04", 100)
     == "asha 66.67, bina 33.33"
 }
 
 test "February of a leap year has 29 days" {
-  roster = Roster { first_collector: "asha", handovers: [handover("bina", "2028-02-29")] }
+  roster = Roster { first_collector: "asha", handovers: [handover("lotus", "bina", "2028-02-29")] }
   expect divided(roster, "2028-02", 58) == "asha 56.00, bina 2.00"
 }
 
 test "a substitute shares each day with whoever has the route on that day" {
   roster = Roster {
     first_collector: "asha",
-    handovers: [handover("bina", "2026-04-11")],
-    covers: [cover("devi", "2026-04-09", "2026-04-13")],
+    handovers: [handover("lotus", "bina", "2026-04-11")],
+    covers: [cover("lotus", "devi", "2026-04-09", "2026-04-13")],
   }
 
   expect divided(roster, "2026-04", 300) == "asha 80.00, devi 50.00, bina 170.00"
@@ -42,6 +36,10 @@ test "a substitute shares each day with whoever has the route on that day" {
 }
 
 test "a collector who was away all month has no share" {
-  roster = Roster { first_collector: "asha", covers: [cover("devi", "2026-03-20", "2026-05-02")] }
+  roster = Roster {
+    first_collector: "asha",
+    covers: [cover("lotus", "devi", "2026-03-20", "2026-05-02")],
+  }
+
   expect divided(roster, "2026-04", 75) == "devi 75.00"
 }

@@ -1,0 +1,121 @@
+// Finds the mistakes in a book that would send money to the wrong person.
+import time { Date, YearMonth }
+import ./book { Book, Cover, Household, Payment }
+
+pub type Kind = collector | building | household | receipt | redraw
+
+pub type Mistake =
+  | repeated(kind: Kind, name: Text)
+  | unknown(kind: Kind, name: Text, place: Text)
+  | two_fees(household: Text, month: YearMonth)
+  | two_handovers(building: Text, day: Date)
+  | two_substitutes(building: Text, day: Date)
+  | before_first_fee(receipt: Text, month: YearMonth)
+
+pub Mistake is Shown {
+  fn text(self) -> Text {
+    match self {
+      :repeated(kind, name) => "{kind.name} '{name}' is listed twice"
+      :unknown(kind, name, place) => "{place} names {kind.name} '{name}', which isn't listed"
+      :two_fees(household, month) => "household '{household}' has two fees from {month}"
+      :two_handovers(building, day) => "building '{building}' is handed over twice on {day}"
+      :two_substitutes(building, day) => "building '{building}' has two substitutes on {day}"
+      :before_first_fee(receipt, month) =>
+        "receipt '{receipt}' is for {month}, before the household's first fee"
+    }
+  }
+}
+
+// The names of one kind of thing, each of which was listed once.
+type Names { kind: Kind, listed: Set<Text> }
+
+fn Names.new(kind: Kind, names: [Text]) -> Names {
+  var listed = Set<Text>()
+  for name in names {
+    if listed.has(name) { fail Mistake.repeated(kind, name) }
+    listed.add(name)
+  }
+
+  Names { kind, listed }
+}
+
+fn Names.check(self, name: Str, place: Str) {
+  if not @listed.has(name) { fail Mistake.unknown(@kind, name, place) }
+}
+
+// Fails with the first mistake that it finds.
+pub fn check_book(book: Book) {
+  collectors = Names(:collector, book.collectors.map(name => Text(name)))
+  buildings = Names(:building, book.buildings.map(building => Text(building.name)))
+  for building in book.buildings {
+    collectors.check(building.first_collector, "building '{building.name}'")
+  }
+
+  check_redraws(book, collectors, buildings)
+  check_covers(book.covers, collectors, buildings)
+  households = book.buildings.flat_map(building => building.households)
+  check_fees(households)
+  check_payments(book.payments, collectors, households)
+  for transfer in book.past_transfers {
+    collectors.check(transfer.from, "the transfer on {transfer.on}")
+    collectors.check(transfer.to, "the transfer on {transfer.on}")
+  }
+}
+
+fn check_redraws(book: Book, collectors: Names, buildings: Names) {
+  _ = Names(:redraw, book.redraws.map(redraw => Text(redraw.name)))
+  var seen = Set<(Text, Date)>()
+  for redraw in book.redraws {
+    for handover in redraw.handovers {
+      buildings.check(handover.building, "redraw '{redraw.name}'")
+      collectors.check(handover.to, "redraw '{redraw.name}'")
+      key = (Text(handover.building), handover.on)
+      if seen.has(key) { fail Mistake.two_handovers(handover.building, handover.on) }
+      seen.add(key)
+    }
+  }
+}
+
+fn check_covers(covers: [Cover], collectors: Names, buildings: Names) {
+  // Of each building's covers so far, this is the one that ends last.
+  var longest = Map<Text, Cover>()
+  for cover in covers.sorted_by(each => each.from) {
+    place = "the cover from {cover.from}"
+    collectors.check(cover.substitute, place)
+    for building in cover.buildings {
+      buildings.check(building, place)
+      edit other = longest.get_or_insert(building, cover)
+      if cover.from <= other.through and cover.substitute != other.substitute {
+        fail Mistake.two_substitutes(building, cover.from)
+      }
+
+      if other.through < cover.through { other = cover }
+    }
+  }
+}
+
+fn check_fees(households: [Household]) {
+  for household in households {
+    months = household.fees.map(fee => fee.from).sorted()
+    for at in 1..months.size {
+      if months[at - 1] == months[at] { fail Mistake.two_fees(household.name, months[at]) }
+    }
+  }
+}
+
+fn check_payments(payments: [Payment], collectors: Names, households: [Household]) {
+  _ = Names(:receipt, payments.map(payment => Text(payment.receipt)))
+  payers = Names(:household, households.map(household => Text(household.name)))
+  fees = Map.of(households, household => (Text(household.name), household.fees))
+  for payment in payments {
+    place = "receipt '{payment.receipt}'"
+    collectors.check(payment.collected_by, place)
+    payers.check(payment.household, place)
+
+    // These are arrears that the book doesn't have. Put toward a later month, they could go to
+    // somebody who didn't do the work.
+    if payment.for_month is some(month) and fees[payment.household].all(fee => month < fee.from) {
+      fail Mistake.before_first_fee(payment.receipt, month)
+    }
+  }
+}
