@@ -1,13 +1,35 @@
 // Who works a building on each day, and so who earns its fees.
 import decimal
 import time { Date, YearMonth }
-import ./book { Cover, Handover, Percent }
+import ./book { Book, Cover, Handover, Percent }
 import ./money { Money, Rupees }
 
 // One building's first collector, with its own handovers and covers in any order.
 pub data Roster { first_collector: Text, handovers: List<Handover> = [], covers: List<Cover> = [] }
 
 pub data Share { collector: Text, rupees: Money }
+
+// Returns each building's roster, by the building's name. The book must have passed its checks.
+pub fn rosters_of(book: Book) -> Map<Text, Roster> {
+  var rosters = Map<Text, Roster>()
+  for building in book.buildings {
+    rosters[building.name] = Roster { first_collector: building.first_collector }
+  }
+
+  for handover in book.handovers() { rosters[handover.building].handovers.push(handover) }
+  for cover in book.covers {
+    for building in cover.buildings {
+      rosters[building].covers.push(Cover {
+        substitute: cover.substitute,
+        buildings: [building],
+        from: cover.from,
+        through: cover.through,
+      })
+    }
+  }
+
+  rosters
+}
 
 // Returns the collector whose route the building is on.
 pub fn Roster.collector_on(self, day: Date) -> Str {
