@@ -1,0 +1,81 @@
+// What each collector is owed by the others. Every entry is made on two accounts at once, so they
+// always add up to zero.
+import time { Date, YearMonth }
+import ./money { Money, exact }
+import ./transfers { round_together }
+
+// How the month that a fee is for compares with the day that it was paid.
+pub type Timing = prepaid | same_month | arrears
+
+pub fn timing(month: YearMonth, paid_on: Date) -> Timing {
+  paid_in = paid_on.year_month()
+  if month > paid_in { :prepaid } else if month == paid_in { :same_month } else { :arrears }
+}
+
+// Each amount is what the collector is owed, and is negative if they owe.
+pub data Entries {
+  // These three are fees that they earned and others collected, less the reverse.
+  prepaid: Money = 0,
+  same_month: Money = 0,
+  arrears: Money = 0,
+  past_transfers: Int = 0,  // What they've handed to others, less what they've been handed.
+}
+
+// `balance` is the entries' total, in whole rupees.
+pub data Account { collector: Text, entries: Entries, balance: Int }
+
+pub fn Entries.total(self) -> Money { @prepaid + @same_month + @arrears + exact(@past_transfers) }
+
+pub spec fn Entries.paise(self) -> Int {
+  @prepaid.units + @same_month.units + @arrears.units + @past_transfers * 100
+}
+
+fn Entries.add_fee(edit self, timing: Timing, rupees: Money) {
+  match timing {
+    :prepaid => @prepaid += rupees
+    :same_month => @same_month += rupees
+    :arrears => @arrears += rupees
+  }
+}
+
+pub type Ledger { entries: Map<Text, Entries> }
+  claim @entries.values().sum(entries => entries.paise()) == 0
+
+// The accounts are kept in order of name, so that rounding doesn't depend on the book's order.
+pub fn Ledger.new(collectors: [Text]) -> Ledger {
+  var entries = Map<Text, Entries>()
+  for collector in collectors.sorted() {
+    invariant entries.values().sum(each => each.paise()) == 0
+
+    _ = entries.get_or_insert(collector, Entries {})
+  }
+
+  Ledger { entries }
+}
+
+// Records that `holder` collected a share of a fee that `earner` earned.
+pub fn Ledger.add_fee(edit self, holder: Str, earner: Str, timing: Timing, rupees: Money) {
+  @entries[holder].add_fee(timing, -rupees)
+  @entries[earner].add_fee(timing, rupees)
+}
+
+pub fn Ledger.add_past_transfer(edit self, from: Str, to: Str, rupees: Int) {
+  @entries[from].past_transfers += rupees
+  @entries[to].past_transfers -= rupees
+}
+
+// Rounding happens only here, once for each collector, so it can't pile up over many households.
+pub fn Ledger.accounts(self) -> List<Account> {
+  claim result.sum(account => account.balance) == 0
+  claim every account in result { -100 < account.balance * 100 - account.entries.paise() < 100 }
+
+  collectors = @entries.keys()
+  entries = @entries.values()
+  balances = round_together(entries.map(each => each.total().units))
+  var accounts = List<Account>()
+  for at, balance in balances {
+    accounts.push(Account { collector: collectors[at], entries: entries[at], balance })
+  }
+
+  accounts
+}

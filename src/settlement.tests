@@ -1,0 +1,79 @@
+import ./book { Household, PastTransfer }
+import ./helpers { book_of, building, cover, date, fee, payment, redraw }
+import ./ledger { Entries }
+
+fn transfers_on(book: Book, day: Str) -> Text {
+  transfers = settle(book, date(day)).transfers
+  transfers.map(transfer => "{transfer.from}>{transfer.to} {transfer.rupees}").join(", ")
+}
+
+// Asha's building, at 100 rupees a month, is Bina's from April.
+fn handed_over() -> Book {
+  Book {
+    ..book_of([building("lotus", "asha", 100)]),
+    redraws: [redraw("lotus", "bina", "2026-04-01")],
+  }
+}
+
+test "a year paid ahead follows the building once it's handed over" {
+  book = Book { ..handed_over(), payments: [payment("lotus", 1200, "asha", "2026-01-02")] }
+  expect transfers_on(book, "2026-03-31") == ""
+  expect transfers_on(book, "2026-04-01") == "asha>bina 900"
+  expect settle(book, date("2026-04-01")).accounts[1].entries == Entries { prepaid: 900 }
+}
+
+test "arrears move only once they're collected" {
+  book = Book { ..handed_over(), payments: [payment("lotus", 400, "bina", "2026-04-20")] }
+  expect transfers_on(book, "2026-04-19") == ""
+  expect transfers_on(book, "2026-04-20") == "bina>asha 300"
+  expect settle(book, date("2026-04-20")).accounts[0].entries == Entries { arrears: 300 }
+}
+
+test "what has been handed over isn't asked for again, and a later redraw passes it on" {
+  var book = Book { ..handed_over(), payments: [payment("lotus", 1200, "asha", "2026-01-02")] }
+  book.past_transfers.push(PastTransfer {
+    from: "asha",
+    to: "bina",
+    on: date("2026-04-03"),
+    rupees: 900,
+  })
+
+  book.redraws.push(redraw("lotus", "chand", "2026-10-01"))
+  expect transfers_on(book, "2026-04-02") == "asha>bina 900"
+  expect transfers_on(book, "2026-04-03") == ""
+  expect transfers_on(book, "2026-10-01") == "bina>chand 300"
+}
+
+test "a substitute is paid only for the days that they've worked so far" {
+  var book = Book { ..handed_over(), payments: [payment("lotus", 400, "bina", "2026-04-01")] }
+  book.covers.push(cover("lotus", "devi", "2026-04-01", "2026-04-15"))
+  expect transfers_on(book, "2026-04-03") == "bina>asha 300, bina>devi 10"
+  expect transfers_on(book, "2026-04-30") == "bina>asha 300, bina>devi 50"
+  expect settle(book, date("2026-04-30")).accounts[3].entries == Entries { same_month: 50 }
+}
+
+test "an overpayment stays with whoever took it" {
+  var book = Book { ..handed_over(), payments: [payment("lotus", 1200, "asha", "2026-01-02")] }
+  book.buildings[0].households[0].fees.push(fee("2026-06", 0))
+  expect transfers_on(book, "2026-06-30") == "asha>bina 200"
+  expect settle(book, date("2026-06-30")).households[0].receipts[0].overpaid == 700
+}
+
+test "half rupees don't pile up over many households" {
+  var book = Book { ..handed_over(), redraws: [redraw("lotus", "bina", "2026-04-16")] }
+  for flat in 0..200 {
+    book.buildings[0].households.push(Household { name: "{flat}", fees: [fee("2026-04", 75)] })
+    book.payments.push(payment("{flat}", 75, "asha", "2026-04-02"))
+  }
+
+  expect transfers_on(book, "2026-04-30") == "asha>bina 7500"
+}
+
+test "an empty book has nothing to settle, and a mistaken one is refused" {
+  expect transfers_on(Book { collectors: [], buildings: [] }, "2026-01-01") == ""
+  expect transfers_on(Book { ..handed_over(), collectors: ["asha"] }, "2026-01-01") fails :unknown(
+    :collector,
+    "bina",
+    _,
+  )
+}
