@@ -21,7 +21,15 @@ pub data Book is Json {
 pub data Rules {
   // The substitute's part of a covered day's fee. The route's own collector keeps the rest.
   substitute_percent: Percent = 100,
+
+  // How much of their old route's income a collector is guaranteed after losing a building, for
+  // each full month in turn. [90, 80] is two months of compensation, and [] is none.
+  floor_percents: List<Percent> = [],
+  compensation_from: Payer = :gainers,
 }
+
+// The collectors who gained from the redraw, or the cooperative's own fund.
+pub type Payer = gainers | fund
 
 // `first_collector` had the building until its first handover.
 pub data Building { name: Name, first_collector: Name, households: List<Household> }

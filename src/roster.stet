@@ -74,6 +74,17 @@ pub fn Roster.worker_on(self, day: Date) -> Str {
   @collector_on(day)
 }
 
+// Returns whose route the building would be on with no handover on or after `day`. It has no
+// covers.
+pub fn Roster.frozen_before(self, day: Date) -> Roster {
+  handovers = @handovers.filter(handover => handover.on < day)
+  Roster { first_collector: @first_collector, handovers, covers: [] }
+}
+
+pub fn Roster.days_on_route(self, collector: Str, days: [Date]) -> Int {
+  days.count(day => @collector_on(day) == collector)
+}
+
 pub fn days_of(month: YearMonth) -> List<Date> { month.first_day().through(month.last_day()) }
 
 // How a building's fees for one month are divided. Each day counts for 100.

@@ -1,0 +1,146 @@
+// Which collectors each redraw protects in each month, and what their routes are worth.
+import time { Date, YearMonth }
+import ./book { Book, Building, Percent, Redraw, Rules }
+import ./dues { fee_for }
+import ./roster { Roster, days_of, rosters_of }
+import ./top_ups { Line, Standing, top_up }
+
+// One month's compensation for one redraw. Until the month has ended, it's only a forecast.
+pub type Award {
+  pub readonly month: YearMonth,
+  pub readonly redraw: Text,
+  pub readonly is_due: Bool,
+  pub readonly lines: List<Line>,  // Only for those who get or pay something, in order of name.
+}
+  claim @lines.sum(line => line.from_collectors) == 0
+
+// What a redraw did, and the part that each collector had in it.
+data Change { name: Text, began: Date, parts: Map<Text, Part> }
+data Part { lost_on: List<Date> = [], took_over: Bool = false }
+
+// `ever_held` has the position in `buildings` of each one that has been on a collector's route.
+data Routes { buildings: [Building], rosters: Map<Text, Roster>, ever_held: Map<Text, Set<Size>> }
+
+// Returns the awards in order of month. The book must have passed its checks, and have nothing
+// after `day`.
+pub fn awards_of(book: Book, day: Date) -> List<Award> {
+  claim every award in result { award.is_due == (award.month.last_day() <= day) }
+
+  floors = book.rules.floor_percents
+  routes = Routes(book)
+  changes = book.redraws.filter_map(redraw => change_of(redraw, routes.rosters))
+  newest_first = changes.sorted_by(change => (-change.began.day_number(), change.name[..]))
+
+  var awards = List<Award>()
+  for month in protected_months(changes, floors.size) {
+    // An older redraw counts what newer ones have awarded as income, so no fall is made up twice.
+    var awarded = Map<Text, Int>()
+    for change in newest_first {
+      if change.parts.all((_, part) => part.floor_in(month, floors) == 0) { continue }
+      standings = change.standings(month, book.rules, routes, awarded)
+      lines = top_up(standings).filter(line => line.from_collectors != 0 or line.from_fund != 0)
+      if lines.is_empty() { continue }
+
+      for line in lines {
+        awarded.get_or_insert(line.standing.collector, 0) += line.total()
+      }
+
+      awards.push(Award { month, redraw: change.name, is_due: month.last_day() <= day, lines })
+    }
+  }
+
+  awards
+}
+
+// Returns none if the redraw has no handovers.
+fn change_of(redraw: Redraw, rosters: Map<Text, Roster>) -> Change? {
+  began = try redraw.handovers.map(handover => handover.on).min()
+  var parts = Map<Text, Part>()
+  for handover in redraw.handovers {
+    earlier = rosters[handover.building].frozen_before(handover.on)
+    from = earlier.collector_on(handover.on)
+    if from == handover.to { continue }
+    parts.get_or_insert(from, Part {}).lost_on.push(handover.on)
+    parts.get_or_insert(handover.to, Part {}).took_over = true
+  }
+
+  Change { name: redraw.name, began, parts }
+}
+
+// Lists, in order, each month in which a loss may be protected.
+fn protected_months(changes: [Change], length: Size) -> List<YearMonth> {
+  var months = Set<YearMonth>()
+  for change in changes {
+    for _, part in change.parts {
+      for lost_on in part.lost_on {
+        for later in 0..=length {
+          months.add(lost_on.year_month().plus_months(later) else break)
+        }
+      }
+    }
+  }
+
+  months.keys().sorted()
+}
+
+// Protection runs from the collector's latest loss in the redraw. The rest of a month that has
+// already begun has the first floor, and doesn't use it up.
+fn Part.floor_in(self, month: YearMonth, floors: [Percent]) -> Percent {
+  // Protection never comes before a loss, and always runs out.
+  claim result == 0
+    or any day in @lost_on { 0 <= day.year_month().months_until(month) <= floors.size }
+
+  lost_on = @lost_on.filter(day => day.year_month() <= month).max() else return 0
+  months_since = lost_on.year_month().months_until(month)
+  step = if lost_on.day == 1 or months_since == 0 { months_since } else { months_since - 1 }
+  if step < floors.size { floors[step] } else { 0 }
+}
+
+fn Change.standings(
+  self,
+  month: YearMonth,
+  rules: Rules,
+  routes: Routes,
+  awarded: Map<Text, Int>,
+) -> List<Standing> {
+  @parts.keys().sorted().map(collector => Standing {
+    collector,
+    old_route: routes.income(collector, month, frozen_before: @began),
+    income: routes.income(collector, month) + (awarded.get(collector) else 0),
+    floor_percent: @parts[collector].floor_in(month, rules.floor_percents),
+    contributes: @parts[collector].took_over and rules.compensation_from == :gainers,
+  })
+}
+
+fn Routes.new(book: Book) -> Routes {
+  rosters = rosters_of(book)
+  var ever_held = Map<Text, Set<Size>>()
+  for at, building in book.buildings {
+    ever_held.get_or_insert(building.first_collector, Set()).add(at)
+    for handover in rosters[building.name].handovers {
+      ever_held.get_or_insert(handover.to, Set()).add(at)
+    }
+  }
+
+  Routes { buildings: book.buildings, rosters, ever_held }
+}
+
+// Returns the month's fees on a collector's route, paid or not, to the nearest rupee. A building
+// counts for the days that it's on the route, whoever works them.
+fn Routes.income(self, collector: Str, month: YearMonth, frozen_before: Date? = none) -> Int {
+  days = days_of(month)
+  var rupee_days = 0
+  for at in @ever_held[collector] {
+    building = @buildings[at]
+    actual = @rosters[building.name]
+    days_held = if frozen_before is some(day) {
+      actual.frozen_before(day).days_on_route(collector, days)
+    } else {
+      actual.days_on_route(collector, days)
+    }
+
+    rupee_days += days_held * building.households.sum(household => fee_for(household.fees, month))
+  }
+
+  rupee_days.mul_div(1, days.size, :half_up) else panic("a month has days")
+}

@@ -1,0 +1,88 @@
+import ./helpers { book_of, building, cover, date, fee, handover, redraw }
+
+// Asha's route brings in 1,000 rupees a month, and Bina's and Chand's 500 each.
+fn ward(floor_percents: [Percent], redraws: [Redraw]) -> Book {
+  buildings = [
+    building("lotus", "asha", 600),
+    building("neem", "asha", 250),
+    building("palm", "asha", 150),
+    building("rose", "bina", 500),
+    building("teak", "chand", 500),
+  ]
+
+  Book { ..book_of(buildings), rules: Rules { floor_percents }, redraws }
+}
+
+fn described(line: Line) -> Text {
+  from_fund = if line.from_fund > 0 { " and {line.from_fund} from the fund" } else { "" }
+  "{line.standing.collector} {line.from_collectors}{from_fund}"
+}
+
+fn schedule(book: Book) -> Text {
+  awards = awards_of(book, date("9999-12-31"))
+  awards.map(award => "{award.month}: {award.lines.map(described).join(", ")}").join("; ")
+}
+
+test "compensation follows the floors, and then stops" {
+  redraws = [redraw("lotus", "bina", "2026-04-01")]
+  expect schedule(ward([90, 60], redraws))
+    == "2026-04: asha 500, bina -500; 2026-05: asha 200, bina -200"
+  expect schedule(ward([], redraws)) == ""
+  expect schedule(ward([40], redraws)) == ""
+}
+
+test "a month is due once it has ended" {
+  book = ward([90, 60], [redraw("lotus", "bina", "2026-04-01")])
+  expect awards_of(book, date("2026-04-29")).map(award => award.is_due) == [false, false]
+  expect awards_of(book, date("2026-04-30")).map(award => award.is_due) == [true, false]
+}
+
+test "the rest of a month that has begun comes on top of the full months" {
+  expect schedule(ward([90], [redraw("lotus", "bina", "2026-04-16")]))
+    == "2026-04: asha 200, bina -200; 2026-05: asha 500, bina -500"
+}
+
+test "the rules may have the fund pay" {
+  var book = ward([90], [redraw("lotus", "bina", "2026-04-01")])
+  book.rules.compensation_from = :fund
+  expect schedule(book) == "2026-04: asha 0 and 500 from the fund"
+}
+
+test "a swap whose handovers are days apart compensates only for the days between" {
+  handovers = [handover("rose", "asha", "2026-03-28"), handover("lotus", "bina", "2026-04-01")]
+
+  // Bina has no route for four days, so March brings her 435 rupees against a floor of 450.
+  expect schedule(ward([90, 90], [Redraw { name: "swap", handovers }]))
+    == "2026-03: asha -15, bina 15"
+}
+
+test "a fee cut, a substitute and a handover that changes nothing aren't compensated" {
+  redraws = [redraw("palm", "bina", "2026-04-01"), redraw("lotus", "asha", "2026-04-01")]
+  var book = ward([70], redraws)
+  book.buildings[0].households[0].fees.push(fee("2026-04", 300))
+  book.covers.push(cover("neem", "devi", "2026-04-01", "2026-04-30"))
+  expect schedule(book) == ""
+}
+
+test "two small cuts add up while the first is still protected" {
+  redraws = [redraw("palm", "bina", "2026-04-01"), redraw("neem", "chand", "2026-05-01")]
+  expect schedule(ward([70, 70], redraws)) == "2026-05: asha 100, bina -100"
+}
+
+test "a fall that two redraws protect is made up once" {
+  redraws = [redraw("neem", "bina", "2026-04-01"), redraw("lotus", "chand", "2026-05-01")]
+  expect schedule(ward([100, 100], redraws))
+    == "2026-04: asha 250, bina -250; 2026-05: asha 600, chand -600; 2026-05: asha 250, bina -250; "
+      + "2026-06: asha 600, chand -600"
+}
+
+test "the fund pays for a gainer who has passed the building on" {
+  redraws = [redraw("lotus", "bina", "2026-04-01"), redraw("lotus", "chand", "2026-05-01")]
+  expect schedule(ward([45, 45], redraws))
+    == "2026-04: asha 50, bina -50; 2026-05: asha 0 and 50 from the fund"
+}
+
+test "the calendar may end before the protection does" {
+  expect schedule(ward([90, 90], [redraw("lotus", "bina", "9999-12-01")]))
+    == "9999-12: asha 500, bina -500"
+}
