@@ -2,7 +2,7 @@
 // in any order.
 import json { Json }
 import time { Date, YearMonth }
-import ./money { Rupees }
+import ./money { Rupees, SignedRupees }
 
 // Names are compared exactly as they're written.
 pub type Name = Text where not it.is_blank(), "can't be blank"
@@ -16,6 +16,7 @@ pub data Book is Json {
   covers: List<Cover> = [],
   payments: List<Payment> = [],
   past_transfers: List<PastTransfer> = [],
+  past_payouts: List<PastPayout> = [],
 }
 
 pub data Rules {
@@ -64,6 +65,9 @@ pub data Payment {
 pub data PastTransfer { from: Name, to: Name, on: Date, rupees: Rupees }
   where from != to, "is from a collector to themselves"
 
+// Compensation that the fund has already paid. It's negative if the collector paid some back.
+pub data PastPayout { collector: Name, on: Date, rupees: SignedRupees }
+
 pub fn Book.handovers(self) -> List<Handover> { @redraws.flat_map(redraw => redraw.handovers) }
 
 // Returns the book as it stood at the close of `day`. Fees are kept, since a payment may be for
@@ -79,6 +83,7 @@ pub fn Book.as_of(self, day: Date) -> Book {
     covers: @covers.filter_map(cover => cover.as_of(day)),
     payments: @payments.filter(payment => payment.on <= day),
     past_transfers: @past_transfers.filter(transfer => transfer.on <= day),
+    past_payouts: @past_payouts.filter(payout => payout.on <= day),
   }
 }
 

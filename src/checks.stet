@@ -60,6 +60,10 @@ pub fn check_book(book: Book) {
     collectors.check(transfer.from, "the transfer on {transfer.on}")
     collectors.check(transfer.to, "the transfer on {transfer.on}")
   }
+
+  for payout in book.past_payouts {
+    collectors.check(payout.collector, "the payout on {payout.on}")
+  }
 }
 
 fn check_redraws(book: Book, collectors: Names, buildings: Names) {

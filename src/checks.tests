@@ -1,4 +1,4 @@
-import ./book { PastTransfer, Redraw }
+import ./book { PastPayout, PastTransfer, Redraw }
 import ./helpers { book_of, building, cover, date, fee, handover, month, payment, redraw }
 
 // Returns what's wrong with a sound book after a change to it.
@@ -35,6 +35,10 @@ test "a collector who isn't listed is refused wherever they're named" {
     == "the cover from 2026-02-01 {unknown}"
   expect mistake_after(book => book.payments[0].collected_by = "x")
     == "receipt 'lotus 2026-01-05' {unknown}"
+
+  payout = PastPayout { collector: "x", on: date("2026-05-01"), rupees: 5 }
+  expect mistake_after(book => book.past_payouts.push(payout))
+    == "the payout on 2026-05-01 {unknown}"
 
   (from, to) = each(("x", "asha"), ("asha", "x"))
   transfer = PastTransfer { from, to, on: date("2026-05-01"), rupees: 5 }

@@ -1,4 +1,5 @@
 // Which collectors each redraw protects in each month, and what their routes are worth.
+import json { Json }
 import time { Date, YearMonth }
 import ./book { Book, Building, Percent, Redraw, Rules }
 import ./dues { fee_for }
@@ -13,6 +14,8 @@ pub type Award {
   pub readonly lines: List<Line>,  // Only for those who get or pay something, in order of name.
 }
   claim @lines.sum(line => line.from_collectors) == 0
+
+pub Award is Json
 
 // What a redraw did, and the part that each collector had in it.
 data Change { name: Text, began: Date, parts: Map<Text, Part> }

@@ -1,6 +1,7 @@
-// What each collector is owed by the others. Every entry is made on two accounts at once, so they
-// always add up to zero.
+// What each collector is owed by the others. Whatever is added to one account is taken from
+// others, so they always add up to zero.
 import time { Date, YearMonth }
+import ./compensation { Award }
 import ./money { Money, exact }
 import ./transfers { round_together }
 
@@ -18,16 +19,19 @@ pub data Entries {
   prepaid: Money = 0,
   same_month: Money = 0,
   arrears: Money = 0,
+  compensation: Int = 0,    // Only what's between collectors, and not what the fund pays.
   past_transfers: Int = 0,  // What they've handed to others, less what they've been handed.
 }
 
 // `balance` is the entries' total, in whole rupees.
 pub data Account { collector: Text, entries: Entries, balance: Int }
 
-pub fn Entries.total(self) -> Money { @prepaid + @same_month + @arrears + exact(@past_transfers) }
+pub fn Entries.total(self) -> Money {
+  @prepaid + @same_month + @arrears + exact(@compensation + @past_transfers)
+}
 
 pub spec fn Entries.paise(self) -> Int {
-  @prepaid.units + @same_month.units + @arrears.units + @past_transfers * 100
+  @prepaid.units + @same_month.units + @arrears.units + (@compensation + @past_transfers) * 100
 }
 
 fn Entries.add_fee(edit self, timing: Timing, rupees: Money) {
@@ -57,6 +61,15 @@ pub fn Ledger.new(collectors: [Text]) -> Ledger {
 pub fn Ledger.add_fee(edit self, holder: Str, earner: Str, timing: Timing, rupees: Money) {
   @entries[holder].add_fee(timing, -rupees)
   @entries[earner].add_fee(timing, rupees)
+}
+
+pub fn Ledger.add_award(edit self, award: Award) {
+  for at, line in award.lines {
+    invariant @entries.values().sum(entries => entries.paise())
+      == award.lines[..at].sum(each => each.from_collectors) * 100
+
+    @entries[line.standing.collector].compensation += line.from_collectors
+  }
 }
 
 pub fn Ledger.add_past_transfer(edit self, from: Str, to: Str, rupees: Int) {

@@ -5,6 +5,7 @@ pub const max_rupees = 100_000_000
 
 // One fee, payment or transfer, as it's written in the book.
 pub type Rupees = Int where 0 <= it <= max_rupees
+pub type SignedRupees = Int where -max_rupees <= it <= max_rupees
 
 // Rupees and paise.
 pub type Money = Decimal(2)

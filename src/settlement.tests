@@ -69,6 +69,25 @@ test "half rupees don't pile up over many households" {
   expect transfers_on(book, "2026-04-30") == "asha>bina 7500"
 }
 
+test "compensation is netted with fees once its month has ended" {
+  var book = Book { ..handed_over(), payments: [payment("lotus", 1200, "asha", "2026-01-02")] }
+  book.rules.floor_percents = [80, 50]
+  expect transfers_on(book, "2026-04-29") == "asha>bina 900"
+  expect transfers_on(book, "2026-04-30") == "asha>bina 820"
+  expect transfers_on(book, "2030-01-01") == "asha>bina 770"
+}
+
+test "what the fund owes is kept apart from the transfers, and is paid once" {
+  var book = handed_over()
+  book.rules.floor_percents = [80, 50]
+  book.rules.compensation_from = :fund
+  book.past_payouts.push(PastPayout { collector: "asha", on: date("2026-05-02"), rupees: 80 })
+  expect transfers_on(book, "2026-05-31") == ""
+  expect settle(book, date("2026-05-01")).payouts == [Balance { collector: "asha", rupees: 80 }]
+  expect settle(book, date("2026-05-02")).payouts.is_empty()
+  expect settle(book, date("2026-05-31")).payouts == [Balance { collector: "asha", rupees: 50 }]
+}
+
 test "an empty book has nothing to settle, and a mistaken one is refused" {
   expect transfers_on(Book { collectors: [], buildings: [] }, "2026-01-01") == ""
   expect transfers_on(Book { ..handed_over(), collectors: ["asha"] }, "2026-01-01") fails :unknown(
