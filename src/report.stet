@@ -1,0 +1,143 @@
+// Writes a settlement for people to read. Names only ever go in tables, which make them safe to
+// print.
+import unicode
+import ./compensation { Award }
+import ./ledger { Account }
+import ./money { Money }
+import ./settlement { Settlement }
+import ./statements { Earning, Statement }
+import ./transfers { Balance, Transfer }
+
+type Row = List<Text>
+
+// What has to be handed over, and why.
+pub fn summary(settlement: Settlement) -> Text {
+  Settlement { transfers, payouts, accounts, compensation, households, .. } = settlement
+  nothing_to_do = if transfers.is_empty() { "\nNo transfers are needed.\n" } else { "" }
+
+  "Settlement to the end of {settlement.on}, in rupees\n{nothing_to_do}"
+    + section("Transfers", "From|To|>Rupees", transfers.map(transfer_row))
+    + section("Owed by the cooperative's fund", "To|>Rupees", payouts.map(payout_row))
+    + section(
+      "Accounts (a minus means that the collector owes)",
+      "Collector|>Prepaid|>Same month|>Arrears|>Compensation|>Past transfers|>Balance",
+      accounts.map(account_row),
+    )
+    + section(
+      "Compensation",
+      "Month|Status|Redraw|Collector|>Old route|>Income|>From collectors|>From the fund",
+      compensation.flat_map(award_rows),
+    )
+    + section(
+      "Arrears that aren't collected yet",
+      "Earned by|>Rupees",
+      uncollected_rows(households),
+    )
+    + section(
+      "Overpaid, to be given back",
+      "Household|Receipt|Held by|>Rupees",
+      households.flat_map(overpaid_rows),
+    )
+}
+
+// Who earned each payment, and where each household stands.
+pub fn details(settlement: Settlement) -> Text {
+  households = settlement.households
+  section(
+    "Payments",
+    "Household|Receipt|Collected by|Month|>Rupees|Earned by",
+    households.flat_map(payment_rows),
+  )
+    + section(
+      "Households",
+      "Household|Building|Collector|Next due|>Arrears",
+      households.map(household_row),
+    )
+}
+
+// Returns nothing if there are no rows. A heading that begins with > is aligned right.
+fn section(title: Str, headings: Str, take rows: List<Row>) -> Text {
+  if rows.is_empty() { return "" }
+  columns = headings.split('|').list()
+  rows.insert(0, columns.map(heading => Text(heading.trim_prefix(">"))))
+  alignments =
+    columns.map(heading => if heading.starts_with(">") { unicode.Align.right } else { :left })
+  "\n{title}\n{unicode.format_table(rows, alignments)}"
+}
+
+fn transfer_row(transfer: Transfer) -> Row { [transfer.from, transfer.to, "{transfer.rupees}"] }
+
+fn payout_row(payout: Balance) -> Row { [payout.collector, "{payout.rupees}"] }
+
+fn account_row(account: Account) -> Row {
+  entries = account.entries
+  [
+    account.collector,
+    "{entries.prepaid}",
+    "{entries.same_month}",
+    "{entries.arrears}",
+    "{entries.compensation}",
+    "{entries.past_transfers}",
+    "{account.balance}",
+  ]
+}
+
+fn award_rows(award: Award) -> List<Row> {
+  award.lines.map(line => [
+    "{award.month}",
+    if award.is_due { "due" } else { "forecast" },
+    award.redraw,
+    line.standing.collector,
+    "{line.standing.old_route}",
+    "{line.standing.income}",
+    "{line.from_collectors}",
+    "{line.from_fund}",
+  ])
+}
+
+fn uncollected_rows(households: [Statement]) -> List<Row> {
+  var totals = Map<Text, Money>()
+  for statement in households {
+    for earning in statement.arrears {
+      for share in earning.shares { totals.get_or_insert(share.collector, 0) += share.rupees }
+    }
+  }
+
+  totals.keys().sorted().map(collector => [collector, "{totals[collector]}"])
+}
+
+fn overpaid_rows(statement: Statement) -> List<Row> {
+  overpaid = statement.receipts.filter(receipt => receipt.overpaid > 0)
+  overpaid.map(each => [statement.household, each.receipt, each.collected_by, "{each.overpaid}"])
+}
+
+fn payment_rows(statement: Statement) -> List<Row> {
+  var rows = List<Row>()
+  for receipt in statement.receipts {
+    start: Row = [statement.household, receipt.receipt, receipt.collected_by]
+    for earning in receipt.months {
+      rows.push(start + ["{earning.month}", "{earning.rupees}", earners(earning)])
+    }
+
+    if receipt.overpaid > 0 {
+      rows.push(start + ["overpaid", "{receipt.overpaid}", "nobody"])
+    }
+  }
+
+  rows
+}
+
+fn earners(earning: Earning) -> Text {
+  if earning.shares is [only] { return only.collector }
+  earning.shares.map(share => "{share.collector} {share.rupees}").join(", ")
+}
+
+fn household_row(statement: Statement) -> Row {
+  [
+    statement.household,
+    statement.building,
+    statement.collector,
+    if statement.next_due is some(month) { "{month}" } else { "nothing" },
+    "{statement.arrears.sum(earning => earning.rupees)}",
+  ]
+}
