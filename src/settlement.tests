@@ -1,6 +1,7 @@
 import ./book { Household, PastTransfer }
 import ./helpers { book_of, building, cover, date, fee, payment, redraw }
 import ./ledger { Entries }
+import ./money { max_rupees }
 
 fn transfers_on(book: Book, day: Str) -> Text {
   transfers = settle(book, date(day)).transfers
@@ -86,6 +87,17 @@ test "what the fund owes is kept apart from the transfers, and is paid once" {
   expect settle(book, date("2026-05-01")).payouts == [Balance { collector: "asha", rupees: 80 }]
   expect settle(book, date("2026-05-02")).payouts.is_empty()
   expect settle(book, date("2026-05-31")).payouts == [Balance { collector: "asha", rupees: 50 }]
+}
+
+test "the largest payment, at the smallest fee, lasts to the end of the calendar" {
+  var book = Book {
+    ..handed_over(),
+    payments: [payment("lotus", max_rupees, "asha", "2026-01-02")],
+  }
+
+  book.buildings[0].households[0].fees = [fee("9900-01", 1)]
+  expect transfers_on(book, "2026-04-01") == "asha>bina 1200"
+  expect settle(book, date("2026-04-01")).households[0].receipts[0].overpaid == max_rupees - 1200
 }
 
 test "an empty book has nothing to settle, and a mistaken one is refused" {
