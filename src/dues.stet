@@ -22,12 +22,28 @@ pub type Dues {
 // Returns the fee for a month, which is 0 before the first fee begins. The fees may be in any
 // order.
 pub fn fee_for(fees: [Fee], month: YearMonth) -> Rupees {
-  var latest: Fee? = none
-  for fee in fees {
-    if fee.from <= month and (latest is not some(other) or other.from < fee.from) { latest = fee }
+  claim if fees.all(fee => month < fee.from) { result == 0 }
+  claim if fees.any(fee => fee.from <= month) {
+    any latest in fees {
+      latest.rupees == result
+        and latest.from <= month
+        and every other in fees { other.from <= latest.from or month < other.from }
+    }
   }
 
-  latest?.rupees else 0
+  var latest: Size? = none
+  for at, fee in fees {
+    invariant if latest is some(found) { found < at and fees[found].from <= month }
+    invariant every i in 0..at {
+      month < fees[i].from or (latest is some(found) and fees[i].from <= fees[found].from)
+    }
+
+    if fee.from <= month and (latest is not some(other) or fees[other].from < fee.from) {
+      latest = at
+    }
+  }
+
+  if latest is some(at) { fees[at].rupees } else { 0 }
 }
 
 pub fn Dues.new(fees: [Fee]) -> Dues {
