@@ -17,3 +17,20 @@ SPEC.md is a short brief, so these were decided without the cooperative.
 5. Transfers between collectors add up to zero in whole rupees, and leave everyone square.
 6. Compensation is temporary, and never lifts anyone above what their old route would bring in.
 7. Nobody pays more toward compensation than they gained.
+
+## Other rules
+- Fees, payments and past transfers are whole rupees, up to ten crore each, which keeps the sums from overflowing.
+- A book is refused, even for records dated after the settlement, if it repeats a name or a receipt, names something that isn't listed, or has a field that isn't known. Names are compared exactly, and a household's is unique in the whole book.
+- It's also refused for two fees that begin in the same month, two handovers of a building on one day, two substitutes for a building on one day, or a receipt for a month before the household's first fee.
+- Fees are for whole calendar months. A household that moves out gets a fee of 0 from the next month.
+- Payments on the same day are applied in order of receipt. One for a month that's already paid goes to the next unpaid month.
+- Money with no later month to pay for goes to the household's older arrears, and then is overpaid. It stays with whoever took it. Once they give it back, lower that payment in the book.
+- A part payment is divided among the whole month's workers.
+- A month is in arrears from the end of its last day. In an account, a fee counts as prepaid, same month or arrears by the day that it was paid.
+- The largest fractions of a rupee are rounded up, and a tie goes by name. So a later settlement can move a rupee for someone whose own account hasn't changed.
+- Transfers are netted across the cooperative, so a collector may pay someone whose buildings they never had.
+- The old route is the one from just before the redraw's first handover. So list a swap as one redraw, or its halves are compensated separately.
+- Route income is rounded to the nearest rupee, and a floor is rounded down. Days that a substitute covered still count toward the route's income.
+- A collector's protection runs from their latest loss in the redraw. A handover to whoever already has the building is neither a loss nor a gain.
+- Where redraws overlap, the newest is worked out first (by name if they began together), and an older one counts those awards as income. So a fall is made up once, and a gainer who has passed a building on may pass on their top-up too.
+- A negative payout means that the fund has paid a collector too much.
