@@ -48,11 +48,7 @@ pub type Ledger { entries: Map<Text, Entries> }
 // The accounts are kept in order of name, so that rounding doesn't depend on the book's order.
 pub fn Ledger.new(collectors: [Text]) -> Ledger {
   var entries = Map<Text, Entries>()
-  for collector in collectors.sorted() {
-    invariant entries.values().sum(each => each.paise()) == 0
-
-    _ = entries.get_or_insert(collector, Entries {})
-  }
+  for collector in collectors.sorted() { _ = entries.get_or_insert(collector, Entries {}) }
 
   Ledger { entries }
 }

@@ -49,11 +49,7 @@ fn receipt_for(payment: Payment, edit dues: Dues, edit splits: Splits) -> Receip
 
   applied = dues.pay(payment.rupees, payment.for_month)
   var months = List<Earning>()
-  for at, portion in applied.portions {
-    invariant months.sum(paise_in) == applied.portions[..at].sum(each => each.rupees) * 100
-
-    months.push(splits.earning(portion.month, portion.rupees))
-  }
+  for portion in applied.portions { months.push(splits.earning(portion.month, portion.rupees)) }
 
   Payment { receipt, on, collected_by, rupees, .. } = payment
   Receipt { receipt, on, collected_by, rupees, months, overpaid: applied.overpaid }

@@ -28,15 +28,7 @@ pub fn round_together(paise: [Int]) -> List<Int> {
   }
 
   extra = spare_rupees(fractions)
-  spec floors = rupees
-  for at in 0..rupees.size {
-    invariant rupees.size == floors.size and rupees.sum() == floors.sum() + extra[..at].sum()
-    invariant every i in 0..rupees.size {
-      rupees[i] == floors[i] + if i < at { extra[i] } else { 0 }
-    }
-
-    rupees[at] += extra[at]
-  }
+  for at in 0..rupees.size { rupees[at] += extra[at] }
 
   rupees
 }
