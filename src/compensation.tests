@@ -82,6 +82,23 @@ test "the fund pays for a gainer who has passed the building on" {
     == "2026-04: asha 50, bina -50; 2026-05: asha 0 and 50 from the fund"
 }
 
+test "someone who only lost in a redraw doesn't pay for it, even if another made them better off" {
+  handovers = [handover("rose", "devi", "2026-04-01"), handover("teak", "devi", "2026-04-01")]
+  redraws = [Redraw { name: "april", handovers }, redraw("lotus", "bina", "2026-05-01")]
+
+  // In May, Bina has 600 rupees where she had 500.
+  expect schedule(ward([40, 40], redraws))
+    == "2026-04: bina 200, chand 200, devi -400; 2026-05: chand 200, devi -200"
+}
+
+test "of two redraws that began on one day, the first by name is worked out first" {
+  (first_name, second_name) = each(("a", "b"), ("aa", "b"), ("a", "bb"), ("10", "9"))
+  first = Redraw { ..redraw("lotus", "bina", "2026-04-01"), name: first_name }
+  second = Redraw { ..redraw("neem", "chand", "2026-04-01"), name: second_name }
+  expect schedule(ward([70], [first, second])) == "2026-04: asha 550, bina -550"
+  expect schedule(ward([70], [second, first])) == "2026-04: asha 550, bina -550"
+}
+
 test "the calendar may end before the protection does" {
   expect schedule(ward([90, 90], [redraw("lotus", "bina", "9999-12-01")]))
     == "9999-12: asha 500, bina -500"

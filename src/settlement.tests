@@ -53,6 +53,29 @@ test "a substitute is paid only for the days that they've worked so far" {
   expect settle(book, date("2026-04-30")).accounts[3].entries == Entries { same_month: 50 }
 }
 
+test "a substitute who covers a whole route is paid for each of its buildings" {
+  var book = book_of([
+    building("lotus", "asha", 300),
+    building("neem", "asha", 60),
+    building("palm", "asha", 30),
+    building("rose", "asha", 3000),
+  ])
+
+  book.payments = book.buildings.map(each => payment(each.name, 12_000, "asha", "2026-01-02"))
+  book.covers.push(cover("lotus", "devi", "2026-04-01", "2026-04-10"))
+  book.covers[0].buildings = ["lotus", "neem", "palm"]
+  expect transfers_on(book, "2026-04-30") == "asha>devi 130"
+}
+
+test "a fee is prepaid or arrears however many years apart its month and its payment are" {
+  var book = Book { ..handed_over(), payments: [payment("lotus", 3600, "asha", "2026-01-02")] }
+  expect settle(book, date("2026-04-01")).accounts[1].entries == Entries { prepaid: 3300 }
+
+  book.payments = [payment("lotus", 3600, "chand", "2028-06-30")]
+  expect settle(book, date("2028-06-30")).accounts[1].entries
+    == Entries { prepaid: 600, same_month: 100, arrears: 2600 }
+}
+
 test "an overpayment stays with whoever took it" {
   var book = Book { ..handed_over(), payments: [payment("lotus", 1200, "asha", "2026-01-02")] }
   book.buildings[0].households[0].fees.push(fee("2026-06", 0))
