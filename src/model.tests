@@ -1,99 +1,12 @@
 // Compares whole settlements with a slow model, on generated books. The model follows README.md,
 // and calls nothing of the library's but `settle`.
-import random
 import time { Date, YearMonth }
-import ./book { Book, Building, Cover, Fee, Handover, Household, PastPayout, PastTransfer }
-import ./book { Payment, Percent, Redraw, Rules }
-import ./helpers { date, month }
+import ./book { Book, Building, Handover, Household, PastPayout, PastTransfer, Payment, Redraw }
+import ./book { Rules }
+import ./books { Dice, all_months, days_in, people }
+import ./helpers { date }
 import ./settlement { Settlement, settle }
 import ./statements { Earning }
-
-const people: List<Text> = ["asha", "bina", "chand", "devi"]
-
-// Everything happens in these months, and every household has moved out by the last of them.
-fn all_months() -> List<YearMonth> { month("2027-12").through(month("2028-12")) }
-
-fn days_in(month: YearMonth) -> List<Date> { month.first_day().through(month.last_day()) }
-
-// Makes up the parts of a book.
-data Dice { rng: random.Rng }
-
-fn Dice.below(edit self, limit: Int) -> Int { @rng.below(limit) }
-
-fn Dice.person(edit self) -> Text { people[@below(people.size)] }
-
-fn Dice.month(edit self) -> YearMonth { all_months()[@below(6)] }
-
-// The ends of a month are as likely as its middle.
-fn Dice.day(edit self) -> Date {
-  days = days_in(@month())
-  days[[0, days.size - 1, @below(days.size)][@below(3)]]
-}
-
-fn Dice.household(edit self, name: Str) -> Household {
-  var fees: List<Fee> = [Fee { from: month("2028-12"), rupees: 0 }]
-  for from in all_months()[..6] {
-    if @below(3) == 0 {
-      fees.push(Fee { from, rupees: [0, 1, 50, 75, 99, 120][@below(6)] })
-    }
-  }
-
-  @rng.shuffle(edit fees)
-  Household { name, fees }
-}
-
-fn Dice.book(edit self) -> Book {
-  rules = Rules {
-    substitute_percent: [100, 70, 0][@below(3)],
-    floor_percents: List.filled_by(@below(4), _ => [100, 85, 50, 0][@below(4)]),
-    compensation_from: if @below(3) == 0 { :fund } else { :gainers },
-  }
-
-  var book = Book { rules, collectors: people.map(name => name), buildings: [] }
-  book.redraws = List.filled_by(3, at => Redraw { name: "r{at}", handovers: [] })
-  for name in ["lotus", "neem", "palm", "rose"] {
-    households = List.filled_by(@below(3), at => @household("{name} {at}"))
-    book.buildings.push(Building { name, first_collector: @person(), households })
-    for on in Set.of(List.filled_by(@below(3), _ => @day())) {
-      book.redraws[@below(3)].handovers.push(Handover { building: name, to: @person(), on })
-    }
-
-    days = List.filled_by(@below(5), _ => @day())
-    for pair in Set.of(days).keys().sorted().chunks(2) {
-      through = pair[pair.size - 1]
-      book.covers.push(Cover { substitute: @person(), buildings: [name], from: pair[0], through })
-    }
-
-    for household in households {
-      for _ in 0..@below(4) {
-        book.payments.push(@payment(household, "p{book.payments.size}"))
-      }
-    }
-  }
-
-  book.past_transfers.push(PastTransfer {
-    from: "bina",
-    to: "asha",
-    on: @day(),
-    rupees: @below(99),
-  })
-
-  book.past_payouts.push(PastPayout { collector: @person(), on: @day(), rupees: @below(99) })
-  book
-}
-
-fn Dice.payment(edit self, household: Household, receipt: Str) -> Payment {
-  named = @month()
-  may_name = household.fees.any(fee => fee.from <= named)
-  Payment {
-    receipt,
-    household: household.name,
-    on: @day(),
-    rupees: [75, @below(200), @below(1500)][@below(3)],
-    collected_by: @person(),
-    for_month: if may_name and @below(2) == 0 { named } else { none },
-  }
-}
 
 data Model { book: Book, today: Date }
 
@@ -119,11 +32,10 @@ fn Model.check_shares(self, building: Building, earning: Earning) {
   var hundredths = Map<Text, Int>()
   for day in days {
     var left = 100
-    for cover in @book.covers {
-      if cover.buildings.has(building.name) and cover.from <= day <= min(cover.through, @today) {
-        hundredths.get_or_insert(cover.substitute, 0) += @book.rules.substitute_percent
-        left -= @book.rules.substitute_percent
-      }
+    covers = @book.covers.filter(cover => cover.buildings.has(building.name))
+    if covers.first_where(each => each.from <= day <= min(each.through, @today)) is some(cover) {
+      hundredths.get_or_insert(cover.substitute, 0) += @book.rules.substitute_percent
+      left -= @book.rules.substitute_percent
     }
 
     hundredths.get_or_insert(@holder(building, on => on <= day), 0) += left
@@ -267,10 +179,10 @@ fn Model.check_account(self, person: Str, settlement: Settlement) {
 }
 
 fn generated(seed: u64) -> Model {
-  var dice = Dice { rng: random.new(seed) }
+  var dice = Dice(seed)
   Model {
     book: dice.book(),
-    today: if dice.below(2) == 0 { dice.day() } else { date("2028-09-30") },
+    today: if dice.below(2) == 0 { dice.day() } else { date("2029-09-30") },
   }
 }
 
