@@ -99,6 +99,13 @@ test "of two redraws that began on one day, the first by name is worked out firs
   expect schedule(ward([70], [second, first])) == "2026-04: asha 550, bina -550"
 }
 
+test "half a rupee of route income is rounded up" {
+  var book = book_of([building("lotus", "asha", 101)])
+  book.rules.floor_percents = [100]
+  book.redraws.push(redraw("lotus", "bina", "2026-04-16"))
+  expect awards_of(book, date("2026-04-30"))[0].lines.map(line => line.standing.income) == [51, 51]
+}
+
 test "the calendar may end before the protection does" {
   expect schedule(ward([90, 90], [redraw("lotus", "bina", "9999-12-01")]))
     == "9999-12: asha 500, bina -500"

@@ -4,9 +4,13 @@ import time { Date, YearMonth }
 import ./book { Book, Building, Handover, Household, PastPayout, PastTransfer, Payment, Redraw }
 import ./book { Rules }
 import ./books { Dice, all_months, days_in, people }
+import ./compensation { Award }
 import ./helpers { date }
+import ./ledger { Entries }
+import ./money { Money }
 import ./settlement { Settlement, settle }
 import ./statements { Earning }
+import ./top_ups { Line, Standing }
 
 data Model { book: Book, today: Date }
 
@@ -56,7 +60,7 @@ fn Model.check_household(self, building: Building, household: Household, settlem
     else panic("every household has a statement")
   payments = @book.payments.filter(each => each.household == household.name and each.on <= @today)
   expect statement.receipts.size == payments.size
-  expect statement.collector == @holder(building, _ => true)
+  expect statement.building == building.name and statement.collector == @holder(building, _ => true)
 
   var owes = Map.of(all_months(), month => (month, fee_of(household, month)))
   for at, payment in payments.sorted_by(each => (each.on, each.receipt[..])) {
@@ -71,6 +75,7 @@ fn Model.check_household(self, building: Building, household: Household, settlem
 
     receipt = statement.receipts[at]
     expect receipt.receipt == payment.receipt and receipt.collected_by == payment.collected_by
+    expect receipt.on == payment.on and receipt.rupees == payment.rupees
     expect pairs(receipt.months) == months and receipt.overpaid == left
     for earning in receipt.months { @check_shares(building, earning) }
   }
@@ -118,31 +123,105 @@ fn began(redraw: Redraw) -> Date {
   redraw.handovers.map(each => each.on).min() else date("9999-01-01")
 }
 
-fn Model.check_compensation(self, month: YearMonth, settlement: Settlement) {
+fn Model.standing(self, person: Str, redraw: Redraw, month: YearMonth, income: Int) -> Standing {
+  Standing {
+    collector: person,
+    old_route: @income(person, month, began(redraw)),
+    income,
+    floor_percent: @floor(person, redraw, month),
+    contributes: @book.rules.compensation_from == :gainers
+      and @moves(redraw).any(each => each.1.to == person),
+  }
+}
+
+fn shortfall(standing: Standing) -> Int {
+  max(standing.old_route * standing.floor_percent / 100 - standing.income, 0)
+}
+
+fn gain(standing: Standing) -> Int {
+  if standing.contributes { max(standing.income - standing.old_route, 0) } else { 0 }
+}
+
+// Whether `part` is within a rupee of what `weight` is worth, when all of `weights` are worth
+// `pool`.
+fn is_in_proportion(part: Int, pool: Int, weight: Int, weights: Int) -> Bool {
+  if weight == 0 { part == 0 } else { (part * weights - pool * weight).abs() < weights }
+}
+
+fn check_lines(lines: [Line], standings: [Standing]) {
+  (shortfalls, gains) = (standings.sum(shortfall), standings.sum(gain))
+  pool = min(shortfalls, gains)
+  expect lines.sum(line => line.from_fund) == shortfalls - pool
+  expect lines.all(line => standings.has(line.standing))
+  expect lines.all(line => line.from_collectors != 0 or line.from_fund != 0)
+  expect is_rising(lines.map(line => line.standing.collector))
+
+  for standing in standings {
+    own = lines.filter(line => line.standing == standing)
+    from_collectors = own.sum(line => line.from_collectors)
+    from_fund = own.sum(line => line.from_fund)
+    if shortfall(standing) > 0 {
+      expect from_collectors + from_fund == shortfall(standing)
+      expect is_in_proportion(from_collectors, pool, shortfall(standing), shortfalls)
+    } else {
+      expect from_fund == 0 and is_in_proportion(-from_collectors, pool, gain(standing), gains)
+    }
+  }
+}
+
+fn is_rising(names: [Text]) -> Bool { names == Set.of(names).keys().sorted() }
+
+// Checks one month's awards, and returns them in the order that they were worked out in.
+fn Model.checked_awards(self, month: YearMonth, settlement: Settlement) -> List<Award> {
   var incomes = Map.of(people, person => (person, @income(person, month, date("9999-01-01"))))
+  var checked = List<Award>()
   for redraw in @book.redraws.sorted_by(each => (-began(each).day_number(), each.name[..])) {
-    awards =
-      settlement.compensation.filter(each => each.month == month and each.redraw == redraw.name)
-    expect awards.all(award => award.is_due == (month.last_day() <= @today))
-
-    lines = awards.flat_map(award => award.lines)
-    var shortfalls = 0, gains = 0
-    for person in people {
-      old_route = @income(person, month, began(redraw))
-      shortfall = max(old_route * @floor(person, redraw, month) / 100 - incomes[person], 0)
-      pays = @book.rules.compensation_from == :gainers
-        and @moves(redraw).any(each => each.1.to == person)
-      gain = if pays { max(incomes[person] - old_route, 0) } else { 0 }
-      own = lines.filter(line => line.standing.collector == person)
-      awarded = own.sum(line => line.from_collectors + line.from_fund)
-      expect if shortfall > 0 { awarded == shortfall } else { -gain <= awarded <= 0 }
-
-      incomes[person] += awarded
-      shortfalls += shortfall
-      gains += gain
+    award = settlement.compensation.first_where(
+      each => each.month == month and each.redraw == redraw.name
+    )
+    lines = award?.lines else []
+    check_lines(lines, people.map(person => @standing(person, redraw, month, incomes[person])))
+    for line in lines {
+      incomes[line.standing.collector] += line.from_collectors + line.from_fund
     }
 
-    expect lines.sum(line => line.from_fund) == max(shortfalls - gains, 0)
+    if award is some(found) {
+      expect found.is_due == (month.last_day() <= @today) and not lines.is_empty()
+      checked.push(found)
+    }
+  }
+
+  checked
+}
+
+// What a collector earned and others collected, less the reverse, of the fees whose month `counts`
+// accepts, given the day that they were paid.
+fn fees_owed(person: Str, settlement: Settlement, counts: fn(YearMonth, Date) -> Bool) -> Money {
+  var paise = 0
+  for receipt in settlement.households.flat_map(statement => statement.receipts) {
+    for earning in receipt.months {
+      if not counts(earning.month, receipt.on) { continue }
+      if receipt.collected_by == person { paise -= earning.rupees * 100 }
+      paise += earning.shares
+        .filter(each => each.collector == person)
+        .sum(each => each.rupees.units)
+    }
+  }
+
+  Money.units(paise)
+}
+
+fn Model.entries(self, person: Str, settlement: Settlement) -> Entries {
+  lines = settlement.compensation.filter(award => award.is_due).flat_map(award => award.lines)
+  own_lines = lines.filter(line => line.standing.collector == person)
+  past = @book.past_transfers.filter(each => each.on <= @today)
+  Entries {
+    prepaid: fees_owed(person, settlement, (month, on) => on < month.first_day()),
+    same_month: fees_owed(person, settlement, (month, on) => days_in(month).has(on)),
+    arrears: fees_owed(person, settlement, (month, on) => month.last_day() < on),
+    compensation: own_lines.sum(line => line.from_collectors),
+    past_transfers: past.filter(each => each.from == person).sum(each => each.rupees)
+      - past.filter(each => each.to == person).sum(each => each.rupees),
   }
 }
 
@@ -186,15 +265,28 @@ fn generated(seed: u64) -> Model {
   }
 }
 
-test "a settlement agrees with the model" (seed: u64) {
-  model = generated(seed)
-  settlement = settle(model.book, model.today)
-  for building in model.book.buildings {
-    for household in building.households { model.check_household(building, household, settlement) }
+fn Model.check(self, settlement: Settlement) {
+  households = @book.buildings.flat_map(building => building.households)
+  expect settlement.on == @today
+  expect settlement.households.map(each => each.household)
+    == households.map(each => Text(each.name))
+  for building in @book.buildings {
+    for household in building.households { @check_household(building, household, settlement) }
   }
 
-  for month in all_months() { model.check_compensation(month, settlement) }
-  for person in people { model.check_account(person, settlement) }
+  expect settlement.compensation
+    == all_months().flat_map(month => @checked_awards(month, settlement))
+  expect settlement.accounts.map(account => (account.collector, account.entries))
+    == people.sorted().map(person => (person, @entries(person, settlement)))
+  for person in people { @check_account(person, settlement) }
+
+  expect is_rising(settlement.payouts.map(payout => payout.collector))
+  expect settlement.payouts.all(payout => payout.rupees != 0)
+}
+
+test "a settlement agrees with the model" (seed: u64) {
+  model = generated(seed)
+  model.check(settle(model.book, model.today))
 }
 
 fn months_paid_and_owed(settlement: Settlement) -> List<List<(YearMonth, Int)>> {
