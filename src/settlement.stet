@@ -1,11 +1,11 @@
 // The library's entry point, which settles a book between its collectors.
 import json { Json }
 import time { Date }
-import ./book { Book, PastPayout }
+import ./book { Book, PastPayout, PastTransfer }
 import ./checks { check_book }
 import ./compensation { Award, awards_of }
-import ./ledger { Account, Ledger, timing }
-import ./statements { Receipt, Statement, statements_of }
+import ./ledger { Account, Cell, Ledger, paise_in }
+import ./statements { Statement, statements_of }
 import ./transfers { Balance, Transfer, net, received }
 
 pub data Settlement is Json {
@@ -28,21 +28,34 @@ pub fn settle(whole_book: Book, day: Date) -> Settlement {
     }
   }
 
+  // A collector has one account, and its balance is its exact total to within a rupee.
+  claim if succeeds { result.accounts.all_distinct(account => account.collector) }
+  claim if succeeds {
+    every account in result.accounts {
+      -100 < account.balance * 100 - account.entries.paise() < 100
+    }
+  }
+
+  // The accounts have each share of each receipt, each award that's due and each past transfer, and
+  // nothing else. So arrears that haven't been collected move no money.
+  claim if succeeds {
+    every cell: Cell {
+      paise_in(result.accounts, cell) == owed_in(
+        cell,
+        result.households,
+        result.compensation.filter(award => award.is_due),
+        whole_book.past_transfers.filter(past => past.on <= day),
+      )
+    }
+  }
+
   check_book(whole_book)
   book = whole_book.as_of(day)
   households = statements_of(book, day)
   compensation = awards_of(book, day)
   due = compensation.filter(award => award.is_due)
 
-  var ledger = Ledger(book.collectors.map(name => Text(name)))
-  for statement in households {
-    for receipt in statement.receipts { enter_receipt(edit ledger, receipt) }
-  }
-
-  for award in due { ledger.add_award(award) }
-  for past in book.past_transfers { ledger.add_past_transfer(past.from, past.to, past.rupees) }
-
-  accounts = ledger.accounts()
+  accounts = ledger_of(book, households, due).accounts()
   balances =
     accounts.map(account => Balance { collector: account.collector, rupees: account.balance })
   payouts = payouts_owed(due, book.past_payouts)
@@ -53,13 +66,26 @@ spec fn balance_of(accounts: [Account], name: Str) -> Int {
   accounts.sum(account => if account.collector == name { account.balance } else { 0 })
 }
 
-fn enter_receipt(edit ledger: Ledger, receipt: Receipt) {
-  for earning in receipt.months {
-    when_paid = timing(earning.month, receipt.on)
-    for share in earning.shares {
-      ledger.add_fee(receipt.collected_by, share.collector, when_paid, share.rupees)
-    }
+fn ledger_of(book: Book, households: [Statement], awards: [Award]) -> Ledger {
+  claim every cell: Cell {
+    result.paise_in(cell) == owed_in(cell, households, awards, book.past_transfers)
   }
+
+  var ledger = Ledger(book.collectors.map(name => Text(name)))
+  for statement in households {
+    for receipt in statement.receipts { ledger.add_receipt(receipt) }
+  }
+
+  for award in awards { ledger.add_award(award) }
+  for past in book.past_transfers { ledger.add_past_transfer(past.from, past.to, past.rupees) }
+
+  ledger
+}
+
+spec fn owed_in(cell: Cell, households: [Statement], awards: [Award], past: [PastTransfer]) -> Int {
+  households.sum(statement => statement.receipts.sum(receipt => cell.of_receipt(receipt)))
+    + awards.sum(award => cell.of_lines(award.lines))
+    + past.sum(each => cell.of_debt(each.to, each.from, :past_transfers, each.rupees * 100))
 }
 
 fn payouts_owed(awards: [Award], past_payouts: [PastPayout]) -> List<Balance> {
