@@ -11,29 +11,36 @@ pub data Portion { month: YearMonth, rupees: Rupees }
 pub data Applied { portions: List<Portion>, overpaid: Rupees }
 
 pub type Dues {
-  fees: List<Fee>,
+  pub readonly fees: List<Fee>,
   paid: Map<YearMonth, Rupees>,
   // The oldest month that isn't paid in full, or none if nothing will ever be due again.
   pub readonly next_due: YearMonth?,
 }
   // No month is ever paid for twice.
   claim every month, rupees in @paid { rupees <= fee_for(@fees, month) }
+  // `next_due` is never out of date.
+  claim is_first_unpaid(@fees, @paid, none, @next_due)
 
 // Returns the fee for a month, which is 0 before the first fee begins. The fees may be in any
 // order.
 pub fn fee_for(fees: [Fee], month: YearMonth) -> Rupees {
   claim if fees.all(fee => month < fee.from) { result == 0 }
   claim if fees.any(fee => fee.from <= month) {
-    any latest in fees {
+    any at, latest in fees {
       latest.rupees == result
         and latest.from <= month
         and every other in fees { other.from <= latest.from or month < other.from }
+        and every i in 0..at { fees[i].from != latest.from }
     }
   }
 
   var latest: Size? = none
   for at, fee in fees {
     invariant if latest is some(found) { found < at and fees[found].from <= month }
+    invariant if latest is some(found) {
+      every i in 0..found { fees[i].from != fees[found].from }
+    }
+
     invariant every i in 0..at {
       month < fees[i].from or (latest is some(found) and fees[i].from <= fees[found].from)
     }
@@ -46,12 +53,17 @@ pub fn fee_for(fees: [Fee], month: YearMonth) -> Rupees {
   if latest is some(at) { fees[at].rupees } else { 0 }
 }
 
+proof fn fee_lasts_until_the_next(fees: [Fee], month: YearMonth, later: YearMonth) {
+  require month <= later, every fee in fees { fee.from <= month or later < fee.from }
+  claim fee_for(fees, later) == fee_for(fees, month)
+}
+
 pub fn Dues.new(fees: [Fee]) -> Dues {
+  claim result.fees == fees
   claim every month: YearMonth { result.paid_for(month) == 0 }
 
-  var dues = Dues { fees, paid: Map(), next_due: none }
-  dues.next_due = dues.first_unpaid(fees.map(fee => fee.from).min())
-  dues
+  paid = Map<YearMonth, Rupees>()
+  Dues { fees, paid, next_due: first_unpaid(fees, paid, fees.map(fee => fee.from).min()) }
 }
 
 pub fn Dues.paid_for(self, month: YearMonth) -> Rupees { @paid.get(month) else 0 }
@@ -60,13 +72,51 @@ pub fn Dues.unpaid_for(self, month: YearMonth) -> Rupees {
   fee_for(@fees, month) - @paid_for(month)
 }
 
+fn is_paid(fees: [Fee], paid: Map<YearMonth, Rupees>, month: YearMonth) -> Bool {
+  fee_for(fees, month) <= (paid.get(month) else 0)
+}
+
+// With no `start`, this is about all months.
+spec fn is_first_unpaid(
+  fees: [Fee],
+  paid: Map<YearMonth, Rupees>,
+  start: YearMonth?,
+  first: YearMonth?,
+) -> Bool {
+  (first is not some(month) or (not is_paid(fees, paid, month) and is_from(start, month)))
+    and every month: YearMonth {
+      is_paid(fees, paid, month)
+        or not is_from(start, month)
+        or (first is some(found) and found <= month)
+    }
+}
+
+spec fn is_from(start: YearMonth?, month: YearMonth) -> Bool {
+  start is not some(first) or first <= month
+}
+
 // Returns the first month from `start` on that isn't paid in full.
-fn Dues.first_unpaid(self, start: YearMonth?) -> YearMonth? {
+fn first_unpaid(fees: [Fee], paid: Map<YearMonth, Rupees>, start: YearMonth?) -> YearMonth? {
+  claim if start is none { result is none } else { is_first_unpaid(fees, paid, start, result) }
+
   var month = try start
-  while @unpaid_for(month) == 0 {
+  while is_paid(fees, paid, month) {
+    invariant is_from(start, month)
+    invariant every earlier: YearMonth {
+      is_paid(fees, paid, earlier) or not is_from(start, earlier) or month <= earlier
+    }
+
     // A month with no fee may begin a gap of any length, so go straight to the next fee.
-    month = if fee_for(@fees, month) == 0 {
-      try @fees.map(fee => fee.from).filter(from => from > month).min()
+    month = if fee_for(fees, month) == 0 {
+      prove every later: YearMonth {
+        if month <= later and fees.all(fee => fee.from <= month or later < fee.from) {
+          fee_for(fees, later) == 0
+        }
+      } by {
+        fee_lasts_until_the_next(fees, month, later)
+      }
+
+      try fees.map(fee => fee.from).filter(from => from > month).min()
     } else {
       try month.plus_months(1)
     }
@@ -86,6 +136,10 @@ pub fn Dues.pay(edit self, rupees: Rupees, for_month: YearMonth? = none) -> Appl
     @paid_for(month) == (old self).paid_for(month) + toward(result.portions, month)
   }
 
+  // It skips no month that comes earlier in its turn, and is only overpaid if nothing is left to
+  // pay.
+  claim every portion in result.portions { @is_paid_up_to(portion.month, for_month) }
+  claim if result.overpaid > 0 { @next_due is none }
   claim @fees == old @fees
 
   var portions = List<Portion>(), left = rupees, named = for_month
@@ -95,16 +149,39 @@ pub fn Dues.pay(edit self, rupees: Rupees, for_month: YearMonth? = none) -> Appl
       @paid_for(month) == (old self).paid_for(month) + toward(portions, month)
     }
 
-    named = @first_unpaid(named)
+    invariant every portion in portions { @is_paid_up_to(portion.month, for_month) }
+    invariant named is not some(month) or (for_month is some(first) and first <= month)
+    invariant if for_month is some(first) {
+      every month: YearMonth {
+        month < first or @unpaid_for(month) == 0 or (named is some(next) and next <= month)
+      }
+    }
+
+    named = first_unpaid(@fees, @paid, named)
     month = named else @next_due else break
     portion = Portion { month, rupees: min(left, @unpaid_for(month)) }
     @paid[month] = @paid_for(month) + portion.rupees
-    @next_due = @first_unpaid(@next_due)
+    @next_due = first_unpaid(@fees, @paid, @next_due)
     left -= portion.rupees
     portions.push(portion)
   }
 
   Applied { portions, overpaid: left }
+}
+
+// A payment's months take their turns from the one that it names, and then from the oldest.
+pub spec fn comes_before(one: YearMonth, another: YearMonth, for_month: YearMonth?) -> Bool {
+  if for_month is some(named) and (one < named) != (another < named) {
+    another < named
+  } else {
+    one < another
+  }
+}
+
+spec fn Dues.is_paid_up_to(self, last: YearMonth, for_month: YearMonth?) -> Bool {
+  every month: YearMonth {
+    if comes_before(month, last, for_month) { @unpaid_for(month) == 0 }
+  }
 }
 
 spec fn toward(portions: [Portion], month: YearMonth) -> Int {
@@ -113,10 +190,20 @@ spec fn toward(portions: [Portion], month: YearMonth) -> Int {
 
 // Lists what's unpaid of the months that have ended by the close of `day`, oldest first.
 pub fn Dues.arrears(self, day: time.Date) -> List<Portion> {
+  claim every month: YearMonth {
+    toward(result, month) == if month.last_day() <= day { @unpaid_for(month) } else { 0 }
+  }
+
   var unpaid = List<Portion>(), next = @next_due
   while next is some(month) and month.last_day() <= day {
+    invariant every each: YearMonth {
+      is_listed = next is not some(first) or each < first
+      toward(unpaid, each)
+        == if is_listed and each.last_day() <= day { @unpaid_for(each) } else { 0 }
+    }
+
     unpaid.push(Portion { month, rupees: @unpaid_for(month) })
-    next = @first_unpaid(month.plus_months(1))
+    next = first_unpaid(@fees, @paid, month.plus_months(1))
   }
 
   unpaid
