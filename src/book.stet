@@ -70,10 +70,18 @@ pub data PastPayout { collector: Name, on: Date, rupees: SignedRupees }
 
 pub fn Book.handovers(self) -> List<Handover> { @redraws.flat_map(redraw => redraw.handovers) }
 
+pub spec data Home { building: Building, household: Household }
+
+// Every household with its building, in the book's order.
+pub spec fn homes_in(buildings: [Building]) -> [Home] {
+  buildings.flat_map(building => building.households.map(household => Home { building, household }))
+}
+
 // Returns the book as it stood at the close of `day`. Fees are kept, since a payment may be for
 // later months.
 pub fn Book.as_of(self, day: Date) -> Book {
   claim result.payments == @payments.filter(payment => payment.on <= day)
+  claim result.rules == @rules and result.buildings == @buildings
 
   Book {
     rules: @rules,

@@ -1,11 +1,11 @@
 // The library's entry point, which settles a book between its collectors.
 import json { Json }
 import time { Date }
-import ./book { Book, PastPayout, PastTransfer }
+import ./book { Book, PastPayout, PastTransfer, homes_in }
 import ./checks { check_book }
 import ./compensation { Award, awards_of }
 import ./ledger { Account, Cell, Ledger, paise_in }
-import ./statements { Statement, statements_of }
+import ./statements { Statement, are_statements_for, in_order, statements_of }
 import ./transfers { Balance, Transfer, net, received }
 
 pub data Settlement is Json {
@@ -20,6 +20,13 @@ pub data Settlement is Json {
 // Settles everything from the start of the book to the close of `day`, and ignores what's dated
 // later. Fails with a `checks.Mistake` if the book contradicts itself.
 pub fn settle(whole_book: Book, day: Date) -> Settlement {
+  // Each household has a statement, with a receipt for each of its payments so far. Those pay for
+  // its months in turn, and it's asked for each month's fee just once, whoever its collectors were.
+  spec payments = in_order(whole_book.payments.filter(payment => payment.on <= day))
+  claim if succeeds {
+    are_statements_for(result.households, homes_in(whole_book.buildings), payments, day)
+  }
+
   // The balances add up to zero, and the transfers clear each of them.
   claim if succeeds { result.accounts.sum(account => account.balance) == 0 }
   claim if succeeds {

@@ -1,7 +1,7 @@
 // Each household's statement: who earned each of its payments, and whom it still owes.
 import time { Date, YearMonth }
-import ./book { Book, Payment, Percent }
-import ./dues { Dues }
+import ./book { Book, Building, Fee, Home, Household, Payment, Percent, homes_in }
+import ./dues { Dues, Portion, comes_before, fee_for }
 import ./money { Rupees }
 import ./roster { Roster, Share, Split, rosters_of }
 
@@ -35,7 +35,7 @@ type Splits {
 }
 
 fn Splits.earning(edit self, month: YearMonth, rupees: Rupees) -> Earning {
-  claim paise_in(result) == rupees * 100
+  claim result.month == month and result.rupees == rupees and paise_in(result) == rupees * 100
 
   if not @known.has(month) { @known[month] = @roster.split(month, @substitute_percent) }
   Earning { month, rupees, shares: @known[month].shares(rupees) }
@@ -43,43 +43,169 @@ fn Splits.earning(edit self, month: YearMonth, rupees: Rupees) -> Earning {
 
 spec fn paise_in(earning: Earning) -> Int { earning.shares.sum(share => share.rupees.units) }
 
+fn Splits.earnings(edit self, portions: [Portion]) -> List<Earning> {
+  claim result.sum(paise_in) == portions.sum(portion => portion.rupees) * 100
+  claim result.size == portions.size
+  claim every at, earning in result {
+    earning.month == portions[at].month and earning.rupees == portions[at].rupees
+  }
+
+  var earnings = List<Earning>()
+  for portion in portions { earnings.push(@earning(portion.month, portion.rupees)) }
+
+  earnings
+}
+
+spec fn toward(earnings: [Earning], month: YearMonth) -> Int {
+  earnings.sum(earning => if earning.month == month { earning.rupees } else { 0 })
+}
+
+spec fn paid_for(receipts: [Receipt], month: YearMonth) -> Int {
+  receipts.sum(receipt => toward(receipt.months, month))
+}
+
+// Every paisa of the payment is somebody's share, or is overpaid.
+spec fn Receipt.is_for(self, payment: Payment) -> Bool {
+  @receipt == payment.receipt
+    and @on == payment.on
+    and @collected_by == payment.collected_by
+    and @rupees == payment.rupees
+    and @months.sum(paise_in) + @overpaid * 100 == payment.rupees * 100
+}
+
+// The receipt skips no month that's still unpaid, and is only overpaid if all of them are paid.
+spec fn Receipt.is_in_turn(self, earlier: [Receipt], fees: [Fee], for_month: YearMonth?) -> Bool {
+  every month: YearMonth {
+    if paid_for(earlier, month) + toward(@months, month) < fee_for(fees, month) {
+      @overpaid == 0
+        and every earning in @months { not comes_before(month, earning.month, for_month) }
+    }
+  }
+}
+
+spec fn are_receipts_for(receipts: [Receipt], payments: [Payment], fees: [Fee]) -> Bool {
+  receipts.size == payments.size and every at, receipt in receipts {
+    receipt.is_for(payments[at])
+      and receipt.is_in_turn(receipts[..at], fees, payments[at].for_month)
+  }
+}
+
+// No month is paid for beyond its fee. The arrears are just the rest of each month that has ended,
+// and `next_due` is the oldest month that isn't paid in full.
+spec fn Statement.bills_once(self, fees: [Fee], day: Date) -> Bool {
+  every month: YearMonth {
+    unpaid = fee_for(fees, month) - paid_for(@receipts, month)
+    unpaid >= 0
+      and toward(@arrears, month) == (if month.last_day() <= day { unpaid } else { 0 })
+      and if unpaid == 0 { @next_due != month } else { @next_due is some(first) and first <= month }
+  }
+}
+
 fn receipt_for(payment: Payment, edit dues: Dues, edit splits: Splits) -> Receipt {
-  // Every paisa is somebody's share, or is overpaid.
-  claim result.months.sum(paise_in) + result.overpaid * 100 == payment.rupees * 100
+  claim result.is_for(payment) and dues.fees == old dues.fees
+  claim every month: YearMonth {
+    dues.paid_for(month) == (old dues).paid_for(month) + toward(result.months, month)
+  }
+
+  claim every month: YearMonth {
+    if dues.unpaid_for(month) > 0 {
+      result.overpaid == 0 and every earning in result.months {
+        not comes_before(month, earning.month, payment.for_month)
+      }
+    }
+  }
 
   applied = dues.pay(payment.rupees, payment.for_month)
-  var months = List<Earning>()
-  for portion in applied.portions { months.push(splits.earning(portion.month, portion.rupees)) }
-
+  months = splits.earnings(applied.portions)
   Payment { receipt, on, collected_by, rupees, .. } = payment
   Receipt { receipt, on, collected_by, rupees, months, overpaid: applied.overpaid }
+}
+
+fn statement_for(
+  household: Household,
+  building: Str,
+  payments: [Payment],
+  edit splits: Splits,
+  day: Date,
+) -> Statement {
+  claim result.household == household.name and result.building == building
+  claim are_receipts_for(result.receipts, payments, household.fees)
+  claim result.bills_once(household.fees, day)
+
+  var dues = Dues(household.fees), receipts = List<Receipt>()
+  for at, payment in payments {
+    invariant dues.fees == household.fees
+    invariant every month: YearMonth { dues.paid_for(month) == paid_for(receipts, month) }
+    invariant are_receipts_for(receipts, payments[..at], household.fees)
+
+    receipts.push(receipt_for(payment, edit dues, edit splits))
+  }
+
+  Statement {
+    household: household.name,
+    building,
+    collector: splits.roster.collector_on(day),
+    next_due: dues.next_due,
+    receipts,
+    arrears: splits.earnings(dues.arrears(day)),
+  }
+}
+
+// Returns the payments in the order that they're applied in.
+pub fn in_order(payments: [Payment]) -> List<Payment> {
+  claim is_permutation(result, payments)
+  claim every at in 1..result.size {
+    (result[at - 1].on, result[at - 1].receipt) <= (result[at].on, result[at].receipt)
+  }
+
+  payments.sorted_by(payment => (payment.on, payment.receipt[..]))
+}
+
+spec fn Statement.is_right(self, home: Home, payments: [Payment], day: Date) -> Bool {
+  Home { building, household } = home
+  its_payments = payments.filter(payment => payment.household == household.name)
+  @household == household.name
+    and @building == building.name
+    and are_receipts_for(@receipts, its_payments, household.fees)
+    and @bills_once(household.fees, day)
+}
+
+pub spec fn are_statements_for(
+  statements: [Statement],
+  homes: [Home],
+  payments: [Payment],
+  day: Date,
+) -> Bool {
+  statements.size == homes.size
+    and every at, statement in statements { statement.is_right(homes[at], payments, day) }
 }
 
 // Returns a statement for each household, in the book's order. The book must have passed its
 // checks, and have nothing after `day`.
 pub fn statements_of(book: Book, day: Date) -> List<Statement> {
+  claim are_statements_for(result, homes_in(book.buildings), in_order(book.payments), day)
+
   rosters = rosters_of(book)
-  in_order = book.payments.sorted_by(payment => (payment.on, payment.receipt[..]))
-  payments = in_order.group_by(payment => Text(payment.household))
+  ordered = in_order(book.payments)
+  payments = ordered.group_by(payment => Text(payment.household))
 
   var statements = List<Statement>()
-  for building in book.buildings {
+  for at, building in book.buildings {
+    invariant are_statements_for(statements, homes_in(book.buildings[..at]), ordered, day)
+
     roster = rosters[building.name]
     var splits = Splits { roster, substitute_percent: book.rules.substitute_percent }
-    for household in building.households {
-      var dues = Dues(household.fees), receipts = List<Receipt>()
-      if payments.get(household.name) is some(its_payments) {
-        for payment in its_payments { receipts.push(receipt_for(payment, edit dues, edit splits)) }
-      }
+    for done, household in building.households {
+      invariant are_statements_for(
+        statements,
+        homes_in(book.buildings[..at])
+          + building.households[..done].map(each => Home { building, household: each }),
+        ordered,
+        day,
+      )
 
-      statements.push(Statement {
-        household: household.name,
-        building: building.name,
-        collector: roster.collector_on(day),
-        next_due: dues.next_due,
-        receipts,
-        arrears: dues.arrears(day).map(unpaid => splits.earning(unpaid.month, unpaid.rupees)),
-      })
+      its_payments: [Payment] = payments.get(household.name) else []
+      statements.push(statement_for(household, building.name, its_payments, edit splits, day))
     }
   }
 
