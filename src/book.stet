@@ -70,6 +70,34 @@ pub data PastPayout { collector: Name, on: Date, rupees: SignedRupees }
 
 pub fn Book.handovers(self) -> List<Handover> { @redraws.flat_map(redraw => redraw.handovers) }
 
+// No building is listed twice, or has two new collectors or two substitutes on one day.
+pub spec fn Book.is_unambiguous(self) -> Bool {
+  @buildings.all_distinct(building => building.name)
+    and have_one_collector(@redraws.flat_map(redraw => redraw.handovers))
+    and have_one_substitute(@covers)
+}
+
+pub spec fn have_one_collector(handovers: [Handover]) -> Bool {
+  every one in handovers {
+    every another in handovers {
+      one.building != another.building or one.on != another.on or one == another
+    }
+  }
+}
+
+pub spec fn have_one_substitute(covers: [Cover]) -> Bool {
+  every one in covers {
+    every another in covers { not one.clashes_with(another) }
+  }
+}
+
+spec fn Cover.clashes_with(self, other: Cover) -> Bool {
+  @substitute != other.substitute
+    and @from <= other.through
+    and other.from <= @through
+    and any building in @buildings { other.buildings.has(building) }
+}
+
 pub spec data Home { building: Building, household: Household }
 
 // Every household with its building, in the book's order.

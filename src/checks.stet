@@ -1,6 +1,8 @@
 // Finds the mistakes in a book that would send money to the wrong person.
 import time { Date, YearMonth }
-import ./book { Book, Cover, Household, Payment }
+import ./book {
+  Book, Cover, Handover, Household, Name, Payment, have_one_collector, have_one_substitute,
+}
 
 pub type Kind = collector | building | household | receipt | redraw
 
@@ -30,6 +32,8 @@ pub Mistake is Shown {
 type Names { kind: Kind, listed: Set<Text> }
 
 fn Names.new(kind: Kind, names: [Text]) -> Names {
+  claim if succeeds { names.all_distinct(name => name) }
+
   var listed = Set<Text>()
   for name in names {
     if listed.has(name) { fail Mistake.repeated(kind, name) }
@@ -45,6 +49,15 @@ fn Names.check(self, name: Str, place: Str) {
 
 // Fails with the first mistake that it finds.
 pub fn check_book(book: Book) {
+  claim if succeeds { book.is_unambiguous() }
+  claim if succeeds {
+    book.buildings
+      .flat_map(building => building.households)
+      .all_distinct(household => household.name)
+  }
+
+  claim if succeeds { book.payments.all_distinct(payment => payment.receipt) }
+
   collectors = Names(:collector, book.collectors.map(name => Text(name)))
   buildings = Names(:building, book.buildings.map(building => Text(building.name)))
   for building in book.buildings {
@@ -67,10 +80,20 @@ pub fn check_book(book: Book) {
 }
 
 fn check_redraws(book: Book, collectors: Names, buildings: Names) {
+  claim if succeeds {
+    have_one_collector(book.redraws.flat_map(redraw => redraw.handovers))
+  }
+
   _ = Names(:redraw, book.redraws.map(redraw => Text(redraw.name)))
   var seen = Set<(Text, Date)>()
-  for redraw in book.redraws {
-    for handover in redraw.handovers {
+  for at, redraw in book.redraws {
+    spec earlier = book.redraws[..at].flat_map(each => each.handovers)
+
+    invariant are_seen_once(earlier, seen)
+
+    for done, handover in redraw.handovers {
+      invariant are_seen_once(earlier + redraw.handovers[..done], seen)
+
       buildings.check(handover.building, "redraw '{redraw.name}'")
       collectors.check(handover.to, "redraw '{redraw.name}'")
       key = (Text(handover.building), handover.on)
@@ -80,20 +103,67 @@ fn check_redraws(book: Book, collectors: Names, buildings: Names) {
   }
 }
 
+spec fn are_seen_once(handovers: [Handover], seen: Set<(Text, Date)>) -> Bool {
+  have_one_collector(handovers) and every each in handovers { seen.has((each.building, each.on)) }
+}
+
 fn check_covers(covers: [Cover], collectors: Names, buildings: Names) {
+  claim if succeeds { have_one_substitute(covers) }
+
   // Of each building's covers so far, this is the one that ends last.
   var longest = Map<Text, Cover>()
-  for cover in covers.sorted_by(each => each.from) {
-    place = "the cover from {cover.from}"
-    collectors.check(cover.substitute, place)
-    for building in cover.buildings {
-      buildings.check(building, place)
-      edit other = longest.get_or_insert(building, cover)
-      if cover.from <= other.through and cover.substitute != other.substitute {
-        fail Mistake.two_substitutes(building, cover.from)
-      }
+  in_order = covers.sorted_by(each => each.from)
+  for at, cover in in_order {
+    invariant have_one_substitute(in_order[..at])
 
-      if other.through < cover.through { other = cover }
+    // An earlier cover with another substitute than the longest one's is already over.
+    invariant every earlier in in_order[..at] {
+      every building in earlier.buildings {
+        longest.get(building) is some(last)
+          and earlier.through <= last.through
+          and (earlier.substitute == last.substitute or earlier.through < in_order[at - 1].from)
+      }
+    }
+
+    check_cover(cover, edit longest, collectors, buildings)
+  }
+}
+
+fn check_cover(cover: Cover, edit longest: Map<Text, Cover>, collectors: Names, buildings: Names) {
+  claim if succeeds { is_added(cover, cover.buildings, old longest, longest) }
+
+  place = "the cover from {cover.from}"
+  collectors.check(cover.substitute, place)
+  for at, building in cover.buildings {
+    invariant is_added(cover, cover.buildings[..at], old longest, longest)
+
+    buildings.check(building, place)
+    edit other = longest.get_or_insert(building, cover)
+    if cover.from <= other.through and cover.substitute != other.substitute {
+      fail Mistake.two_substitutes(building, cover.from)
+    }
+
+    if other.through < cover.through { other = cover }
+  }
+}
+
+// Each of these buildings was free for the cover's substitute, who now has its longest cover.
+spec fn is_added(
+  cover: Cover,
+  names: [Name],
+  before: Map<Text, Cover>,
+  after: Map<Text, Cover>,
+) -> Bool {
+  every name: Text {
+    if any each in names { each == name } {
+      after.get(name) is some(now)
+        and now.substitute == cover.substitute
+        and cover.through <= now.through
+        and (before.get(name) is not some(was)
+          or (was.through <= now.through
+            and (was.substitute == cover.substitute or was.through < cover.from)))
+    } else {
+      after.get(name) == before.get(name)
     }
   }
 }

@@ -20,6 +20,15 @@ pub data Settlement is Json {
 // Settles everything from the start of the book to the close of `day`, and ignores what's dated
 // later. Fails with a `checks.Mistake` if the book contradicts itself.
 pub fn settle(whole_book: Book, day: Date) -> Settlement {
+  // A book that names a household or a receipt twice is refused, so no payment counts twice.
+  claim if succeeds {
+    whole_book.buildings
+      .flat_map(building => building.households)
+      .all_distinct(household => household.name)
+  }
+
+  claim if succeeds { whole_book.payments.all_distinct(payment => payment.receipt) }
+
   // Each household has a statement, with a receipt for each of its payments so far. Those pay for
   // its months in turn, and it's asked for each month's fee just once, whoever its collectors were.
   spec payments = in_order(whole_book.payments.filter(payment => payment.on <= day))
