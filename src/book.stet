@@ -70,10 +70,44 @@ pub data PastPayout { collector: Name, on: Date, rupees: SignedRupees }
 
 pub fn Book.handovers(self) -> List<Handover> { @redraws.flat_map(redraw => redraw.handovers) }
 
+pub spec fn handovers_in(redraws: [Redraw]) -> [Handover] {
+  redraws.flat_map(redraw => redraw.handovers)
+}
+
+pub spec fn Book.has_handover(self, handover: Handover) -> Bool {
+  any redraw in @redraws { redraw.handovers.has(handover) }
+}
+
+// The building is on the route of whoever it was last handed to, or else its first collector's.
+pub spec fn Book.has_route(self, name: Str, building: Building, day: Date) -> Bool {
+  so_far = handovers_in(@redraws)
+    .filter(handover => handover.building == building.name and handover.on <= day)
+  if so_far.size == 0 { return name == building.first_collector }
+  any latest in so_far {
+    latest.to == name and every other in so_far { other.on <= latest.on }
+  }
+}
+
+pub spec fn is_covering(covers: [Cover], name: Str, building: Str, day: Date) -> Bool {
+  any cover in covers { cover.substitute == name and cover.includes(building, day) }
+}
+
+pub spec fn Cover.includes(self, building: Str, day: Date) -> Bool {
+  @from <= day <= @through and any each in @buildings { each == building }
+}
+
+// The percentage of a building's work on one day that a collector is paid for.
+pub spec fn Book.percent_earned(self, name: Str, building: Building, day: Date) -> Int {
+  is_covered = any cover in @covers { cover.includes(building.name, day) }
+  for_cover = if is_covered { @rules.substitute_percent } else { 0 }
+  (if is_covering(@covers, name, building.name, day) { for_cover } else { 0 })
+    + (if @has_route(name, building, day) { 100 - for_cover } else { 0 })
+}
+
 // No building is listed twice, or has two new collectors or two substitutes on one day.
 pub spec fn Book.is_unambiguous(self) -> Bool {
   @buildings.all_distinct(building => building.name)
-    and have_one_collector(@redraws.flat_map(redraw => redraw.handovers))
+    and have_one_collector(handovers_in(@redraws))
     and have_one_substitute(@covers)
 }
 
@@ -110,6 +144,20 @@ pub spec fn homes_in(buildings: [Building]) -> [Home] {
 pub fn Book.as_of(self, day: Date) -> Book {
   claim result.payments == @payments.filter(payment => payment.on <= day)
   claim result.rules == @rules and result.buildings == @buildings
+  claim every handover: Handover {
+    result.has_handover(handover) == (@has_handover(handover) and handover.on <= day)
+  }
+
+  claim every name: Text {
+    every building: Text {
+      every each: Date {
+        is_covering(result.covers, name, building, each)
+          == (is_covering(@covers, name, building, each) and each <= day)
+      }
+    }
+  }
+
+  claim if @is_unambiguous() { result.is_unambiguous() }
 
   Book {
     rules: @rules,

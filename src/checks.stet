@@ -1,7 +1,8 @@
 // Finds the mistakes in a book that would send money to the wrong person.
 import time { Date, YearMonth }
 import ./book {
-  Book, Cover, Handover, Household, Name, Payment, have_one_collector, have_one_substitute,
+  Book, Cover, Handover, Household, Name, Payment, handovers_in, have_one_collector,
+  have_one_substitute,
 }
 
 pub type Kind = collector | building | household | receipt | redraw
@@ -80,14 +81,12 @@ pub fn check_book(book: Book) {
 }
 
 fn check_redraws(book: Book, collectors: Names, buildings: Names) {
-  claim if succeeds {
-    have_one_collector(book.redraws.flat_map(redraw => redraw.handovers))
-  }
+  claim if succeeds { have_one_collector(handovers_in(book.redraws)) }
 
   _ = Names(:redraw, book.redraws.map(redraw => Text(redraw.name)))
   var seen = Set<(Text, Date)>()
   for at, redraw in book.redraws {
-    spec earlier = book.redraws[..at].flat_map(each => each.handovers)
+    spec earlier = handovers_in(book.redraws[..at])
 
     invariant are_seen_once(earlier, seen)
 

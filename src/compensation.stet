@@ -27,6 +27,7 @@ data Routes { buildings: [Building], rosters: Map<Text, Roster>, ever_held: Map<
 // Returns the awards in order of month. The book must have passed its checks, and have nothing
 // after `day`.
 pub fn awards_of(book: Book, day: Date) -> List<Award> {
+  proved require book.is_unambiguous()
   claim every award in result { award.is_due == (award.month.last_day() <= day) }
 
   floors = book.rules.floor_percents
@@ -116,6 +117,8 @@ fn Change.standings(
 }
 
 fn Routes.new(book: Book) -> Routes {
+  proved require book.is_unambiguous()
+
   rosters = rosters_of(book)
   var ever_held = Map<Text, Set<Size>>()
   for at, building in book.buildings {

@@ -1,7 +1,7 @@
 // Who works a building on each day, and so who earns its fees.
 import decimal
 import time { Date, YearMonth }
-import ./book { Book, Cover, Handover, Percent }
+import ./book { Book, Building, Cover, Handover, Name, Percent, handovers_in, is_covering }
 import ./money { Money, Rupees }
 
 // One building's first collector, with its own handovers and covers in any order.
@@ -11,24 +11,100 @@ pub data Share { collector: Text, rupees: Money }
 
 // Returns each building's roster, by the building's name. The book must have passed its checks.
 pub fn rosters_of(book: Book) -> Map<Text, Roster> {
+  proved require book.buildings.all_distinct(building => building.name)
+  claim are_made_of(result, book.buildings, handovers_in(book.redraws), book.covers)
+
   var rosters = Map<Text, Roster>()
-  for building in book.buildings {
+  for at, building in book.buildings {
+    invariant are_made_of(rosters, book.buildings[..at], [], [])
+
     rosters[building.name] = Roster { first_collector: building.first_collector }
   }
 
-  for handover in book.handovers() { rosters[handover.building].handovers.push(handover) }
-  for cover in book.covers {
-    for building in cover.buildings {
-      rosters[building].covers.push(Cover {
-        substitute: cover.substitute,
-        buildings: [building],
-        from: cover.from,
-        through: cover.through,
-      })
-    }
+  handovers = book.handovers()
+  for at, handover in handovers {
+    invariant are_made_of(rosters, book.buildings, handovers[..at], [])
+
+    rosters[handover.building].handovers.push(handover)
+  }
+
+  for at, cover in book.covers {
+    invariant are_made_of(rosters, book.buildings, handovers, book.covers[..at])
+
+    add_cover(edit rosters, cover)
   }
 
   rosters
+}
+
+fn add_cover(edit rosters: Map<Text, Roster>, cover: Cover) {
+  claim is_added(cover, cover.buildings, old rosters, rosters)
+
+  for at, building in cover.buildings {
+    invariant is_added(cover, cover.buildings[..at], old rosters, rosters)
+
+    rosters[building].covers.push(Cover {
+      substitute: cover.substitute,
+      buildings: [building],
+      from: cover.from,
+      through: cover.through,
+    })
+  }
+}
+
+spec fn is_added(
+  cover: Cover,
+  buildings: [Name],
+  before: Map<Text, Roster>,
+  after: Map<Text, Roster>,
+) -> Bool {
+  every building, was in before {
+    after.get(building) is some(now)
+      and now.first_collector == was.first_collector
+      and now.handovers == was.handovers
+      and every name: Text {
+        every day: Date {
+          now.is_covering(name, day)
+            == (was.is_covering(name, day)
+              or (name == cover.substitute
+                and cover.from <= day <= cover.through
+                and any each in buildings { each == building }))
+        }
+      }
+  }
+}
+
+pub spec fn are_made_of(
+  rosters: Map<Text, Roster>,
+  buildings: [Building],
+  handovers: [Handover],
+  covers: [Cover],
+) -> Bool {
+  every building in buildings {
+    rosters.get(building.name) is some(roster) and roster.is_made_of(building, handovers, covers)
+  }
+}
+
+// The roster has all of this building's handovers and covers, and no other's.
+pub spec fn Roster.is_made_of(
+  self,
+  building: Building,
+  handovers: [Handover],
+  covers: [Cover],
+) -> Bool {
+  @first_collector == building.first_collector
+    and @handovers == handovers.filter(handover => handover.building == building.name)
+    and every name: Text {
+      every day: Date {
+        @is_covering(name, day) == is_covering(covers, name, building.name, day)
+      }
+    }
+}
+
+spec fn Roster.is_covering(self, name: Str, day: Date) -> Bool {
+  any cover in @covers {
+    cover.substitute == name and cover.from <= day <= cover.through
+  }
 }
 
 // Returns the collector whose route the building is on.
@@ -97,6 +173,31 @@ spec fn Roster.weight_on(self, day: Date, name: Str, substitute_percent: Int) ->
   as_worker = if @worker_on(day) == name { substitute_percent } else { 0 }
   as_collector = if @collector_on(day) == name { 100 - substitute_percent } else { 0 }
   as_worker + as_collector
+}
+
+pub proof fn weighs_as_the_book_does(
+  roster: Roster,
+  book: Book,
+  building: Building,
+  name: Str,
+  day: Date,
+) {
+  require book.is_unambiguous(),
+    roster.is_made_of(building, handovers_in(book.redraws), book.covers)
+  claim roster.weight_on(day, name, book.rules.substitute_percent)
+    == book.percent_earned(name, building, day)
+
+  prove (roster.collector_on(day) == name) == book.has_route(name, building, day)
+  prove roster.is_covering(roster.worker_on(day), day)
+    == is_covering(book.covers, roster.worker_on(day), building.name, day)
+  prove every cover in book.covers {
+    if cover.includes(building.name, day) { roster.is_covering(cover.substitute, day) }
+  }
+
+  prove roster.covers.any(cover => cover.from <= day <= cover.through)
+    == book.covers.any(cover => cover.includes(building.name, day))
+  prove roster.is_covering(name, day) == is_covering(book.covers, name, building.name, day)
+  prove if is_covering(book.covers, name, building.name, day) { roster.worker_on(day) == name }
 }
 
 // A covered day is shared between the substitute, who gets `substitute_percent` of it, and the

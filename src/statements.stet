@@ -183,6 +183,7 @@ pub spec fn are_statements_for(
 // Returns a statement for each household, in the book's order. The book must have passed its
 // checks, and have nothing after `day`.
 pub fn statements_of(book: Book, day: Date) -> List<Statement> {
+  proved require book.is_unambiguous()
   claim are_statements_for(result, homes_in(book.buildings), in_order(book.payments), day)
 
   rosters = rosters_of(book)
