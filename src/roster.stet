@@ -161,15 +161,26 @@ pub fn Roster.days_on_route(self, collector: Str, days: [Date]) -> Int {
   days.count(day => @collector_on(day) == collector)
 }
 
-pub fn days_of(month: YearMonth) -> List<Date> { month.first_day().through(month.last_day()) }
+pub fn days_of(month: YearMonth) -> List<Date> {
+  claim every day: Date { result.has(day) == (day.year_month() == month) }
+  claim result.all_distinct(day => day)
+
+  month.first_day().through(month.last_day())
+}
 
 // How a building's fees for one month are divided. Each day counts for 100.
 pub type Split { weights: Map<Text, Int> }
   claim every _, weight in @weights { weight > 0 }
 
-spec fn Split.weight_of(self, name: Str) -> Int { @weights.get(name) else 0 }
+pub spec fn Split.weight_of(self, name: Str) -> Int { @weights.get(name) else 0 }
 
-spec fn Roster.weight_on(self, day: Date, name: Str, substitute_percent: Int) -> Int {
+pub spec fn Split.whole(self) -> Int { @weights.values().sum() }
+
+pub spec fn paise_for(shares: [Share], name: Str) -> Int {
+  shares.sum(share => if share.collector == name { share.rupees.units } else { 0 })
+}
+
+pub spec fn Roster.weight_on(self, day: Date, name: Str, substitute_percent: Int) -> Int {
   as_worker = if @worker_on(day) == name { substitute_percent } else { 0 }
   as_collector = if @collector_on(day) == name { 100 - substitute_percent } else { 0 }
   as_worker + as_collector
@@ -208,9 +219,12 @@ pub fn Roster.split(self, month: YearMonth, substitute_percent: Percent) -> Spli
     result.weight_of(name) == days_of(month).sum(day => @weight_on(day, name, substitute_percent))
   }
 
+  claim result.whole() == days_of(month).size * 100
+
   var weights = Map<Text, Int>()
   days = days_of(month)
   for at, day in days {
+    invariant weights.values().sum() == at * 100
     invariant every _, weight in weights { weight > 0 }
     invariant every name: Text {
       (weights.get(name) else 0)
@@ -237,6 +251,11 @@ pub fn Split.shares(self, rupees: Rupees) -> List<Share> {
   claim every share in result { @weight_of(share.collector) > 0 }
   claim every share in result {
     -whole < share.rupees.units * whole - rupees * 100 * @weight_of(share.collector) < whole
+  }
+
+  // Nobody who has a weight is left out.
+  claim every name: Text {
+    -whole < paise_for(result, name) * whole - rupees * 100 * @weight_of(name) < whole
   }
 
   paise =

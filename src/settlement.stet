@@ -31,9 +31,16 @@ pub fn settle(whole_book: Book, day: Date) -> Settlement {
 
   // Each household has a statement, with a receipt for each of its payments so far. Those pay for
   // its months in turn, and it's asked for each month's fee just once, whoever its collectors were.
+  // Each month's fee, paid or in arrears, is divided among those who did that month's work.
   spec payments = in_order(whole_book.payments.filter(payment => payment.on <= day))
   claim if succeeds {
-    are_statements_for(result.households, homes_in(whole_book.buildings), payments, day)
+    are_statements_for(
+      result.households,
+      whole_book.as_of(day),
+      homes_in(whole_book.buildings),
+      payments,
+      day,
+    )
   }
 
   // The balances add up to zero, and the transfers clear each of them.

@@ -1,9 +1,9 @@
 // Each household's statement: who earned each of its payments, and whom it still owes.
 import time { Date, YearMonth }
-import ./book { Book, Building, Fee, Home, Household, Payment, Percent, homes_in }
+import ./book { Book, Building, Fee, Home, Household, Payment, handovers_in, homes_in }
 import ./dues { Dues, Portion, comes_before, fee_for }
 import ./money { Rupees }
-import ./roster { Roster, Share, Split, rosters_of }
+import ./roster { Roster, Share, Split, days_of, paise_for, rosters_of, weighs_as_the_book_does }
 
 pub data Statement {
   household: Text,
@@ -29,15 +29,67 @@ pub data Earning { month: YearMonth, rupees: Rupees, shares: List<Share> }
 
 // One building's splits, each worked out when a household first needs it.
 type Splits {
+  book: read Book,
+  building: read Building,
   roster: read Roster,
-  substitute_percent: Percent,
   known: Map<YearMonth, Split> = Map(),
+}
+  claim every name: Text {
+    every day: Date {
+      @roster.weight_on(day, name, @book.rules.substitute_percent)
+        == @book.percent_earned(name, @building, day)
+    }
+  }
+
+  claim every month, split in @known {
+    split.whole() == days_of(month).size * 100 and every name: Text {
+      split.weight_of(name) == percents_earned(@book, name, @building, month)
+    }
+  }
+
+fn Splits.new(book: Book, building: Building, roster: Roster) -> Splits {
+  proved require book.is_unambiguous()
+  proved require roster.is_made_of(building, handovers_in(book.redraws), book.covers)
+
+  prove every name: Text {
+    every day: Date {
+      roster.weight_on(day, name, book.rules.substitute_percent)
+        == book.percent_earned(name, building, day)
+    }
+  } by {
+    weighs_as_the_book_does(roster, book, building, name, day)
+  }
+
+  Splits { book, building, roster }
+}
+
+spec fn percents_earned(book: Book, name: Str, building: Building, month: YearMonth) -> Int {
+  days_of(month).sum(day => book.percent_earned(name, building, day))
+}
+
+// The shares add up, and each collector's is less than a paisa from what their days are worth. So
+// someone who had no part in the month's work gets nothing.
+spec fn Earning.goes_to_workers(self, book: Book, building: Building) -> Bool {
+  days = days_of(@month).size
+  paise_in(self) == @rupees * 100 and every name: Text {
+    -days
+      < paise_for(@shares, name) * days - @rupees * percents_earned(book, name, building, @month)
+      < days
+  }
+}
+
+spec fn Splits.is_like(self, other: Splits) -> Bool {
+  identical(@book, other.book) and identical(@building, other.building)
 }
 
 fn Splits.earning(edit self, month: YearMonth, rupees: Rupees) -> Earning {
-  claim result.month == month and result.rupees == rupees and paise_in(result) == rupees * 100
+  claim result.month == month and result.rupees == rupees and @is_like(old self)
+  claim result.goes_to_workers(@book, @building)
 
-  if not @known.has(month) { @known[month] = @roster.split(month, @substitute_percent) }
+  if not @known.has(month) {
+    @known[month] = @roster.split(month, @book.rules.substitute_percent)
+  }
+
   Earning { month, rupees, shares: @known[month].shares(rupees) }
 }
 
@@ -46,6 +98,7 @@ spec fn paise_in(earning: Earning) -> Int { earning.shares.sum(share => share.ru
 fn Splits.earnings(edit self, portions: [Portion]) -> List<Earning> {
   claim result.sum(paise_in) == portions.sum(portion => portion.rupees) * 100
   claim result.size == portions.size
+  claim @is_like(old self) and every earning in result { earning.goes_to_workers(@book, @building) }
   claim every at, earning in result {
     earning.month == portions[at].month and earning.rupees == portions[at].rupees
   }
@@ -101,8 +154,15 @@ spec fn Statement.bills_once(self, fees: [Fee], day: Date) -> Bool {
   }
 }
 
+spec fn Statement.goes_to_workers(self, book: Book, building: Building) -> Bool {
+  @receipts.all(receipt => receipt.months.all(earning => earning.goes_to_workers(book, building)))
+    and @arrears.all(earning => earning.goes_to_workers(book, building))
+}
+
 fn receipt_for(payment: Payment, edit dues: Dues, edit splits: Splits) -> Receipt {
   claim result.is_for(payment) and dues.fees == old dues.fees
+  claim splits.is_like(old splits)
+  claim every earning in result.months { earning.goes_to_workers(splits.book, splits.building) }
   claim every month: YearMonth {
     dues.paid_for(month) == (old dues).paid_for(month) + toward(result.months, month)
   }
@@ -123,14 +183,12 @@ fn receipt_for(payment: Payment, edit dues: Dues, edit splits: Splits) -> Receip
 
 fn statement_for(
   household: Household,
-  building: Str,
   payments: [Payment],
   edit splits: Splits,
   day: Date,
 ) -> Statement {
-  claim result.household == household.name and result.building == building
-  claim are_receipts_for(result.receipts, payments, household.fees)
-  claim result.bills_once(household.fees, day)
+  claim result.is_right(splits.book, Home { building: splits.building, household }, payments, day)
+  claim splits.is_like(old splits)
 
   var dues = Dues(household.fees), receipts = List<Receipt>()
   for at, payment in payments {
@@ -141,13 +199,14 @@ fn statement_for(
     receipts.push(receipt_for(payment, edit dues, edit splits))
   }
 
+  arrears = splits.earnings(dues.arrears(day))
   Statement {
     household: household.name,
-    building,
+    building: splits.building.name,
     collector: splits.roster.collector_on(day),
     next_due: dues.next_due,
     receipts,
-    arrears: splits.earnings(dues.arrears(day)),
+    arrears,
   }
 }
 
@@ -161,30 +220,38 @@ pub fn in_order(payments: [Payment]) -> List<Payment> {
   payments.sorted_by(payment => (payment.on, payment.receipt[..]))
 }
 
-spec fn Statement.is_right(self, home: Home, payments: [Payment], day: Date) -> Bool {
+spec fn Statement.is_right(self, book: Book, home: Home, payments: [Payment], day: Date) -> Bool {
+  opaque
   Home { building, household } = home
-  its_payments = payments.filter(payment => payment.household == household.name)
   @household == household.name
     and @building == building.name
-    and are_receipts_for(@receipts, its_payments, household.fees)
+    and are_receipts_for(@receipts, payments, household.fees)
     and @bills_once(household.fees, day)
+    and @goes_to_workers(book, building)
 }
 
 pub spec fn are_statements_for(
   statements: [Statement],
+  book: Book,
   homes: [Home],
   payments: [Payment],
   day: Date,
 ) -> Bool {
-  statements.size == homes.size
-    and every at, statement in statements { statement.is_right(homes[at], payments, day) }
+  statements.size == homes.size and every at, statement in statements {
+    statement.is_right(
+      book,
+      homes[at],
+      payments.filter(each => each.household == homes[at].household.name),
+      day,
+    )
+  }
 }
 
 // Returns a statement for each household, in the book's order. The book must have passed its
 // checks, and have nothing after `day`.
 pub fn statements_of(book: Book, day: Date) -> List<Statement> {
   proved require book.is_unambiguous()
-  claim are_statements_for(result, homes_in(book.buildings), in_order(book.payments), day)
+  claim are_statements_for(result, book, homes_in(book.buildings), in_order(book.payments), day)
 
   rosters = rosters_of(book)
   ordered = in_order(book.payments)
@@ -192,21 +259,22 @@ pub fn statements_of(book: Book, day: Date) -> List<Statement> {
 
   var statements = List<Statement>()
   for at, building in book.buildings {
-    invariant are_statements_for(statements, homes_in(book.buildings[..at]), ordered, day)
+    invariant are_statements_for(statements, book, homes_in(book.buildings[..at]), ordered, day)
 
-    roster = rosters[building.name]
-    var splits = Splits { roster, substitute_percent: book.rules.substitute_percent }
+    var splits = Splits(book, building, rosters[building.name])
     for done, household in building.households {
       invariant are_statements_for(
         statements,
+        book,
         homes_in(book.buildings[..at])
           + building.households[..done].map(each => Home { building, household: each }),
         ordered,
         day,
       )
+      invariant identical(splits.book, book) and identical(splits.building, building)
 
       its_payments: [Payment] = payments.get(household.name) else []
-      statements.push(statement_for(household, building.name, its_payments, edit splits, day))
+      statements.push(statement_for(household, its_payments, edit splits, day))
     }
   }
 
