@@ -79,13 +79,24 @@ pub spec fn Book.has_handover(self, handover: Handover) -> Bool {
 }
 
 // The building is on the route of whoever it was last handed to, or else its first collector's.
-pub spec fn Book.has_route(self, name: Str, building: Building, day: Date) -> Bool {
+// Handovers on or after `frozen_before` don't count.
+pub spec fn Book.has_route(
+  self,
+  name: Str,
+  building: Building,
+  day: Date,
+  frozen_before: Date?,
+) -> Bool {
   so_far = handovers_in(@redraws)
-    .filter(handover => handover.building == building.name and handover.on <= day)
+    .filter(handover => handover.counts_for(building, frozen_before) and handover.on <= day)
   if so_far.size == 0 { return name == building.first_collector }
   any latest in so_far {
     latest.to == name and every other in so_far { other.on <= latest.on }
   }
+}
+
+pub spec fn Handover.counts_for(self, building: Building, frozen_before: Date?) -> Bool {
+  @building == building.name and (frozen_before is not some(day) or @on < day)
 }
 
 pub spec fn is_covering(covers: [Cover], name: Str, building: Str, day: Date) -> Bool {
@@ -101,7 +112,7 @@ pub spec fn Book.percent_earned(self, name: Str, building: Building, day: Date) 
   is_covered = any cover in @covers { cover.includes(building.name, day) }
   for_cover = if is_covered { @rules.substitute_percent } else { 0 }
   (if is_covering(@covers, name, building.name, day) { for_cover } else { 0 })
-    + (if @has_route(name, building, day) { 100 - for_cover } else { 0 })
+    + (if @has_route(name, building, day, none) { 100 - for_cover } else { 0 })
 }
 
 // No building is listed twice, or has two new collectors or two substitutes on one day.

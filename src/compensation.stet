@@ -1,10 +1,12 @@
 // Which collectors each redraw protects in each month, and what their routes are worth.
+part award_rules
+
 import json { Json }
 import time { Date, YearMonth }
-import ./book { Book, Building, Percent, Redraw, Rules }
+import ./book { Book, Building, Handover, Percent, Redraw, handovers_in }
 import ./dues { fee_for }
-import ./roster { Roster, days_of, rosters_of }
-import ./top_ups { Line, Standing, top_up }
+import ./roster { Roster, are_made_of, days_of, rosters_of, routes_as_the_book_does }
+import ./top_ups { Line, Standing, is_fair, top_up }
 
 // One month's compensation for one redraw. Until the month has ended, it's only a forecast.
 pub type Award {
@@ -22,53 +24,95 @@ data Change { name: Text, began: Date, parts: Map<Text, Part> }
 data Part { lost_on: List<Date> = [], took_over: Bool = false }
 
 // `ever_held` has the position in `buildings` of each one that has been on a collector's route.
-data Routes { buildings: [Building], rosters: Map<Text, Roster>, ever_held: Map<Text, Set<Size>> }
+type Routes { book: read Book, rosters: Map<Text, Roster>, ever_held: Map<Text, Set<Size>> }
+  claim @book.is_unambiguous()
+  claim are_made_of(@rosters, @book.buildings, handovers_in(@book.redraws), @book.covers)
 
 // Returns the awards in order of month. The book must have passed its checks, and have nothing
 // after `day`.
 pub fn awards_of(book: Book, day: Date) -> List<Award> {
   proved require book.is_unambiguous()
   claim every award in result { award.is_due == (award.month.last_day() <= day) }
+  claim every award in result { award.is_allowed(book) }
 
-  floors = book.rules.floor_percents
   routes = Routes(book)
-  changes = book.redraws.filter_map(redraw => change_of(redraw, routes.rosters))
+  changes = book.redraws.filter_map(redraw => change_of(redraw, routes))
   newest_first = changes.sorted_by(change => (-change.began.day_number(), change.name[..]))
 
   var awards = List<Award>()
-  for month in protected_months(changes, floors.size) {
-    // An older redraw counts what newer ones have awarded as income, so no fall is made up twice.
-    var awarded = Map<Text, Int>()
-    for change in newest_first {
-      if change.parts.all((_, part) => part.floor_in(month, floors) == 0) { continue }
-      standings = change.standings(month, book.rules, routes, awarded)
-      lines = top_up(standings).filter(line => line.from_collectors != 0 or line.from_fund != 0)
-      if lines.is_empty() { continue }
-
-      for line in lines {
-        awarded.get_or_insert(line.standing.collector, 0) += line.total()
-      }
-
-      awards.push(Award { month, redraw: change.name, is_due: month.last_day() <= day, lines })
+  for month in protected_months(changes, book.rules.floor_percents.size) {
+    invariant every award in awards {
+      award.is_allowed(book) and award.is_due == (award.month.last_day() <= day)
     }
+
+    awards.append(awards_in(month, newest_first, routes, day))
+  }
+
+  awards
+}
+
+fn awards_in(month: YearMonth, changes: [Change], routes: Routes, day: Date) -> List<Award> {
+  proved require every change in changes {
+    any redraw in routes.book.redraws { change.is_for(redraw, routes.book) }
+  }
+
+  claim every award in result {
+    award.month == month and award.is_due == (month.last_day() <= day)
+  }
+
+  claim every award in result { award.is_allowed(routes.book) }
+
+  floors = routes.book.rules.floor_percents
+
+  // An older redraw counts what newer ones have awarded as income, so no fall is made up twice.
+  var awards = List<Award>(), awarded = Map<Text, Int>()
+  for change in changes {
+    invariant every award in awards { award.is_allowed(routes.book) }
+
+    if change.parts.all((_, part) => part.floor_in(month, floors) == 0) { continue }
+    standings = change.standings(month, routes, awarded)
+    lines = top_up(standings).filter(line => line.from_collectors != 0 or line.from_fund != 0)
+    if lines.is_empty() { continue }
+
+    for line in lines {
+      awarded.get_or_insert(line.standing.collector, 0) += line.total()
+    }
+
+    awards.push(Award { month, redraw: change.name, is_due: month.last_day() <= day, lines })
   }
 
   awards
 }
 
 // Returns none if the redraw has no handovers.
-fn change_of(redraw: Redraw, rosters: Map<Text, Roster>) -> Change? {
+fn change_of(redraw: Redraw, routes: Routes) -> Change? {
+  claim if result is some(change) { change.is_for(redraw, routes.book) }
+
   began = try redraw.handovers.map(handover => handover.on).min()
   var parts = Map<Text, Part>()
   for handover in redraw.handovers {
-    earlier = rosters[handover.building].frozen_before(handover.on)
-    from = earlier.collector_on(handover.on)
+    invariant are_parts_in(parts, redraw, routes.book)
+
+    from = routes.collector_before(handover)
     if from == handover.to { continue }
     parts.get_or_insert(from, Part {}).lost_on.push(handover.on)
     parts.get_or_insert(handover.to, Part {}).took_over = true
   }
 
   Change { name: redraw.name, began, parts }
+}
+
+spec fn Change.is_for(self, redraw: Redraw, book: Book) -> Bool {
+  @name == redraw.name and are_parts_in(@parts, redraw, book)
+}
+
+spec fn are_parts_in(parts: Map<Text, Part>, redraw: Redraw, book: Book) -> Bool {
+  every name, part in parts {
+    (not part.took_over or any handover in redraw.handovers { gains_by(handover, name, book) })
+      and every day in part.lost_on {
+        any handover in redraw.handovers { handover.on == day and loses_by(handover, name, book) }
+      }
+  }
 }
 
 // Lists, in order, each month in which a loss may be protected.
@@ -93,6 +137,7 @@ fn Part.floor_in(self, month: YearMonth, floors: [Percent]) -> Percent {
   // Protection never comes before a loss, and always runs out.
   claim result == 0
     or any day in @lost_on { 0 <= day.year_month().months_until(month) <= floors.size }
+  claim result == 0 or floors.has(result)
 
   lost_on = @lost_on.filter(day => day.year_month() <= month).max() else return 0
   months_since = lost_on.year_month().months_until(month)
@@ -103,10 +148,16 @@ fn Part.floor_in(self, month: YearMonth, floors: [Percent]) -> Percent {
 fn Change.standings(
   self,
   month: YearMonth,
-  rules: Rules,
   routes: Routes,
   awarded: Map<Text, Int>,
 ) -> List<Standing> {
+  claim every redraw in routes.book.redraws {
+    if @is_for(redraw, routes.book) {
+      every standing in result { is_party_to(standing, redraw, month, routes.book) }
+    }
+  }
+
+  rules = routes.book.rules
   @parts.keys().sorted().map(collector => Standing {
     collector,
     old_route: routes.income(collector, month, frozen_before: @began),
@@ -118,6 +169,7 @@ fn Change.standings(
 
 fn Routes.new(book: Book) -> Routes {
   proved require book.is_unambiguous()
+  claim identical(result.book, book)
 
   rosters = rosters_of(book)
   var ever_held = Map<Text, Set<Size>>()
@@ -128,7 +180,27 @@ fn Routes.new(book: Book) -> Routes {
     }
   }
 
-  Routes { buildings: book.buildings, rosters, ever_held }
+  Routes { book, rosters, ever_held }
+}
+
+fn Routes.collector_before(self, handover: Handover) -> Text {
+  claim every building in @book.buildings {
+    every name: Text {
+      building.name != handover.building
+        or (result == name) == @book.has_route(name, building, handover.on, handover.on)
+    }
+  } by {
+    routes_as_the_book_does(
+      @rosters[handover.building].frozen_before(handover.on),
+      @book,
+      building,
+      handover.on,
+      name,
+      handover.on,
+    )
+  }
+
+  @rosters[handover.building].frozen_before(handover.on).collector_on(handover.on)
 }
 
 // Returns the month's fees on a collector's route, paid or not, to the nearest rupee. A building
@@ -137,7 +209,7 @@ fn Routes.income(self, collector: Str, month: YearMonth, frozen_before: Date? = 
   days = days_of(month)
   var rupee_days = 0
   for at in @ever_held[collector] {
-    building = @buildings[at]
+    building = @book.buildings[at]
     actual = @rosters[building.name]
     days_held = if frozen_before is some(day) {
       actual.frozen_before(day).days_on_route(collector, days)

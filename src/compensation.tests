@@ -1,3 +1,4 @@
+import ./book { Rules }
 import ./helpers { book_of, building, cover, date, fee, handover, redraw }
 
 // Asha's route brings in 1,000 rupees a month, and Bina's and Chand's 500 each.

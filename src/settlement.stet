@@ -43,6 +43,14 @@ pub fn settle(whole_book: Book, day: Date) -> Settlement {
     )
   }
 
+  // Compensation is temporary, goes only to those who lost a building in that redraw, and is paid
+  // only by those who took one over. It never takes anyone past their old route's income.
+  claim if succeeds {
+    every award in result.compensation {
+      award.is_allowed(whole_book.as_of(day)) and award.is_due == (award.month.last_day() <= day)
+    }
+  }
+
   // The balances add up to zero, and the transfers clear each of them.
   claim if succeeds { result.accounts.sum(account => account.balance) == 0 }
   claim if succeeds {
