@@ -4,16 +4,19 @@ part of compensation
 
 pub spec fn Award.is_allowed(self, book: Book) -> Bool {
   any redraw in book.redraws {
-    redraw.name == @redraw and every line in @lines {
-      is_fair(line) and is_party_to(line.standing, redraw, @month, book)
-    }
+    redraw.name == @redraw
+      and @lines.all_distinct(line => line.standing.collector)
+      and every line in @lines {
+        is_fair(line) and is_party_to(line.standing, redraw, @month, book)
+      }
   }
 }
 
 // Only someone who took over a building in this redraw contributes, and only if the rules say so.
 // Only someone who lost one has a floor, which is one of the rules' and is temporary.
+// The old route is the one from before the redraw's first handover.
 spec fn is_party_to(standing: Standing, redraw: Redraw, month: YearMonth, book: Book) -> Bool {
-  Standing { collector, floor_percent, contributes, .. } = standing
+  Standing { collector, old_route, floor_percent, contributes, .. } = standing
   floors = book.rules.floor_percents
   may_pay = book.rules.compensation_from == :gainers
     and any handover in redraw.handovers { gains_by(handover, collector, book) }
@@ -22,7 +25,10 @@ spec fn is_party_to(standing: Standing, redraw: Redraw, month: YearMonth, book: 
       and 0 <= handover.on.year_month().months_until(month) <= floors.size
   }
 
-  (may_pay or not contributes) and (is_protected or floor_percent == 0)
+  began = redraw.handovers.map(handover => handover.on).min()
+  (may_pay or not contributes)
+    and (is_protected or floor_percent == 0)
+    and old_route == route_income(book, collector, month, began)
 }
 
 spec fn gains_by(handover: Handover, name: Str, book: Book) -> Bool {
@@ -36,4 +42,46 @@ spec fn loses_by(handover: Handover, name: Str, book: Book) -> Bool {
   handover.to != name and every building in book.buildings {
     building.name != handover.building or book.has_route(name, building, handover.on, handover.on)
   }
+}
+
+// Each line's income is its route's, plus what that month's earlier awards gave or took.
+pub spec fn have_true_incomes(awards: [Award], book: Book) -> Bool {
+  every at, award in awards {
+    every line in award.lines {
+      name = line.standing.collector
+      line.standing.income
+        == route_income(book, name, award.month, none) + awarded_in(awards[..at], award.month, name)
+    }
+  }
+}
+
+spec fn awarded_in(awards: [Award], month: YearMonth, name: Str) -> Int {
+  awards.sum(award => if award.month == month { awarded_by(award.lines, name) } else { 0 })
+}
+
+spec fn awarded_by(lines: [Line], name: Str) -> Int {
+  lines.sum(line => if line.standing.collector == name {
+    line.from_collectors + line.from_fund
+  } else {
+    0
+  })
+}
+
+// The month's fees for the days that each building is on the route, to the nearest rupee.
+spec fn route_income(book: Book, name: Str, month: YearMonth, frozen_before: Date?) -> Int {
+  opaque
+  total = book.buildings.sum(building => rupee_days_of(book, name, building, month, frozen_before))
+  days = month.last_day().day
+  (2 * total + days) / (2 * days)
+}
+
+spec fn rupee_days_of(
+  book: Book,
+  name: Str,
+  building: Building,
+  month: YearMonth,
+  frozen_before: Date?,
+) -> Int {
+  days_of(month).count(day => book.has_route(name, building, day, frozen_before))
+    * building.households.sum(household => fee_for(household.fees, month))
 }

@@ -163,7 +163,7 @@ pub fn Roster.days_on_route(self, collector: Str, days: [Date]) -> Int {
 
 pub fn days_of(month: YearMonth) -> List<Date> {
   claim every day: Date { result.has(day) == (day.year_month() == month) }
-  claim result.all_distinct(day => day)
+  claim result.size == month.last_day().day and result.all_distinct(day => day)
 
   month.first_day().through(month.last_day())
 }

@@ -3,7 +3,7 @@ import json { Json }
 import time { Date }
 import ./book { Book, PastPayout, PastTransfer, homes_in }
 import ./checks { check_book }
-import ./compensation { Award, awards_of }
+import ./compensation { Award, awards_of, have_true_incomes }
 import ./ledger { Account, Cell, Ledger, paise_in }
 import ./statements { Statement, are_statements_for, in_order, statements_of }
 import ./transfers { Balance, Transfer, net, received }
@@ -49,6 +49,11 @@ pub fn settle(whole_book: Book, day: Date) -> Settlement {
     every award in result.compensation {
       award.is_allowed(whole_book.as_of(day)) and award.is_due == (award.month.last_day() <= day)
     }
+  }
+
+  // Where redraws overlap, an award counts the earlier ones as income, so no fall is made up twice.
+  claim if succeeds {
+    have_true_incomes(result.compensation, whole_book.as_of(day))
   }
 
   // The balances add up to zero, and the transfers clear each of them.
