@@ -6,7 +6,7 @@ import ./checks { check_book }
 import ./compensation { Award, awards_of, have_true_incomes }
 import ./ledger { Account, Cell, Ledger, paise_in }
 import ./statements { Statement, are_statements_for, in_order, statements_of }
-import ./transfers { Balance, Transfer, net, received }
+import ./transfers { Balance, Transfer, net, owed, received }
 
 pub data Settlement is Json {
   on: Date,
@@ -64,6 +64,15 @@ pub fn settle(whole_book: Book, day: Date) -> Settlement {
     }
   }
 
+  // Money goes straight from someone who owes to someone who is owed.
+  claim if succeeds {
+    every transfer in result.transfers {
+      transfer.rupees > 0
+        and result.accounts.any(payer => payer.collector == transfer.from and payer.balance < 0)
+        and result.accounts.any(payee => payee.collector == transfer.to and payee.balance > 0)
+    }
+  }
+
   // A collector has one account, and its balance is its exact total to within a rupee.
   claim if succeeds { result.accounts.all_distinct(account => account.collector) }
   claim if succeeds {
@@ -82,6 +91,15 @@ pub fn settle(whole_book: Book, day: Date) -> Settlement {
         result.compensation.filter(award => award.is_due),
         whole_book.past_transfers.filter(past => past.on <= day),
       )
+    }
+  }
+
+  // The fund owes its part of each award that's due, less what it has already paid.
+  claim if succeeds {
+    every name: Text {
+      owed(result.payouts, name)
+        == from_fund(result.compensation.filter(award => award.is_due), name)
+          - paid_out(whole_book.past_payouts.filter(past => past.on <= day), name)
     }
   }
 
@@ -124,16 +142,37 @@ spec fn owed_in(cell: Cell, households: [Statement], awards: [Award], past: [Pas
     + past.sum(each => cell.of_debt(each.to, each.from, :past_transfers, each.rupees * 100))
 }
 
+spec fn from_fund(awards: [Award], name: Str) -> Int {
+  awards.sum(award => award.lines.sum(line => if line.standing.collector == name {
+    line.from_fund
+  } else {
+    0
+  }))
+}
+
+spec fn paid_out(payouts: [PastPayout], name: Str) -> Int {
+  payouts.sum(payout => if payout.collector == name { payout.rupees } else { 0 })
+}
+
 fn payouts_owed(awards: [Award], past_payouts: [PastPayout]) -> List<Balance> {
-  var owed = Map<Text, Int>()
+  claim every name: Text {
+    owed(result, name) == from_fund(awards, name) - paid_out(past_payouts, name)
+  }
+
+  var totals = Map<Text, Int>()
   for award in awards {
     for line in award.lines {
-      owed.get_or_insert(line.standing.collector, 0) += line.from_fund
+      totals.get_or_insert(line.standing.collector, 0) += line.from_fund
     }
   }
 
-  for payout in past_payouts { owed.get_or_insert(payout.collector, 0) -= payout.rupees }
+  for payout in past_payouts { totals.get_or_insert(payout.collector, 0) -= payout.rupees }
 
-  payouts = owed.map((collector, rupees) => Balance { collector, rupees })
+  prove every name: Text {
+    (totals.get(name) else 0) == from_fund(awards, name) - paid_out(past_payouts, name)
+  }
+
+  payouts = totals.map((collector, rupees) => Balance { collector, rupees })
+  prove every name: Text { owed(payouts, name) == (totals.get(name) else 0) }
   payouts.filter(payout => payout.rupees != 0).sorted_by(payout => payout.collector[..])
 }
