@@ -17,6 +17,7 @@ SPEC.md is a short brief, so these were decided without the cooperative.
 5. Transfers between collectors add up to zero in whole rupees, and leave everyone square.
 6. Compensation is temporary, and never lifts anyone above what their old route would bring in.
 7. Nobody pays more toward compensation than they gained.
+8. Once a month has ended, later handovers don't change its compensation.
 
 ## Other rules
 - Fees, payments and past transfers are whole rupees, up to ten crore each, which keeps the sums from overflowing.
@@ -32,5 +33,6 @@ SPEC.md is a short brief, so these were decided without the cooperative.
 - The old route is the one from just before the redraw's first handover. So list a swap as one redraw, or its halves are compensated separately.
 - Route income is rounded to the nearest rupee, and a floor is rounded down. Days that a substitute covered still count toward the route's income.
 - A collector's protection runs from their latest loss in the redraw. A handover to whoever already has the building is neither a loss nor a gain.
+- A collector pays toward a redraw only from the month of their own first takeover in it. Their gain is measured on their whole route, so it may come partly from a later redraw.
 - Where redraws overlap, the newest is worked out first (by name if they began together), and an older one counts those awards as income. So a fall is made up once, and a gainer who has passed a building on may pass on their top-up too.
 - A negative payout means that the fund has paid a collector too much.

@@ -12,14 +12,16 @@ pub spec fn Award.is_allowed(self, book: Book) -> Bool {
   }
 }
 
-// Only someone who took over a building in this redraw contributes, and only if the rules say so.
-// Only someone who lost one has a floor, which is one of the rules' and is temporary.
-// The old route is the one from before the redraw's first handover.
+// Only someone who has taken over a building in this redraw by the end of the month contributes,
+// and only if the rules say so. Only someone who lost one has a floor, which is one of the rules'
+// and is temporary. The old route is the one from before the redraw's first handover.
 spec fn is_party_to(standing: Standing, redraw: Redraw, month: YearMonth, book: Book) -> Bool {
   Standing { collector, old_route, floor_percent, contributes, .. } = standing
   floors = book.rules.floor_percents
-  may_pay = book.rules.compensation_from == :gainers
-    and any handover in redraw.handovers { gains_by(handover, collector, book) }
+  may_pay = book.rules.compensation_from == :gainers and any handover in redraw.handovers {
+    gains_by(handover, collector, book) and handover.on <= month.last_day()
+  }
+
   is_protected = floors.has(floor_percent) and any handover in redraw.handovers {
     loses_by(handover, collector, book)
       and 0 <= handover.on.year_month().months_until(month) <= floors.size

@@ -21,7 +21,7 @@ pub Award is Json
 
 // What a redraw did, and the part that each collector had in it.
 data Change { name: Text, began: Date, parts: Map<Text, Part> }
-data Part { lost_on: List<Date> = [], took_over: Bool = false }
+data Part { lost_on: List<Date> = [], took_over_on: List<Date> = [] }
 
 // `ever_held` has the position in `buildings` of each one that has been on a collector's route.
 type Routes { book: read Book, rosters: Map<Text, Roster>, ever_held: Map<Text, Set<Size>> }
@@ -150,7 +150,7 @@ fn change_of(redraw: Redraw, routes: Routes) -> Change? {
     from = routes.collector_before(handover)
     if from == handover.to { continue }
     parts.get_or_insert(from, Part {}).lost_on.push(handover.on)
-    parts.get_or_insert(handover.to, Part {}).took_over = true
+    parts.get_or_insert(handover.to, Part {}).took_over_on.push(handover.on)
   }
 
   Change { name: redraw.name, began, parts }
@@ -164,7 +164,9 @@ spec fn Change.is_for(self, redraw: Redraw, book: Book) -> Bool {
 
 spec fn are_parts_in(parts: Map<Text, Part>, redraw: Redraw, book: Book) -> Bool {
   every name, part in parts {
-    (not part.took_over or any handover in redraw.handovers { gains_by(handover, name, book) })
+    every day in part.took_over_on {
+      any handover in redraw.handovers { handover.on == day and gains_by(handover, name, book) }
+    }
       and every day in part.lost_on {
         any handover in redraw.handovers { handover.on == day and loses_by(handover, name, book) }
       }
@@ -201,6 +203,11 @@ fn Part.floor_in(self, month: YearMonth, floors: [Percent]) -> Percent {
   months_since = lost_on.year_month().months_until(month)
   step = if lost_on.day == 1 or months_since == 0 { months_since } else { months_since - 1 }
   if step < floors.size { floors[step] } else { 0 }
+}
+
+// A later takeover mustn't count, or it would change a month that has already been settled.
+fn Part.has_taken_over_by(self, month: YearMonth) -> Bool {
+  @took_over_on.any(day => day.year_month() <= month)
 }
 
 fn Change.award(
@@ -251,7 +258,7 @@ fn Change.standings(
     old_route: routes.income(collector, month, frozen_before: @began),
     income: routes.income(collector, month) + (awarded.get(collector) else 0),
     floor_percent: @parts[collector].floor_in(month, rules.floor_percents),
-    contributes: @parts[collector].took_over and rules.compensation_from == :gainers,
+    contributes: @parts[collector].has_taken_over_by(month) and rules.compensation_from == :gainers,
   })
 }
 

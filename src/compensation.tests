@@ -92,6 +92,17 @@ test "someone who only lost in a redraw doesn't pay for it, even if another made
     == "2026-04: bina 200, chand 200, devi -400; 2026-05: chand 200, devi -200"
 }
 
+test "nobody pays for the months of a redraw that came before their own part in it" {
+  handovers = [handover("lotus", "devi", "2026-04-01"), handover("palm", "bina", "2026-06-01")]
+  redraws = [Redraw { name: "staged", handovers }, redraw("teak", "bina", "2026-05-01")]
+
+  // In May, Bina's gain is all from Chand, and she already pays toward his floor.
+  expect schedule(ward([50, 50], redraws))
+    == "2026-04: asha 100, devi -100; 2026-05: bina -250, chand 250; 2026-05: asha 100, devi -100; "
+      + "2026-06: bina -250, chand 250; 2026-06: asha 250, bina -100, devi -150; "
+      + "2026-07: asha 250, bina -130, devi -120"
+}
+
 test "of two redraws that began on one day, the first by name is worked out first" {
   (first_name, second_name) = each(("a", "b"), ("aa", "b"), ("a", "bb"), ("10", "9"))
   first = Redraw { ..redraw("lotus", "bina", "2026-04-01"), name: first_name }

@@ -130,7 +130,7 @@ fn Model.standing(self, person: Str, redraw: Redraw, month: YearMonth, income: I
     income,
     floor_percent: @floor(person, redraw, month),
     contributes: @book.rules.compensation_from == :gainers
-      and @moves(redraw).any(each => each.1.to == person),
+      and @moves(redraw).any(each => each.1.to == person and each.1.on <= month.last_day()),
   }
 }
 
@@ -328,6 +328,16 @@ test "once a settlement is carried out, nothing is left to settle" (seed: u64) {
 
   again = settle(book, model.today)
   expect again.transfers.is_empty() and again.payouts.is_empty()
+}
+
+test "a month's compensation is final once it has ended" (seed: u64) {
+  book = generated(seed).book
+  in_the_end = settle(book, date("2030-01-01")).compensation
+  for month in all_months()[..6] {
+    at_its_end = settle(book, month.last_day()).compensation
+    expect at_its_end.filter(award => award.is_due)
+      == in_the_end.filter(award => award.month <= month)
+  }
 }
 
 test "the order of the book's lists doesn't change what anyone gets" (seed: u64) {
