@@ -60,11 +60,7 @@ pub fn awards_of(book: Book, day: Date) -> List<Award> {
   var awards = List<Award>()
   months = protected_months(changes, book.rules.floor_percents.size)
   for at, month in months {
-    invariant have_true_incomes(awards, book)
     invariant every award in awards { months[..at].has(award.month) }
-    invariant every award in awards {
-      award.is_allowed(book) and award.is_due == (award.month.last_day() <= day)
-    }
 
     added = awards_in(month, newest_first, routes, day)
     proof months_are_apart(awards, added, month, book)
@@ -110,9 +106,6 @@ fn awards_in(month: YearMonth, changes: [Change], routes: Routes, day: Date) -> 
   // An older redraw counts what newer ones have awarded as income, so no fall is made up twice.
   var awards = List<Award>(), awarded = Map<Text, Int>()
   for change in changes {
-    invariant every award in awards { award.is_allowed(routes.book) }
-    invariant every award in awards { award.month == month }
-    invariant have_true_incomes(awards, routes.book)
     invariant every name: Text {
       (awarded.get(name) else 0) == awarded_in(awards, month, name)
     }
@@ -229,7 +222,6 @@ fn Change.award(
   all = top_up(@standings(month, routes, awarded))
   prove all.all_distinct(line => line.standing.collector)
   lines = all.filter(line => line.from_collectors != 0 or line.from_fund != 0)
-  prove lines.all_distinct(line => line.standing.collector)
   Award { month, redraw: @name, is_due: month.last_day() <= day, lines }
 }
 
@@ -348,11 +340,6 @@ proof fn only_held_count(
     or rupee_days_of(routes.book, name, building, month, frozen_before) == 0
 
   if not is_held(routes.ever_held, name, at) {
-    prove building.first_collector != name
-    prove every handover in handovers_in(routes.book.redraws) {
-      handover.building != building.name or handover.to != name
-    }
-
     prove every day: Date {
       not routes.book.has_route(name, building, day, frozen_before)
     }

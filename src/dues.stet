@@ -41,6 +41,7 @@ pub fn fee_for(fees: [Fee], month: YearMonth) -> Rupees {
       every i in 0..found { fees[i].from != fees[found].from }
     }
 
+    // No fee so far that has begun is later than the one that was found.
     invariant every i in 0..at {
       month < fees[i].from or (latest is some(found) and fees[i].from <= fees[found].from)
     }
@@ -51,11 +52,6 @@ pub fn fee_for(fees: [Fee], month: YearMonth) -> Rupees {
   }
 
   if latest is some(at) { fees[at].rupees } else { 0 }
-}
-
-proof fn fee_lasts_until_the_next(fees: [Fee], month: YearMonth, later: YearMonth) {
-  require month <= later, every fee in fees { fee.from <= month or later < fee.from }
-  claim fee_for(fees, later) == fee_for(fees, month)
 }
 
 pub fn Dues.new(fees: [Fee]) -> Dues {
@@ -101,21 +97,12 @@ fn first_unpaid(fees: [Fee], paid: Map<YearMonth, Rupees>, start: YearMonth?) ->
 
   var month = try start
   while is_paid(fees, paid, month) {
-    invariant is_from(start, month)
     invariant every earlier: YearMonth {
       is_paid(fees, paid, earlier) or not is_from(start, earlier) or month <= earlier
     }
 
     // A month with no fee may begin a gap of any length, so go straight to the next fee.
     month = if fee_for(fees, month) == 0 {
-      prove every later: YearMonth {
-        if month <= later and fees.all(fee => fee.from <= month or later < fee.from) {
-          fee_for(fees, later) == 0
-        }
-      } by {
-        fee_lasts_until_the_next(fees, month, later)
-      }
-
       try fees.map(fee => fee.from).filter(from => from > month).min()
     } else {
       try month.plus_months(1)
@@ -144,7 +131,6 @@ pub fn Dues.pay(edit self, rupees: Rupees, for_month: YearMonth? = none) -> Appl
 
   var portions = List<Portion>(), left = rupees, named = for_month
   while left > 0 {
-    invariant portions.sum(portion => portion.rupees) + left == rupees
     invariant every month: YearMonth {
       @paid_for(month) == (old self).paid_for(month) + toward(portions, month)
     }

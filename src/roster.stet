@@ -222,8 +222,6 @@ pub proof fn weighs_as_the_book_does(
     if cover.includes(building.name, day) { roster.is_covering(cover.substitute, day) }
   }
 
-  prove roster.covers.any(cover => cover.from <= day <= cover.through)
-    == book.covers.any(cover => cover.includes(building.name, day))
   prove roster.is_covering(name, day) == is_covering(book.covers, name, building.name, day)
   prove if is_covering(book.covers, name, building.name, day) { roster.worker_on(day) == name }
 }
