@@ -69,21 +69,21 @@ spec fn awarded_by(lines: [Line], name: Str) -> Int {
   })
 }
 
-// The month's fees for the days that each building is on the route, to the nearest rupee.
-spec fn route_income(book: Book, name: Str, month: YearMonth, frozen_before: Date?) -> Int {
-  opaque
-  total = book.buildings.sum(building => rupee_days_of(book, name, building, month, frozen_before))
-  days = month.last_day().day
-  (2 * total + days) / (2 * days)
+proof fn one_more_award(earlier: [Award], award: Award, book: Book) {
+  require have_true_incomes(earlier, book)
+  require every line in award.lines {
+    line.standing.income
+      == route_income(book, line.standing.collector, award.month, none)
+        + awarded_in(earlier, award.month, line.standing.collector)
+  }
+
+  claim have_true_incomes(earlier + [award], book)
 }
 
-spec fn rupee_days_of(
-  book: Book,
-  name: Str,
-  building: Building,
-  month: YearMonth,
-  frozen_before: Date?,
-) -> Int {
-  days_of(month).count(day => book.has_route(name, building, day, frozen_before))
-    * building.households.sum(household => fee_for(household.fees, month))
+proof fn months_are_apart(earlier: [Award], added: [Award], month: YearMonth, book: Book) {
+  require have_true_incomes(earlier, book), have_true_incomes(added, book)
+  require earlier.all(award => award.month != month), added.all(award => award.month == month)
+  claim have_true_incomes(earlier + added, book)
+
+  prove every name: Text { awarded_in(earlier, month, name) == 0 }
 }
