@@ -74,10 +74,6 @@ pub spec fn handovers_in(redraws: [Redraw]) -> [Handover] {
   redraws.flat_map(redraw => redraw.handovers)
 }
 
-pub spec fn Book.has_handover(self, handover: Handover) -> Bool {
-  any redraw in @redraws { redraw.handovers.has(handover) }
-}
-
 // The building is on the route of whoever it was last handed to, or else its first collector's.
 // Handovers on or after `frozen_before` don't count.
 pub spec fn Book.has_route(
@@ -155,8 +151,15 @@ pub spec fn homes_in(buildings: [Building]) -> [Home] {
 pub fn Book.as_of(self, day: Date) -> Book {
   claim result.payments == @payments.filter(payment => payment.on <= day)
   claim result.rules == @rules and result.buildings == @buildings
+  claim every kept in result.redraws {
+    any redraw in @redraws {
+      kept.name == redraw.name and kept.handovers == redraw.handovers.filter(each => each.on <= day)
+    }
+  }
+
   claim every handover: Handover {
-    result.has_handover(handover) == (@has_handover(handover) and handover.on <= day)
+    handovers_in(result.redraws).has(handover)
+      == (handovers_in(@redraws).has(handover) and handover.on <= day)
   }
 
   claim every name: Text {

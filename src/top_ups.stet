@@ -35,6 +35,14 @@ pub fn top_up(standings: [Standing]) -> List<Line> {
   claim result.sum(line => line.from_fund)
     == max(standings.sum(each => each.shortfall()) - standings.sum(each => each.gain()), 0)
 
+  // So if it pays anything, no contributor keeps any of their gain.
+  claim if result.any(line => line.from_fund > 0) {
+    every line in result {
+      not line.standing.contributes
+        or line.standing.income + line.from_collectors <= line.standing.old_route
+    }
+  }
+
   shortfalls = standings.map(standing => standing.shortfall())
   gains = standings.map(standing => standing.gain())
   pool = min(shortfalls.sum(), gains.sum())
