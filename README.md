@@ -55,20 +55,38 @@ A settlement covers everything from the start of the book to the end of the give
 - **Shares** are kept to the paisa, and each collector's total is rounded once.
 
 ## What's proved
-- No month is credited with more than its fee, and a month that's been paid for stays paid.
+These hold for every settlement that `settle` returns, judged against the book that it was given. Its claims are at the top of the function, and src/statement_rules.stet and src/award_rules.stet define their terms.
+
+**Households**
+- Each household has one statement, with one receipt for each of its payments so far. A book that lists a household or a receipt twice is refused.
+- No month is paid for beyond its fee. A household's arrears are exactly the unpaid part of the months that have ended, and its next due month is the oldest that isn't paid in full.
+- Payments are applied by date and then by receipt. Each goes to the oldest unpaid months, or from the month that it names, and is only overpaid if no month is left to pay for. None of that depends on who the collector is.
+
+**Fees**
 - Every paisa of a payment is somebody's share, or is listed as overpaid.
-- Given a building's handovers and covers, only those who worked it or had it on their route during a month get any of that month's fee. Each share is within a paisa of what their days are worth.
-- The collectors' balances are whole rupees, add up to zero, and are each less than a rupee from the account's exact total. The transfers clear every balance, and go only from someone who owes to someone who is owed.
-- Given the incomes and floors for one redraw and month, everyone reaches their floor to within a rupee, and nobody is topped up past it or past their old route's income. Nobody pays more than they gained, and the fund pays only what the gains can't cover.
-- A floor never applies before the month of a loss, or more months after it than `floor_percents` has entries.
+- Each collector's share of a month's fee, paid or in arrears, is less than a paisa from what their days are worth by the book's handovers and covers. Someone who neither worked the building nor had it on their route that month gets nothing.
+
+**Accounts and transfers**
+- An account holds exactly the shares of collected payments (each under prepaid, same month or arrears), the compensation that's due and the past transfers. So uncollected arrears move no money.
+- The balances are whole rupees, add up to zero, and are each less than a rupee from the account's exact total. The transfers clear every balance, and go only from someone who owes to someone who is owed.
+- The fund owes each collector its part of the awards that are due, less what it has already paid them.
+
+**Compensation,** for each award that's made
+- Its incomes and old routes are what the book's fees and handovers make them. An income includes that month's earlier awards, so no fall is made up twice.
+- Only someone who lost a building in that redraw is topped up. That's never before the month of the loss, or more months after it than `floor_percents` has entries.
+- They reach their floor, which is one of `floor_percents`, to within a rupee. They're never lifted past it, or past their old route's income.
+- Only someone who has taken over a building in that redraw by the end of the month pays, only if the rules say so, and never more than they gained.
+
+One more is proved only of the step that works out an award, given who contributes: the fund pays nothing until they've all given up their whole gain.
 
 ## What's only tested
-Whole settlements are compared with a slow model on generated books, and there are worked examples. Only those tests cover:
-- which month a payment goes to, and that changing a household's collector doesn't change that
-- finding each building's handovers and covers, and reusing its split for each household
-- entering each share and award on the right account, and that uncollected arrears are left out
-- route incomes, which month's floor applies, overlapping redraws and the fund's payouts
-- refusing a mistaken book, and what the command prints
+Whole settlements are compared with a slow model on generated books, and so are refusals. There are also worked examples. Only those tests cover:
+- that everyone who should get or pay compensation is in an award, since the proofs would allow one to be left out
+- which of `floor_percents` applies in a month, the order in which overlapping redraws are worked out, and that gainers pay in proportion
+- that later handovers don't change the compensation for a month that has ended
+- that a sound book is accepted, and that most kinds of mistake are refused
+- who gets a spare paisa or rupee, how few transfers there are, the order of most lists, and the current collector on a statement
+- reading the book, and what the command prints
 
 The proofs are about calls that return. That the arithmetic doesn't overflow is checked at run time.
 
