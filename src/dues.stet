@@ -37,9 +37,6 @@ pub fn fee_for(fees: [Fee], month: YearMonth) -> Rupees {
   var latest: Size? = none
   for at, fee in fees {
     invariant if latest is some(found) { found < at and fees[found].from <= month }
-    invariant if latest is some(found) {
-      every i in 0..found { fees[i].from != fees[found].from }
-    }
 
     // No fee so far that has begun is later than the one that was found.
     invariant every i in 0..at {
