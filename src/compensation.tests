@@ -103,6 +103,15 @@ test "nobody pays for the months of a redraw that came before their own part in 
       + "2026-07: asha 250, bina -130, devi -120"
 }
 
+test "a loss late in a redraw is measured on what the collector had by then" {
+  handovers = [handover("teak", "devi", "2026-02-01"), handover("rose", "devi", "2026-12-01")]
+  redraws = [Redraw { name: "staged", handovers }, redraw("lotus", "bina", "2026-03-01")]
+
+  // Bina has had 1,100 rupees a month since March, and falls to 600 in December.
+  expect schedule(ward([90], redraws))
+    == "2026-02: chand 450, devi -450; 2026-03: asha 500, bina -500; 2026-12: bina 390, devi -390"
+}
+
 test "of two redraws that began on one day, the first by name is worked out first" {
   (first_name, second_name) = each(("a", "b"), ("aa", "b"), ("a", "bb"), ("10", "9"))
   first = Redraw { ..redraw("lotus", "bina", "2026-04-01"), name: first_name }
