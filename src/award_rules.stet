@@ -14,7 +14,7 @@ pub spec fn Award.is_allowed(self, book: Book) -> Bool {
 
 // Only someone who has taken over a building in this redraw by the end of the month contributes,
 // and only if the rules say so. Only someone who lost one has a floor, which is one of the rules'
-// and is temporary. The old route is the one from before the redraw's first handover.
+// and is temporary.
 spec fn is_party_to(standing: Standing, redraw: Redraw, month: YearMonth, book: Book) -> Bool {
   Standing { collector, old_route, floor_percent, contributes, .. } = standing
   floors = book.rules.floor_percents
@@ -27,10 +27,37 @@ spec fn is_party_to(standing: Standing, redraw: Redraw, month: YearMonth, book: 
       and 0 <= handover.on.year_month().months_until(month) <= floors.size
   }
 
-  began = redraw.handovers.map(handover => handover.on).min()
   (may_pay or not contributes)
     and (is_protected or floor_percent == 0)
-    and old_route == route_income(book, collector, month, began)
+    and is_old_route(old_route, collector, redraw, month, book)
+}
+
+// The old route is the best of those that it's measured on.
+spec fn is_old_route(rupees: Int, name: Str, redraw: Redraw, month: YearMonth, book: Book) -> Bool {
+  (any day: Date {
+    is_measured_on(day, name, redraw, month, book)
+      and rupees == route_income(book, name, month, day)
+  })
+    and every day: Date {
+      if is_measured_on(day, name, redraw, month, book) {
+        rupees >= route_income(book, name, month, day)
+      }
+    }
+}
+
+// It's measured just before the redraw's first handover, and before each of the collector's own as
+// far as their latest loss, unless the redraw had already given them a building.
+spec fn is_measured_on(day: Date, name: Str, redraw: Redraw, month: YearMonth, book: Book) -> Bool {
+  opaque
+  handovers = redraw.handovers
+  day == handovers.map(handover => handover.on).min()
+    or ((any own in handovers {
+      own.on == day and (loses_by(own, name, book) or gains_by(own, name, book))
+    })
+      and (any loss in handovers {
+        loses_by(loss, name, book) and day <= loss.on <= month.last_day()
+      })
+      and every gain in handovers { not gains_by(gain, name, book) or day <= gain.on })
 }
 
 spec fn gains_by(handover: Handover, name: Str, book: Book) -> Bool {

@@ -330,6 +330,25 @@ test "once a settlement is carried out, nothing is left to settle" (seed: u64) {
   expect again.transfers.is_empty() and again.payouts.is_empty()
 }
 
+test "whoever loses a building is made up to the route that they had" (seed: u64) {
+  var model = generated(seed)
+  model.book.rules.floor_percents = [100]
+  awards = settle(model.book, model.today).compensation
+  for redraw in model.book.redraws {
+    moves = model.moves(redraw)
+    for (loser, loss) in moves {
+      // What this redraw gave them earlier is the other half of a swap, and isn't protected.
+      takeovers = moves.filter(each => each.1.to == loser).map(each => each.1.on)
+      month = loss.on.year_month()
+      had = model.income(loser, month, min(loss.on, takeovers.min() else loss.on))
+      lines = awards.filter(award => award.month == month).flat_map(award => award.lines)
+      top_ups = lines.filter(line => line.standing.collector == loser and line.total() > 0)
+      expect model.income(loser, month, date("9999-01-01")) + top_ups.sum(line => line.total())
+        >= had
+    }
+  }
+}
+
 test "a month's compensation is final once it has ended" (seed: u64) {
   book = generated(seed).book
   in_the_end = settle(book, date("2030-01-01")).compensation
