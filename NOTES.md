@@ -30,7 +30,7 @@ SPEC.md is a short brief, so these were decided without the cooperative.
 - A month is in arrears from the end of its last day. In an account, a fee counts as prepaid, same month or arrears by the day that it was paid.
 - The largest fractions of a rupee are rounded up, and a tie goes by name. So a later settlement can move a rupee for someone whose own account hasn't changed.
 - Transfers are netted across the cooperative, so a collector may pay someone whose buildings they never had.
-- The old route is the one from just before the redraw's first handover. So list a swap as one redraw, or its halves are compensated separately.
+- The old route is the one from just before the redraw's first handover, or from just before one of the collector's own losses if that's worth more. Once the redraw has given them a building, it isn't measured again. So list a swap as one redraw, or its halves are compensated separately.
 - Route income is rounded to the nearest rupee, and a floor is rounded down. Days that a substitute covered still count toward the route's income.
 - A collector's protection runs from their latest loss in the redraw. A handover to whoever already has the building is neither a loss nor a gain.
 - A collector pays toward a redraw only from the month of their own first takeover in it. Their gain is measured on their whole route, so it may come partly from a later redraw.

@@ -114,3 +114,30 @@ proof fn months_are_apart(earlier: [Award], added: [Award], month: YearMonth, bo
 
   prove every name: Text { awarded_in(earlier, month, name) == 0 }
 }
+
+proof fn measures_as_the_book_does(
+  change: Change,
+  name: Str,
+  day: Date,
+  redraw: Redraw,
+  month: YearMonth,
+  book: Book,
+) {
+  require change.is_for(redraw, book), change.parts.has(name)
+
+  spec part = change.parts[name]
+  claim is_measured_on(day, name, redraw, month, book)
+    == (day == change.began
+      or ((part.lost_on.has(day) or part.took_over_on.has(day))
+        and part.is_measured_on(day, month)))
+
+  prove every on: Date {
+    part.lost_on.has(on)
+      == any own in redraw.handovers { own.on == on and loses_by(own, name, book) }
+  }
+
+  prove every on: Date {
+    part.took_over_on.has(on)
+      == any own in redraw.handovers { own.on == on and gains_by(own, name, book) }
+  }
+}

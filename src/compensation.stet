@@ -95,8 +95,9 @@ fn change_of(redraw: Redraw, routes: Routes) -> Change? {
 
   began = try redraw.handovers.map(handover => handover.on).min()
   var parts = Map<Text, Part>()
-  for handover in redraw.handovers {
+  for at, handover in redraw.handovers {
     invariant are_parts_in(parts, redraw, routes.book)
+    invariant has_parts_for(parts, redraw.handovers[..at], routes.book)
 
     from = routes.collector_before(handover)
     if from == handover.to { continue }
@@ -111,6 +112,7 @@ spec fn Change.is_for(self, redraw: Redraw, book: Book) -> Bool {
   @name == redraw.name
     and @began == redraw.handovers.map(handover => handover.on).min()
     and are_parts_in(@parts, redraw, book)
+    and has_parts_for(@parts, redraw.handovers, book)
 }
 
 spec fn are_parts_in(parts: Map<Text, Part>, redraw: Redraw, book: Book) -> Bool {
@@ -121,6 +123,18 @@ spec fn are_parts_in(parts: Map<Text, Part>, redraw: Redraw, book: Book) -> Bool
       and every day in part.lost_on {
         any handover in redraw.handovers { handover.on == day and loses_by(handover, name, book) }
       }
+  }
+}
+
+// No loss or takeover is left out.
+spec fn has_parts_for(parts: Map<Text, Part>, handovers: [Handover], book: Book) -> Bool {
+  every handover in handovers {
+    every name: Text {
+      (not loses_by(handover, name, book)
+          or (parts.get(name) is some(part) and part.lost_on.has(handover.on)))
+        and (not gains_by(handover, name, book)
+          or (parts.get(name) is some(part) and part.took_over_on.has(handover.on)))
+    }
   }
 }
 
@@ -159,6 +173,49 @@ fn Part.floor_in(self, month: YearMonth, floors: [Percent]) -> Percent {
 // A later takeover mustn't count, or it would change a month that has already been settled.
 fn Part.has_taken_over_by(self, month: YearMonth) -> Bool {
   @took_over_on.any(day => day.year_month() <= month)
+}
+
+// Their route is measured before each of their own handovers, as far as their latest loss. That
+// stops at their first takeover, since what the redraw gives them is the other half of a swap.
+fn Part.is_measured_on(self, day: Date, month: YearMonth) -> Bool {
+  @lost_on.any(loss => day <= loss <= month.last_day())
+    and @took_over_on.all(takeover => day <= takeover)
+}
+
+// Another redraw may have added to a route between this one's start and a loss, so the old route
+// is the best that the collector had.
+fn Change.old_route(self, collector: Str, month: YearMonth, routes: Routes) -> Int {
+  claim every redraw in routes.book.redraws {
+    if @is_for(redraw, routes.book) { is_old_route(result, collector, redraw, month, routes.book) }
+  }
+
+  part = @parts[collector]
+  days =
+    Set.of(part.lost_on + part.took_over_on).keys().filter(day => part.is_measured_on(day, month))
+  prove every redraw in routes.book.redraws {
+    every day: Date {
+      if @is_for(redraw, routes.book) {
+        is_measured_on(day, collector, redraw, month, routes.book)
+          == (day == @began or days.has(day))
+      }
+    }
+  } by {
+    if @is_for(redraw, routes.book) {
+      measures_as_the_book_does(self, collector, day, redraw, month, routes.book)
+    }
+  }
+
+  var best = routes.income(collector, month, frozen_before: @began)
+  for at, day in days {
+    invariant best >= route_income(routes.book, collector, month, @began)
+    invariant every each in days[..at] { best >= route_income(routes.book, collector, month, each) }
+    invariant best == route_income(routes.book, collector, month, @began)
+      or any each in days { best == route_income(routes.book, collector, month, each) }
+
+    best = max(best, routes.income(collector, month, frozen_before: day))
+  }
+
+  best
 }
 
 fn Change.award(
@@ -205,7 +262,7 @@ fn Change.standings(
   rules = routes.book.rules
   @parts.keys().sorted().map(collector => Standing {
     collector,
-    old_route: routes.income(collector, month, frozen_before: @began),
+    old_route: @old_route(collector, month, routes),
     income: routes.income(collector, month) + (awarded.get(collector) else 0),
     floor_percent: @parts[collector].floor_in(month, rules.floor_percents),
     contributes: @parts[collector].has_taken_over_by(month) and rules.compensation_from == :gainers,

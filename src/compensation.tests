@@ -112,6 +112,18 @@ test "a loss late in a redraw is measured on what the collector had by then" {
     == "2026-02: chand 450, devi -450; 2026-03: asha 500, bina -500; 2026-12: bina 390, devi -390"
 }
 
+test "so is a late swap, but what the swap gives them isn't protected" {
+  handovers = [
+    handover("teak", "devi", "2026-02-01"),
+    handover("palm", "bina", "2026-11-01"),
+    handover("rose", "devi", "2026-12-01"),
+  ]
+
+  // Bina goes from 1,100 rupees to 1,250, and then to 750.
+  redraws = [Redraw { name: "staged", handovers }, redraw("lotus", "bina", "2026-03-01")]
+  expect schedule(ward([90], redraws)).ends_with("; 2026-12: bina 240, devi -240")
+}
+
 test "of two redraws that began on one day, the first by name is worked out first" {
   (first_name, second_name) = each(("a", "b"), ("aa", "b"), ("a", "bb"), ("10", "9"))
   first = Redraw { ..redraw("lotus", "bina", "2026-04-01"), name: first_name }

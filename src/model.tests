@@ -123,10 +123,26 @@ fn began(redraw: Redraw) -> Date {
   redraw.handovers.map(each => each.on).min() else date("9999-01-01")
 }
 
+fn Model.old_route(self, person: Str, redraw: Redraw, month: YearMonth) -> Int {
+  var best = @income(person, month, began(redraw)), best_so_far = 0
+  own = @moves(redraw).filter(each => each.0 == person or each.1.to == person)
+  for (from, handover) in own.sorted_by(each => each.1.on) {
+    if month.last_day() < handover.on { break }
+    is_after_takeover = own.any(each => each.1.to == person and each.1.on < handover.on)
+    if not is_after_takeover {
+      best_so_far = max(best_so_far, @income(person, month, handover.on))
+    }
+
+    if from == person { best = max(best, best_so_far) }
+  }
+
+  best
+}
+
 fn Model.standing(self, person: Str, redraw: Redraw, month: YearMonth, income: Int) -> Standing {
   Standing {
     collector: person,
-    old_route: @income(person, month, began(redraw)),
+    old_route: @old_route(person, redraw, month),
     income,
     floor_percent: @floor(person, redraw, month),
     contributes: @book.rules.compensation_from == :gainers

@@ -13,6 +13,9 @@ pub data Share { collector: Text, rupees: Money }
 pub fn rosters_of(book: Book) -> Map<Text, Roster> {
   proved require book.buildings.all_distinct(building => building.name)
   claim are_made_of(result, book.buildings, handovers_in(book.redraws), book.covers)
+  claim every name, _ in result {
+    any building in book.buildings { building.name == name }
+  }
 
   var rosters = Map<Text, Roster>()
   for at, building in book.buildings {

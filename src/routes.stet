@@ -12,6 +12,9 @@ pub type Routes {
 }
   claim @book.is_unambiguous()
   claim are_made_of(@rosters, @book.buildings, handovers_in(@book.redraws), @book.covers)
+  claim every name, _ in @rosters {
+    any building in @book.buildings { building.name == name }
+  }
   claim are_held(@ever_held, @book.buildings, @rosters)
 
 spec fn are_held(
@@ -55,6 +58,7 @@ pub fn Routes.new(book: Book) -> Routes {
 
 // Returns whoever had the building until this handover.
 pub fn Routes.collector_before(self, handover: Handover) -> Text {
+  claim any building in @book.buildings { building.name == handover.building }
   claim every building in @book.buildings {
     every name: Text {
       building.name != handover.building

@@ -5,7 +5,7 @@ import ./book { Percent }
 // How a collector who took part in the redraw stands in this month, in rupees.
 pub data Standing {
   collector: Text,
-  old_route: Size,  // What they'd have had if routes had stayed as they were before the redraw.
+  old_route: Size,  // What they'd have had if they had kept their route from before the redraw.
   income: Size,
   floor_percent: Percent = 0,  // How much of `old_route` is protected.
   contributes: Bool = false,   // Whether they pay toward the top-ups, if they gained.
