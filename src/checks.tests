@@ -1,3 +1,4 @@
+import tasks
 import ./book { PastPayout, PastTransfer, Redraw }
 import ./helpers { book_of, building, cover, date, fee, handover, month, payment, redraw }
 
@@ -77,4 +78,11 @@ test "a building has at most one substitute on a day" {
   overlapping = cover("lotus", "chand", "2026-02-10", "2026-02-12")
   expect mistake_after(book => book.covers.extend([overlapping, inside]))
     == "building 'lotus' has two substitutes on 2026-02-10"
+}
+
+test "a cover of thousands of buildings is checked in little memory" {
+  var book = book_of(List.filled_by(3000, at => building("building {at}", "asha", 100)))
+  book.covers.push(cover("building 0", "devi", "2026-02-01", "2026-02-10"))
+  book.covers[0].buildings = book.buildings.map(each => each.name)
+  tasks.isolated(limits: tasks.Limits { memory: 32 << 20 }, () => check_book(book))
 }
