@@ -106,11 +106,14 @@ spec fn are_seen_once(handovers: [Handover], seen: Set<(Text, Date)>) -> Bool {
   have_one_collector(handovers) and every each in handovers { seen.has((each.building, each.on)) }
 }
 
+// Who works a cover, and until when. It's kept for each building, so it leaves out their list.
+data Stint { substitute: Text, through: Date }
+
 fn check_covers(covers: [Cover], collectors: Names, buildings: Names) {
   claim if succeeds { have_one_substitute(covers) }
 
   // Of each building's covers so far, this is the one that ends last.
-  var longest = Map<Text, Cover>()
+  var longest = Map<Text, Stint>()
   in_order = covers.sorted_by(each => each.from)
   for at, cover in in_order {
     invariant have_one_substitute(in_order[..at])
@@ -128,21 +131,22 @@ fn check_covers(covers: [Cover], collectors: Names, buildings: Names) {
   }
 }
 
-fn check_cover(cover: Cover, edit longest: Map<Text, Cover>, collectors: Names, buildings: Names) {
+fn check_cover(cover: Cover, edit longest: Map<Text, Stint>, collectors: Names, buildings: Names) {
   claim if succeeds { is_added(cover, cover.buildings, old longest, longest) }
 
   place = "the cover from {cover.from}"
   collectors.check(cover.substitute, place)
+  stint = Stint { substitute: cover.substitute, through: cover.through }
   for at, building in cover.buildings {
     invariant is_added(cover, cover.buildings[..at], old longest, longest)
 
     buildings.check(building, place)
-    edit other = longest.get_or_insert(building, cover)
+    edit other = longest.get_or_insert(building, stint)
     if cover.from <= other.through and cover.substitute != other.substitute {
       fail Mistake.two_substitutes(building, cover.from)
     }
 
-    if other.through < cover.through { other = cover }
+    if other.through < cover.through { other = stint }
   }
 }
 
@@ -150,8 +154,8 @@ fn check_cover(cover: Cover, edit longest: Map<Text, Cover>, collectors: Names, 
 spec fn is_added(
   cover: Cover,
   names: [Name],
-  before: Map<Text, Cover>,
-  after: Map<Text, Cover>,
+  before: Map<Text, Stint>,
+  after: Map<Text, Stint>,
 ) -> Bool {
   every name: Text {
     if any each in names { each == name } {
