@@ -16,13 +16,12 @@ That prints these transfers, and then the accounts behind them:
 `--details` adds who earned each payment and what each household owes, and `--json` prints it all as JSON. It exits with 1 for a mistake in the book, 2 for a wrong command line or a file that can't be read, and 3 if output was lost.
 
 ## The library
-`settle`, in src/settlement.stet, is the one call. It reads no files and keeps nothing. From a module in src/:
+`settle`, in redrawn.stet, is the one call. It reads no files and keeps nothing. Add this folder to your project with `stet add DIR coop/redrawn`, and then:
 
 ```stet
 import json
 import time
-import ./book { Book }
-import ./settlement { settle }
+import coop/redrawn { Book, settle }
 
 fn print_transfers(book_json: Str, day: time.Date) {
   for transfer in settle(json.decode_strict<Book>(book_json), day).transfers {
@@ -55,7 +54,7 @@ A settlement covers everything from the start of the book to the end of the give
 - **Shares** are kept to the paisa, and each collector's total is rounded once.
 
 ## What's proved
-These hold for every settlement that `settle` returns, judged against the book that it was given. Its claims are at the top of the function, and src/statement_rules.stet and src/award_rules.stet define their terms.
+These hold for every settlement that `settle` returns, judged against the book that it was given. Its claims are at the top of the function in src/settlement.stet, and src/statement_rules.stet and src/award_rules.stet define their terms.
 
 **Households**
 - Each household has one statement, with one receipt for each of its payments so far. A book that lists a household or a receipt twice is refused.

@@ -51,7 +51,7 @@ fn Entries.add_fee(edit self, timing: Timing, rupees: Money) {
 pub data Cell { collector: Text, column: Column }
 pub type Column = fees(Timing) | compensation | past_transfers
 
-pub spec fn Entries.paise_in(self, column: Column) -> Int {
+internal spec fn Entries.paise_in(self, column: Column) -> Int {
   match column {
     :fees(:prepaid) => @prepaid.units
     :fees(:same_month) => @same_month.units

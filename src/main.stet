@@ -4,9 +4,8 @@ import io
 import json
 import system
 import time
-import ./book { Book }
+import /redrawn { Book, Settlement, settle }
 import ./report
-import ./settlement { Settlement, settle }
 
 // Settles fees and compensation between waste collectors whose routes were redrawn.
 data Options {

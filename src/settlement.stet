@@ -1,4 +1,4 @@
-// The library's entry point, which settles a book between its collectors.
+// Settles a book between its collectors.
 import json { Json }
 import time { Date }
 import ./book { Book, PastPayout, PastTransfer, homes_in }
