@@ -4,10 +4,14 @@
 SPEC.md is a short brief, so these were decided without the cooperative.
 
 1. **Who pays for compensation?** The rules choose between the collectors who gained from the redraw and the cooperative's fund. The fund also pays whatever the gains can't cover.
-2. **What is "route income"?** The fees that a route's households are charged, whether or not they pay. So poor collecting, a fee cut or a household that moves out earns no compensation.
+2. **What is "route income"?** The fees that a route's households are charged, whether or not they pay. So poor collecting, a fee cut or a household that moves out earns no compensation. But someone who takes over a building pays compensation in cash even if its households pay nothing, and a fee rise there raises the old collector's floor too.
 3. **Is someone who gives up a building by choice, or retires, compensated?** Yes, since the brief says "anyone".
 4. **Which month does a payment pay for?** The oldest unpaid one, unless its receipt names a month. A new collector could put off the old one's arrears by always naming their own month.
 5. **Does paying ahead fix the price?** No. If the fee rises, the money covers fewer months. To honor the old price, start that household's new fee after its prepaid months.
+6. **Should a building that was held only briefly be protected?** Today it is, even after one day. Say that Asha's building of 600 rupees goes to Bina on 1 April, and another redraw gives it back on 2 April. With a floor of 90%, Asha pays Bina 570, of which 490 is for May, when both routes are as they always were. The alternative is a shortest holding, such as a full month. For now, delete a mistaken handover and don't reverse it.
+7. **Should redraws that begin on one day count as one?** Today the first by name bears the whole fall. If Asha loses 600 of 1,000 to Bina and 250 to Chand, with a floor of 70%, either Bina pays all 550, or Chand pays 250, the fund 300 and Bina nothing. As one redraw, Bina and Chand would pay in proportion, and the fund nothing.
+8. **Should a gain be only what that redraw gave?** Today it's measured on the whole route. Someone who took over 10 rupees in one redraw and 500 in the next can pay 234 in a month toward the first. With a cap at the buildings that they took over, the other gainers or the fund would pay more.
+9. **Should each stage of a long redraw stand alone?** Today it doesn't, and that cuts both ways. Losing 10 rupees in December renews the protection for 600 that were lost in February or March, and brings 510. And someone who is given 10 rupees in February, gets 600 from another redraw and loses 500 in December gets nothing. Listing the stages as separate redraws avoids both, but then a slow swap is compensated.
 
 ## Rules that must always hold
 1. A household never pays again for a month because its collector changed.
@@ -16,7 +20,7 @@ SPEC.md is a short brief, so these were decided without the cooperative.
 4. Old arrears move no money until they're collected.
 5. Transfers between collectors add up to zero in whole rupees, and leave everyone square.
 6. Compensation is temporary, and never lifts anyone above what their old route would bring in.
-7. Nobody pays more toward compensation than they gained.
+7. Nobody pays so much toward a redraw that their income falls below their old route's.
 8. Once a month has ended, later handovers don't change its compensation.
 
 ## Other rules
@@ -24,7 +28,7 @@ SPEC.md is a short brief, so these were decided without the cooperative.
 - A book is refused, even for records dated after the settlement, if it repeats a name or a receipt, names something that isn't listed, or has a field that isn't known. Names are compared exactly, and a household's is unique in the whole book.
 - It's also refused for two fees that begin in the same month, two handovers of a building on one day, two substitutes for a building on one day, or a receipt for a month before the household's first fee.
 - Fees are for whole calendar months. A household that moves out gets a fee of 0 from the next month.
-- Payments on the same day are applied in order of receipt. One for a month that's already paid goes to the next unpaid month.
+- Payments on the same day are applied in order of receipt, compared as text, so "10" comes before "9". One for a month that's already paid goes to the next unpaid month.
 - Money with no later month to pay for goes to the household's older arrears, and then is overpaid. It stays with whoever took it. Once they give it back, lower that payment in the book.
 - A part payment is divided among the whole month's workers.
 - A month is in arrears from the end of its last day. In an account, a fee counts as prepaid, same month or arrears by the day that it was paid.
@@ -34,5 +38,5 @@ SPEC.md is a short brief, so these were decided without the cooperative.
 - Route income is rounded to the nearest rupee, and a floor is rounded down. Days that a substitute covered still count toward the route's income.
 - A collector's protection runs from their latest loss in the redraw. A handover to whoever already has the building is neither a loss nor a gain.
 - A collector pays toward a redraw only from the month of their own first takeover in it. Their gain is measured on their whole route, so it may come partly from a later redraw.
-- Where redraws overlap, the newest is worked out first (by name if they began together), and an older one counts those awards as income. So a fall is made up once, and a gainer who has passed a building on may pass on their top-up too.
+- Where redraws overlap, the newest is worked out first (by name if they began together), and an older one counts those awards as income. So a fall is made up once in a month, and a gainer who has passed a building on may pass on their top-up too.
 - A negative payout means that the fund has paid a collector too much.

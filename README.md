@@ -13,7 +13,7 @@ That prints these transfers, and then the accounts behind them:
     Asha  Bina      58
     Asha  Devi      36
 
-`--details` adds who earned each payment and what each household owes, and `--json` prints it all as JSON. It exits with 1 for a mistake in the book, 2 for a wrong command line or a file that can't be read, and 3 if output was lost.
+`--details` adds who earned each payment and what each household owes, and `--json` prints it all as JSON. It exits with 1 for a mistake in the book, 2 for a wrong command line or a file that can't be read, 3 if output was lost, and 141 if a pipe was closed.
 
 ## The library
 `settle`, in redrawn.stet, is the one call. It reads no files and keeps nothing. Add this folder to your project with `stet add DIR coop/redrawn`, and then:
@@ -43,14 +43,14 @@ fn print_transfers(book_json: Str, day: time.Date) {
 | `past_transfers`, `past_payouts` | What collectors, and the cooperative's fund, have already handed over |
 | `rules` | `substitute_percent` (100 if it's left out), `floor_percents` (none) and `compensation_from` (`"gainers"`, or else `"fund"`) |
 
-A settlement covers everything from the start of the book to the end of the given day, and ignores what's dated later. Once its transfers and payouts are made, add them to the book, and the next settlement asks only for what's new.
+A settlement covers everything from the start of the book to the end of the given day, and ignores what's dated later. Later fees do count, since a payment may be for their months. Once its transfers and payouts are made, add them to the book, and the next settlement asks only for what's new.
 
 ## How it's worked out
 - **Payments** go to a household's oldest unpaid months, or from `for_month` onward if the receipt has one.
 - **A month's fee** is divided by calendar days among those who had the building. A substitute gets `substitute_percent` of each day that they covered. Days still to come count for whoever has the building now.
 - **Arrears** are divided in the same way, but are only listed until somebody collects them.
 - **Compensation** tops up a collector who lost a building to a floor. That's a percentage of what their old route would have brought in that month. `floor_percents` has one for each full month after the loss, and the rest of a month that has already begun uses the first. Each month is a forecast until it ends.
-- **Those who took over buildings** in that redraw pay for it, in proportion to their gains and never more than those. The fund pays the rest, or all of it if the rules say so.
+- **Those who took over buildings** in that redraw pay for it, in proportion to their gains and never more than those. A gain is how far their whole income is above their old route's. The fund pays the rest, or all of it if the rules say so.
 - **Shares** are kept to the paisa, and each collector's total is rounded once.
 
 ## What's proved
@@ -71,21 +71,22 @@ These hold for every settlement that `settle` returns, judged against the book t
 - The fund owes each collector its part of the awards that are due, less what it has already paid them.
 
 **Compensation,** for each award that's made
-- Its incomes and old routes are what the book's fees and handovers make them. An income includes that month's earlier awards, so no fall is made up twice.
+- Its incomes and old routes are what the book's fees and handovers make them, by the rule in NOTES.md. An income includes that month's earlier awards, so no fall is made up twice in one month.
 - Only someone who lost a building in that redraw is topped up. That's never before the month of the loss, or more months after it than `floor_percents` has entries.
-- They reach their floor, which is one of `floor_percents`, to within a rupee. They're never lifted past it, or past their old route's income.
-- Only someone who has taken over a building in that redraw by the end of the month pays, only if the rules say so, and never more than they gained.
+- It brings them to their floor, which is one of `floor_percents`, to within a rupee. It never lifts them past that, or past their old route's income. They may still have to pay toward another redraw.
+- Only someone who has taken over a building in that redraw by the end of the month pays, only if the rules say so, and never so much that their income falls below their old route's. What they pay from may have come from another redraw.
 
 One more is proved only of the step that works out an award, given who contributes: the fund pays nothing until they've all given up their whole gain.
 
 ## What's only tested
-Whole settlements are compared with a slow model on generated books, and so are refusals. There are also worked examples. Only those tests cover:
+Whole settlements are compared with a slow model on generated books, and so are refusals. There are also worked examples, and each loss in a generated book is checked for its top-up. Only those tests cover:
 - that everyone who should get or pay compensation is in an award, since the proofs would allow one to be left out
 - which of `floor_percents` applies in a month, the order in which overlapping redraws are worked out, and that gainers pay in proportion
 - that later handovers don't change the compensation for a month that has ended
 - that a sound book is accepted, and that most kinds of mistake are refused
 - who gets a spare paisa or rupee, how few transfers there are, the order of most lists, and the current collector on a statement
-- reading the book, and what the command prints
+- reading the book, what the command prints, and that another project can call the library
+- that a long list in the book doesn't need much memory
 
 The proofs are about calls that return. That the arithmetic doesn't overflow is checked at run time.
 

@@ -18,7 +18,7 @@ pub data Settlement is Json {
 }
 
 // Settles everything from the start of the book to the close of `day`, and ignores what's dated
-// later. Fails with a `checks.Mistake` if the book contradicts itself.
+// later, apart from fees. Fails with a `checks.Mistake` if the book contradicts itself.
 pub fn settle(whole_book: Book, day: Date) -> Settlement {
   // A book that names a household or a receipt twice is refused, so no payment counts twice.
   claim if succeeds {
@@ -51,7 +51,8 @@ pub fn settle(whole_book: Book, day: Date) -> Settlement {
     }
   }
 
-  // Where redraws overlap, an award counts the earlier ones as income, so no fall is made up twice.
+  // Where redraws overlap, an award counts the earlier ones as income, so no month's fall is made
+  // up twice.
   claim if succeeds {
     have_true_incomes(result.compensation, whole_book.as_of(day))
   }
