@@ -47,7 +47,7 @@ pub fn Dice.book(edit self) -> Book {
     }
   }
 
-  book.redraws = @redraws()
+  book.redraws = @redraws(most_per_building: 3)
   book.covers = @covers()
   book.past_transfers = List.filled_by(@below(5), _ => @past_transfer())
   book.past_payouts = List.filled_by(@below(4), _ => {
@@ -89,11 +89,11 @@ fn Dice.payment(edit self, household: Household, receipt: Str) -> Payment {
   }
 }
 
-fn Dice.redraws(edit self) -> List<Redraw> {
+pub fn Dice.redraws(edit self, most_per_building: Size) -> List<Redraw> {
   var redraws = redraw_names.map(name => Redraw { name, handovers: [] })
   usual_days = List.filled_by(2, _ => @day())
   for building in building_names {
-    days = List.filled_by(@below(4), _ => [usual_days[@below(2)], @day()][@below(2)])
+    days = List.filled_by(@below(most_per_building + 1), _ => [usual_days[@below(2)], @day()][@below(2)])
     for on in Set.of(days) {
       redraws[@below(redraws.size)].handovers.push(Handover { building, to: @person(), on })
     }

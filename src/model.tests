@@ -112,6 +112,36 @@ fn Model.moves(self, redraw: Redraw) -> List<(Text, Handover)> {
   moves
 }
 
+fn Model.is_in_term(self, handover: Handover, month: YearMonth) -> Bool {
+  full_months = all_months().count(each => handover.on <= each.first_day() and each <= month)
+  handover.on <= month.last_day() and max(full_months, 1) <= @book.rules.floor_percents.size
+}
+
+// If this handover is a return, the one that it undoes.
+fn Model.undone_by(self, handover: Handover) -> Handover? {
+  moves = @book.redraws.flat_map(redraw => @moves(redraw))
+  earlier = moves.filter(each => each.1.building == handover.building and each.1.on < handover.on)
+  (giver, given) = try earlier.max_by(each => each.1.on)
+  if giver == handover.to and @is_in_term(given, handover.on.year_month()) { given } else { none }
+}
+
+// The redraws as they count, with the handovers so far.
+fn Model.redraws(self) -> List<Redraw> {
+  var redraws = @book.redraws.map(redraw => Redraw { name: redraw.name, handovers: [] })
+  listed = @book.redraws.flat_map(redraw => redraw.handovers.map(each => (redraw.name, each)))
+  for (name, handover) in listed.filter(each => each.1.on <= @today).sorted_by(each => each.1.on) {
+    at = if @undone_by(handover) is some(given) {
+      redraws.find_where(redraw => redraw.handovers.has(given))
+    } else {
+      redraws.find_where(redraw => redraw.name == name)
+    }
+
+    redraws[at else panic("it's listed")].handovers.push(handover)
+  }
+
+  redraws
+}
+
 fn Model.floor(self, person: Str, redraw: Redraw, month: YearMonth) -> Int {
   losses = @moves(redraw).filter(each => each.0 == person).map(each => each.1.on)
   lost_on = losses.filter(on => on <= month.last_day()).max() else return 0
@@ -188,10 +218,15 @@ fn check_lines(lines: [Line], standings: [Standing]) {
 fn is_rising(names: [Text]) -> Bool { names == Set.of(names).keys().sorted() }
 
 // Checks one month's awards, and returns them in the order that they were worked out in.
-fn Model.checked_awards(self, month: YearMonth, settlement: Settlement) -> List<Award> {
+fn Model.checked_awards(
+  self,
+  month: YearMonth,
+  redraws: [Redraw],
+  settlement: Settlement,
+) -> List<Award> {
   var incomes = Map.of(people, person => (person, @income(person, month, date("9999-01-01"))))
   var checked = List<Award>()
-  for redraw in @book.redraws.sorted_by(each => (-began(each).day_number(), each.name[..])) {
+  for redraw in redraws.sorted_by(each => (-began(each).day_number(), each.name[..])) {
     award = settlement.compensation.first_where(
       each => each.month == month and each.redraw == redraw.name
     )
@@ -281,6 +316,15 @@ fn generated(seed: u64) -> Model {
   }
 }
 
+// Its buildings change hands often, and its protection is short.
+fn generated_busy(seed: u64) -> Model {
+  var dice = Dice(seed)
+  var book = dice.book()
+  book.redraws = dice.redraws(most_per_building: 8)
+  book.rules.floor_percents = List.filled_by(1 + dice.below(3), _ => [100, 85][dice.below(2)])
+  Model { book, today: date("2029-09-30") }
+}
+
 fn Model.check(self, settlement: Settlement) {
   households = @book.buildings.flat_map(building => building.households)
   expect settlement.on == @today
@@ -290,8 +334,9 @@ fn Model.check(self, settlement: Settlement) {
     for household in building.households { @check_household(building, household, settlement) }
   }
 
+  redraws = @redraws()
   expect settlement.compensation
-    == all_months().flat_map(month => @checked_awards(month, settlement))
+    == all_months().flat_map(month => @checked_awards(month, redraws, settlement))
   expect settlement.accounts.map(account => (account.collector, account.entries))
     == people.sorted().map(person => (person, @entries(person, settlement)))
   for person in people { @check_account(person, settlement) }
@@ -302,6 +347,11 @@ fn Model.check(self, settlement: Settlement) {
 
 test "a settlement agrees with the model" (seed: u64) {
   model = generated(seed)
+  model.check(settle(model.book, model.today))
+}
+
+test "so does one whose buildings change hands often" (seed: u64) {
+  model = generated_busy(seed)
   model.check(settle(model.book, model.today))
 }
 
@@ -347,10 +397,10 @@ test "once a settlement is carried out, nothing is left to settle" (seed: u64) {
 }
 
 test "whoever loses a building is made up to the route that they had" (seed: u64) {
-  var model = generated(seed)
+  var model = each(generated(seed), generated_busy(seed))
   model.book.rules.floor_percents = [100]
   awards = settle(model.book, model.today).compensation
-  for redraw in model.book.redraws {
+  for redraw in model.redraws() {
     moves = model.moves(redraw)
     for (loser, loss) in moves {
       // What this redraw gave them earlier is the other half of a swap, and isn't protected.
@@ -365,8 +415,38 @@ test "whoever loses a building is made up to the route that they had" (seed: u64
   }
 }
 
+test "a handover that's undone in its term costs nothing once both routes are back" (seed: u64) {
+  var model = generated_busy(seed), dice = Dice(~seed)
+  building = copy model.book.buildings[dice.below(model.book.buildings.size)]
+  given = Handover { building: building.name, to: dice.person(), on: dice.day() }
+  term = all_months().filter(month => model.is_in_term(given, month)).flat_map(days_in)
+  later = term.filter(day => given.on < day)
+  on = later[[0, later.size - 1, dice.below(later.size)][dice.below(3)]]
+  pair = [given, Handover { building: building.name, to: building.first_collector, on }]
+
+  // The book's other handovers stay, but each is now to whoever already has the building.
+  listed = copy model.book.redraws
+  for edit redraw in model.book.redraws { redraw.handovers.clear() }
+  for each in pair {
+    model.book.redraws[dice.below(listed.size)].handovers.push(each)
+  }
+
+  for at, redraw in listed {
+    for each in redraw.handovers {
+      if pair.any(own => own.building == each.building and own.on == each.on) { continue }
+      held = model.book.buildings.first_where(one => one.name == each.building) else panic("listed")
+      to = model.holder(held, day => day < each.on)
+      model.book.redraws[at].handovers.push(Handover { ..each, to })
+    }
+  }
+
+  for award in settle(model.book, model.today).compensation {
+    expect days_in(award.month).any(day => given.on <= day < on)
+  }
+}
+
 test "a month's compensation is final once it has ended" (seed: u64) {
-  book = generated(seed).book
+  book = each(generated(seed), generated_busy(seed)).book
   in_the_end = settle(book, date("2030-01-01")).compensation
   for month in all_months()[..6] {
     at_its_end = settle(book, month.last_day()).compensation
@@ -376,7 +456,7 @@ test "a month's compensation is final once it has ended" (seed: u64) {
 }
 
 test "the order of the book's lists doesn't change what anyone gets" (seed: u64) {
-  model = generated(seed)
+  model = each(generated(seed), generated_busy(seed))
   var book = copy model.book
   book.collectors.reverse()
   book.buildings.reverse()
