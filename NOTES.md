@@ -8,7 +8,6 @@ SPEC.md is a short brief, so these were decided without the cooperative.
 3. **Is someone who gives up a building by choice, or retires, compensated?** Yes, since the brief says "anyone".
 4. **Which month does a payment pay for?** The oldest unpaid one, unless its receipt names a month. A new collector could put off the old one's arrears by always naming their own month.
 5. **Does paying ahead fix the price?** No. If the fee rises, the money covers fewer months. To honor the old price, start that household's new fee after its prepaid months.
-6. **Should a building that was held only briefly be protected?** Today it is, even after one day. Say that Asha's building of 600 rupees goes to Bina on 1 April, and another redraw gives it back on 2 April. With a floor of 90%, Asha pays Bina 570, of which 490 is for May, when both routes are as they always were. The alternative is a shortest holding, such as a full month. For now, delete a mistaken handover and don't reverse it.
 7. **Should redraws that begin on one day count as one?** Today the first by name bears the whole fall. If Asha loses 600 of 1,000 to Bina and 250 to Chand, with a floor of 70%, either Bina pays all 550, or Chand pays 250, the fund 300 and Bina nothing. As one redraw, Bina and Chand would pay in proportion, and the fund nothing.
 8. **Should a gain be only what that redraw gave?** Today it's measured on the whole route. Someone who took over 10 rupees in one redraw and 500 in the next can pay 234 in a month toward the first. With a cap at the buildings that they took over, the other gainers or the fund would pay more.
 9. **Should each stage of a long redraw stand alone?** Today it doesn't, and that cuts both ways. Losing 10 rupees in December renews the protection for 600 that were lost in February or March, and brings 510. And someone who is given 10 rupees in February, gets 600 from another redraw and loses 500 in December gets nothing. Listing the stages as separate redraws avoids both, but then a slow swap is compensated.
@@ -22,6 +21,8 @@ SPEC.md is a short brief, so these were decided without the cooperative.
 6. Compensation is temporary, and never lifts anyone above what their old route would bring in.
 7. Nobody pays so much toward a redraw that their income falls below their old route's.
 8. Once a month has ended, later handovers don't change its compensation.
+9. If a handover is undone within its term, and nothing else changes hands, no compensation moves for a month in which both routes are as they were.
+10. Every handover counts in exactly one redraw, and which one never changes who earns a fee.
 
 ## Other rules
 - Fees, payments and past transfers are whole rupees, up to ten crore each, which keeps the sums from overflowing.

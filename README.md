@@ -53,6 +53,13 @@ A settlement covers everything from the start of the book to the end of the give
 - **Those who took over buildings** in that redraw pay for it, in proportion to their gains and never more than those. A gain is how far their whole income is above their old route's. The fund pays the rest, or all of it if the rules say so.
 - **Shares** are kept to the paisa, and each collector's total is rounded once.
 
+## What counts as one redraw
+For compensation, a handover counts in the redraw that lists it, except as follows. Its *term* is the months for which a loss on its day is protected. With three floors, that's April to June for 1 April, and April to July for 2 April.
+
+- **A return** gives a building back to whoever its holder got it from, within the term of the handover by which they got it. It counts in the same redraw as that handover, and can itself be returned.
+
+A handover to whoever already has the building is never a return, nor the one by which they got it.
+
 ## What's proved
 These hold for every settlement that `settle` returns, judged against the book that it was given. Its claims are at the top of the function in src/settlement.stet, and src/statement_rules.stet and src/award_rules.stet define their terms.
 

@@ -93,7 +93,8 @@ pub fn Dice.redraws(edit self, most_per_building: Size) -> List<Redraw> {
   var redraws = redraw_names.map(name => Redraw { name, handovers: [] })
   usual_days = List.filled_by(2, _ => @day())
   for building in building_names {
-    days = List.filled_by(@below(most_per_building + 1), _ => [usual_days[@below(2)], @day()][@below(2)])
+    days =
+      List.filled_by(@below(most_per_building + 1), _ => [usual_days[@below(2)], @day()][@below(2)])
     for on in Set.of(days) {
       redraws[@below(redraws.size)].handovers.push(Handover { building, to: @person(), on })
     }

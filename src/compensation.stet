@@ -4,6 +4,7 @@ part award_rules
 import json { Json }
 import time { Date, YearMonth }
 import ./book { Book, Handover, Percent, Redraw }
+import ./redraws { counted_redraws }
 import ./routes { Routes, route_income }
 import ./top_ups { Line, Standing, is_fair, top_up }
 
@@ -31,7 +32,7 @@ pub fn awards_of(book: Book, day: Date) -> List<Award> {
   claim have_true_incomes(result, book)
 
   routes = Routes(book)
-  changes = book.redraws.filter_map(redraw => change_of(redraw, routes))
+  changes = counted_redraws(routes).filter_map(redraw => change_of(redraw, routes))
   newest_first = changes.sorted_by(change => (-change.began.day_number(), change.name[..]))
 
   var awards = List<Award>()

@@ -1,5 +1,5 @@
 // Worked examples of which redraw a handover counts in, with the whole report for each.
-import ./book { Book, Handover, Percent, Redraw, Rules }
+import ./book { Book, Percent, Rules }
 import ./helpers { building, date, handover }
 import ./money { Rupees }
 import ./report

@@ -1,0 +1,77 @@
+// Which redraw each handover counts in for compensation, which isn't always the one that lists it.
+import time { Date }
+import ./book { Handover, Redraw }
+import ./routes { Routes }
+
+// A handover, with the redraw that lists it and whoever had the building until then.
+data Move { handover: Handover, listed_in: Text, from: Text }
+
+// How a building's holder got it. `redraw` is a position in the tally.
+data Arrival { from: Text, on: Date, redraw: Size }
+
+// The redraws as they count, as far as some day.
+data Tally {
+  floor_count: Size,
+  redraws: List<Redraw> = [],            // Each has its handovers in order of date.
+  latest: Map<Text, Size> = Map(),       // By listed name, the position of its latest redraw.
+  arrivals: Map<Text, Arrival> = Map(),  // By building.
+}
+
+// Returns the redraws as they count. Each day is decided from the days before it, so a later
+// handover can't change a month that has ended.
+pub fn counted_redraws(routes: Routes) -> List<Redraw> {
+  var tally = Tally { floor_count: routes.book.rules.floor_percents.size }
+  for move in moves_of(routes) {
+    if tally.redraw_for(move) is none { tally.begin(move.listed_in) }
+    tally.add(move)
+  }
+
+  tally.redraws
+}
+
+// They're in order of date, and then of their redraw's name.
+fn moves_of(routes: Routes) -> List<Move> {
+  moves = routes.book.redraws.flat_map(redraw => redraw.handovers.map(handover => {
+    Move { handover, listed_in: redraw.name, from: routes.collector_before(handover) }
+  }))
+
+  moves.sorted_by(move => (move.handover.on, move.listed_in[..]))
+}
+
+// Returns none if the move has to begin a redraw.
+fn Tally.redraw_for(self, move: Move) -> Size? {
+  if @arrivals.get(move.handover.building) is some(arrival)
+      and arrival.is_undone_by(move.handover, @floor_count) {
+    return arrival.redraw
+  }
+
+  @latest.get(move.listed_in)
+}
+
+fn Tally.begin(edit self, name: Str) {
+  @latest[name] = @redraws.size
+  @redraws.push(Redraw { name, handovers: [] })
+}
+
+fn Tally.add(edit self, move: Move) {
+  Move { handover, from, .. } = move
+  redraw = @redraw_for(move) else panic("its redraw has begun")
+  @redraws[redraw].handovers.push(handover)
+  if from != handover.to {
+    @arrivals[handover.building] = Arrival { from, on: handover.on, redraw }
+  }
+}
+
+// Whether the building's next handover is a return.
+fn Arrival.is_undone_by(self, handover: Handover, floor_count: Size) -> Bool {
+  handover.to == @from and months_between(@on, handover.on) < term_length(@on, floor_count)
+}
+
+// The number of calendar months for which a loss on this day is protected, including its own.
+fn term_length(day: Date, floor_count: Size) -> Int {
+  if day.day == 1 or floor_count == 0 { floor_count } else { floor_count + 1 }
+}
+
+fn months_between(first: Date, last: Date) -> Int {
+  first.year_month().months_until(last.year_month())
+}
