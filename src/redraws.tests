@@ -119,3 +119,131 @@ test "a building that goes back after its term is a loss in the redraw that list
     Devi        300.00
     """
 }
+
+test "a small loss in a late stage doesn't renew the protection for an early one" {
+  var book = ward([90], [("Lotus", "Asha", 600), ("Neem", "Asha", 390), ("Palm", "Asha", 10)])
+  list(edit book, "Ward", handover("Lotus", "Bina", "2026-02-01"))
+  list(edit book, "Ward", handover("Palm", "Chand", "2026-12-01"))
+  expect report_on(book, "2026-12-31") == """
+    Settlement to the end of 2026-12-31, in rupees
+
+    Transfers
+    From  To    Rupees
+    Bina  Asha     500
+
+    Accounts (a minus means that the collector owes)
+    Collector  Prepaid  Same month  Arrears  Compensation  Past transfers  Balance
+    Asha          0.00        0.00     0.00           500               0      500
+    Bina          0.00        0.00     0.00          -500               0     -500
+    Chand         0.00        0.00     0.00             0               0        0
+
+    Compensation
+    Month    Status  Redraw  Collector  Old route  Income  From collectors  From the fund
+    2026-02  due     Ward    Asha            1000     400              500              0
+    2026-02  due     Ward    Bina               0     600             -500              0
+
+    Arrears that aren't collected yet
+    Earned by   Rupees
+    Asha       5390.00
+    Bina       6600.00
+    Chand        10.00
+    """
+}
+
+test "a small takeover in an early stage doesn't hide a loss in a late one" {
+  var book = ward([90], [("Lotus", "Asha", 600), ("Neem", "Bina", 500), ("Palm", "Asha", 10)])
+  list(edit book, "Ward", handover("Palm", "Bina", "2026-02-01"))
+  list(edit book, "Ward", handover("Neem", "Chand", "2026-12-01"))
+  list(edit book, "March", handover("Lotus", "Bina", "2026-03-01"))
+  expect report_on(book, "2026-12-31") == """
+    Settlement to the end of 2026-12-31, in rupees
+
+    Transfers
+    From   To    Rupees
+    Chand  Asha     389
+    Bina   Asha     151
+
+    Accounts (a minus means that the collector owes)
+    Collector  Prepaid  Same month  Arrears  Compensation  Past transfers  Balance
+    Asha          0.00        0.00     0.00           540               0      540
+    Bina          0.00        0.00     0.00          -151               0     -151
+    Chand         0.00        0.00     0.00          -389               0     -389
+
+    Compensation
+    Month    Status  Redraw  Collector  Old route  Income  From collectors  From the fund
+    2026-03  due     March   Asha             600       0              540              0
+    2026-03  due     March   Bina             510    1110             -540              0
+    2026-12  due     Ward    Bina            1110     610              389              0
+    2026-12  due     Ward    Chand              0     500             -389              0
+
+    Arrears that aren't collected yet
+    Earned by    Rupees
+    Asha        1210.00
+    Bina       11610.00
+    Chand        500.00
+    """
+}
+
+test "a redraw lasts until a whole month is in none of its terms" {
+  var book = ward(
+    [90, 80],
+    [("Lotus", "Asha", 600), ("Neem", "Asha", 200), ("Palm", "Asha", 100), ("Teak", "Asha", 100)],
+  )
+  list(edit book, "Ward", handover("Lotus", "Bina", "2026-02-01"))
+  list(edit book, "Ward", handover("Palm", "Chand", "2026-03-01"))
+  list(edit book, "Ward", handover("Neem", "Devi", "2026-05-31"))
+  list(edit book, "Ward", handover("Teak", "Esha", "2026-09-01"))
+  expect report_on(book, "2026-09-30") == """
+    Settlement to the end of 2026-09-30, in rupees
+
+    Transfers
+    From   To    Rupees
+    Bina   Asha    2958
+    Chand  Asha     410
+    Devi   Asha     338
+    Esha   Asha      90
+
+    Accounts (a minus means that the collector owes)
+    Collector  Prepaid  Same month  Arrears  Compensation  Past transfers  Balance
+    Asha          0.00        0.00     0.00          3796               0     3796
+    Bina          0.00        0.00     0.00         -2958               0    -2958
+    Chand         0.00        0.00     0.00          -410               0     -410
+    Devi          0.00        0.00     0.00          -338               0     -338
+    Esha          0.00        0.00     0.00           -90               0      -90
+
+    Compensation
+    Month    Status    Redraw  Collector  Old route  Income  From collectors  From the fund
+    2026-02  due       Ward    Asha            1000     400              500              0
+    2026-02  due       Ward    Bina               0     600             -500              0
+    2026-03  due       Ward    Asha            1000     300              600              0
+    2026-03  due       Ward    Bina               0     600             -514              0
+    2026-03  due       Ward    Chand              0     100              -86              0
+    2026-04  due       Ward    Asha            1000     300              500              0
+    2026-04  due       Ward    Bina               0     600             -429              0
+    2026-04  due       Ward    Chand              0     100              -71              0
+    2026-05  due       Ward    Asha            1000     294              606              0
+    2026-05  due       Ward    Bina               0     600             -515              0
+    2026-05  due       Ward    Chand              0     100              -86              0
+    2026-05  due       Ward    Devi               0       6               -5              0
+    2026-06  due       Ward    Asha            1000     100              800              0
+    2026-06  due       Ward    Bina               0     600             -533              0
+    2026-06  due       Ward    Chand              0     100              -89              0
+    2026-06  due       Ward    Devi               0     200             -178              0
+    2026-07  due       Ward    Asha            1000     100              700              0
+    2026-07  due       Ward    Bina               0     600             -467              0
+    2026-07  due       Ward    Chand              0     100              -78              0
+    2026-07  due       Ward    Devi               0     200             -155              0
+    2026-09  due       Ward    Asha             100       0               90              0
+    2026-09  due       Ward    Esha               0     100              -90              0
+    2026-10  forecast  Ward    Asha             100       0               80              0
+    2026-10  forecast  Ward    Esha               0     100              -80              0
+
+    Arrears that aren't collected yet
+    Earned by   Rupees
+    Asha       2593.55
+    Bina       4800.00
+    Chand       700.00
+    Devi        806.45
+    Esha        100.00
+    """
+}
