@@ -125,18 +125,27 @@ fn Model.undone_by(self, handover: Handover) -> Handover? {
   if giver == handover.to and @is_in_term(given, handover.on.year_month()) { given } else { none }
 }
 
+fn Model.is_over(self, redraw: Redraw, day: Date) -> Bool {
+  passed = all_months().filter(month => began(redraw) <= month.last_day() < day)
+  passed.any(month => not redraw.handovers.any(handover => @is_in_term(handover, month)))
+}
+
 // The redraws as they count, with the handovers so far.
 fn Model.redraws(self) -> List<Redraw> {
-  var redraws = @book.redraws.map(redraw => Redraw { name: redraw.name, handovers: [] })
+  var redraws = List<Redraw>()
   listed = @book.redraws.flat_map(redraw => redraw.handovers.map(each => (redraw.name, each)))
   for (name, handover) in listed.filter(each => each.1.on <= @today).sorted_by(each => each.1.on) {
-    at = if @undone_by(handover) is some(given) {
+    found = if @undone_by(handover) is some(given) {
       redraws.find_where(redraw => redraw.handovers.has(given))
     } else {
-      redraws.find_where(redraw => redraw.name == name)
+      redraws.find_where(redraw => redraw.name == name and not @is_over(redraw, handover.on))
     }
 
-    redraws[at else panic("it's listed")].handovers.push(handover)
+    if found is some(at) {
+      redraws[at].handovers.push(handover)
+    } else {
+      redraws.push(Redraw { name, handovers: [handover] })
+    }
   }
 
   redraws
@@ -227,6 +236,8 @@ fn Model.checked_awards(
   var incomes = Map.of(people, person => (person, @income(person, month, date("9999-01-01"))))
   var checked = List<Award>()
   for redraw in redraws.sorted_by(each => (-began(each).day_number(), each.name[..])) {
+    // Two stages of a redraw have the same name, but never a month in common.
+    if not redraw.handovers.any(handover => @is_in_term(handover, month)) { continue }
     award = settlement.compensation.first_where(
       each => each.month == month and each.redraw == redraw.name
     )
@@ -445,10 +456,32 @@ test "a handover that's undone in its term costs nothing once both routes are ba
   }
 }
 
+test "after a month with no protection, only the routes matter, and not their past" (seed: u64) {
+  var model = generated_busy(seed), dice = Dice(~seed)
+  quiet = dice.month()
+  model.book.redraws = model.book.redraws.map(redraw => {
+    Redraw {
+      ..redraw,
+      handovers: redraw.handovers.filter(each => not model.is_in_term(each, quiet)),
+    }
+  })
+
+  // This book begins with the routes as they were in that month.
+  var fresh = copy model.book
+  for edit building in fresh.buildings {
+    building.first_collector = model.holder(building, on => on < quiet.first_day())
+  }
+
+  for edit redraw in fresh.redraws { redraw.handovers.retain(each => quiet.last_day() < each.on) }
+
+  expect settle(model.book, model.today).compensation.filter(award => quiet <= award.month)
+    == settle(fresh, model.today).compensation
+}
+
 test "a month's compensation is final once it has ended" (seed: u64) {
   book = each(generated(seed), generated_busy(seed)).book
   in_the_end = settle(book, date("2030-01-01")).compensation
-  for month in all_months()[..6] {
+  for month in all_months()[..18] {
     at_its_end = settle(book, month.last_day()).compensation
     expect at_its_end.filter(award => award.is_due)
       == in_the_end.filter(award => award.month <= month)
