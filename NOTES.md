@@ -10,7 +10,6 @@ SPEC.md is a short brief, so these were decided without the cooperative.
 5. **Does paying ahead fix the price?** No. If the fee rises, the money covers fewer months. To honor the old price, start that household's new fee after its prepaid months.
 7. **Should redraws that begin on one day count as one?** Today the first by name bears the whole fall. If Asha loses 600 of 1,000 to Bina and 250 to Chand, with a floor of 70%, either Bina pays all 550, or Chand pays 250, the fund 300 and Bina nothing. As one redraw, Bina and Chand would pay in proportion, and the fund nothing.
 8. **Should a gain be only what that redraw gave?** Today it's measured on the whole route. Someone who took over 10 rupees in one redraw and 500 in the next can pay 234 in a month toward the first. With a cap at the buildings that they took over, the other gainers or the fund would pay more.
-9. **Should each stage of a long redraw stand alone?** Today it doesn't, and that cuts both ways. Losing 10 rupees in December renews the protection for 600 that were lost in February or March, and brings 510. And someone who is given 10 rupees in February, gets 600 from another redraw and loses 500 in December gets nothing. Listing the stages as separate redraws avoids both, but then a slow swap is compensated.
 
 ## Rules that must always hold
 1. A household never pays again for a month because its collector changed.
@@ -35,7 +34,7 @@ SPEC.md is a short brief, so these were decided without the cooperative.
 - A month is in arrears from the end of its last day. In an account, a fee counts as prepaid, same month or arrears by the day that it was paid.
 - The largest fractions of a rupee are rounded up, and a tie goes by name. So a later settlement can move a rupee for someone whose own account hasn't changed.
 - Transfers are netted across the cooperative, so a collector may pay someone whose buildings they never had.
-- The old route is the one from just before the redraw's first handover, or from just before one of the collector's own losses if that's worth more. Once the redraw has given them a building, it isn't measured again. So list a swap as one redraw, or its halves are compensated separately.
+- The old route is the one from just before the redraw's first handover, or from just before one of the collector's own losses if that's worth more. Once the redraw has given them a building, it isn't measured again. So a swap's halves are compensated separately unless they count in one redraw.
 - Route income is rounded to the nearest rupee, and a floor is rounded down. Days that a substitute covered still count toward the route's income.
 - A collector's protection runs from their latest loss in the redraw. A handover to whoever already has the building is neither a loss nor a gain.
 - A collector pays toward a redraw only from the month of their own first takeover in it. Their gain is measured on their whole route, so it may come partly from a later redraw.

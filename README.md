@@ -57,8 +57,9 @@ A settlement covers everything from the start of the book to the end of the give
 For compensation, a handover counts in the redraw that lists it, except as follows. Its *term* is the months for which a loss on its day is protected. With three floors, that's April to June for 1 April, and April to July for 2 April.
 
 - **A return** gives a building back to whoever its holder got it from, within the term of the handover by which they got it. It counts in the same redraw as that handover, and can itself be returned.
+- **A redraw is over** once a whole calendar month passes that's in the term of none of the handovers counted in it so far. Its next listed handover that isn't a return begins a new redraw of the same name, with its own first day, old routes, losers and gainers. So a swap whose halves are that far apart is compensated.
 
-A handover to whoever already has the building is never a return, nor the one by which they got it.
+A handover to whoever already has the building is never a return, nor the one by which they got it. It still begins or prolongs its redraw.
 
 ## What's proved
 These hold for every settlement that `settle` returns, judged against the book that it was given. Its claims are at the top of the function in src/settlement.stet, and src/statement_rules.stet and src/award_rules.stet define their terms.

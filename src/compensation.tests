@@ -103,8 +103,17 @@ test "nobody pays for the months of a redraw that came before their own part in 
       + "2026-07: asha 250, bina -130, devi -120"
 }
 
+// These change nothing, but keep a redraw of February from being over until after December.
+fn prolonging() -> List<Handover> {
+  ["03", "05", "07", "09", "11"].map(month => handover("neem", "asha", "2026-{month}-02"))
+}
+
 test "a loss late in a redraw is measured on what the collector had by then" {
-  handovers = [handover("teak", "devi", "2026-02-01"), handover("rose", "devi", "2026-12-01")]
+  var handovers: List<Handover> = [
+    handover("teak", "devi", "2026-02-01"),
+    handover("rose", "devi", "2026-12-01"),
+  ]
+  if each(false, true) { handovers.append(prolonging()) }
   redraws = [Redraw { name: "staged", handovers }, redraw("lotus", "bina", "2026-03-01")]
 
   // Bina has had 1,100 rupees a month since March, and falls to 600 in December.
@@ -113,15 +122,37 @@ test "a loss late in a redraw is measured on what the collector had by then" {
 }
 
 test "so is a late swap, but what the swap gives them isn't protected" {
-  handovers = [
+  var handovers: List<Handover> = [
     handover("teak", "devi", "2026-02-01"),
     handover("palm", "bina", "2026-11-01"),
     handover("rose", "devi", "2026-12-01"),
   ]
 
+  if each(false, true) { handovers.append(prolonging()) }
+
   // Bina goes from 1,100 rupees to 1,250, and then to 750.
   redraws = [Redraw { name: "staged", handovers }, redraw("lotus", "bina", "2026-03-01")]
   expect schedule(ward([90], redraws)).ends_with("; 2026-12: bina 240, devi -240")
+}
+
+test "a swap is compensated if the redraw is over before its second half" {
+  halves = [handover("lotus", "bina", "2026-02-01"), handover("rose", "asha", "2026-12-01")]
+  expect schedule(ward([90], [Redraw { name: "swap", handovers: halves }]))
+    == "2026-02: asha 500, bina -500; 2026-12: asha -390, bina 390"
+  expect schedule(ward([90], [Redraw { name: "swap", handovers: prolonging() + halves }]))
+    == "2026-02: asha 500, bina -500"
+}
+
+test "a return prolongs the redraw that it counts in, and not the one that lists it" {
+  given = [handover("lotus", "bina", "2026-02-02"), handover("palm", "chand", "2026-05-01")]
+  listing = [handover("teak", "devi", "2026-02-01"), handover("neem", "devi", "2026-04-01")]
+  redraws = [
+    Redraw { name: "given", handovers: given },
+    Redraw { name: "listing", handovers: listing + [handover("lotus", "asha", "2026-03-31")] },
+  ]
+
+  expect counted_redraws(Routes(ward([90], redraws))).map(each => (each.name, each.handovers.size))
+    == [("listing", 1), ("given", 3), ("listing", 1)]
 }
 
 test "of two redraws that began on one day, the first by name is worked out first" {

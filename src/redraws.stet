@@ -45,7 +45,8 @@ fn Tally.redraw_for(self, move: Move) -> Size? {
     return arrival.redraw
   }
 
-  @latest.get(move.listed_in)
+  at = try @latest.get(move.listed_in)
+  if is_over(@redraws[at], move.handover.on, @floor_count) { none } else { at }
 }
 
 fn Tally.begin(edit self, name: Str) {
@@ -65,6 +66,13 @@ fn Tally.add(edit self, move: Move) {
 // Whether the building's next handover is a return.
 fn Arrival.is_undone_by(self, handover: Handover, floor_count: Size) -> Bool {
   handover.to == @from and months_between(@on, handover.on) < term_length(@on, floor_count)
+}
+
+// Whether a whole month before `day` is in none of the redraw's terms. No term ends later than its
+// last handover's.
+fn is_over(redraw: Redraw, day: Date, floor_count: Size) -> Bool {
+  redraw.handovers.last() is some(last)
+    and months_between(last.on, day) > term_length(last.on, floor_count)
 }
 
 // The number of calendar months for which a loss on this day is protected, including its own.
