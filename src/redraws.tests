@@ -247,3 +247,83 @@ test "a redraw lasts until a whole month is in none of its terms" {
     Esha        100.00
     """
 }
+
+test "redraws that take from one collector on their first day share the cost" {
+  var book = ward([70], [("Lotus", "Asha", 600), ("Neem", "Asha", 250), ("Palm", "Asha", 150)])
+  list(edit book, "West", handover("Neem", "Chand", "2026-04-01"))
+  list(edit book, "East", handover("Lotus", "Bina", "2026-04-01"))
+  expect report_on(book, "2026-04-30") == """
+    Settlement to the end of 2026-04-30, in rupees
+
+    Transfers
+    From   To    Rupees
+    Bina   Asha     388
+    Chand  Asha     162
+
+    Accounts (a minus means that the collector owes)
+    Collector  Prepaid  Same month  Arrears  Compensation  Past transfers  Balance
+    Asha          0.00        0.00     0.00           550               0      550
+    Bina          0.00        0.00     0.00          -388               0     -388
+    Chand         0.00        0.00     0.00          -162               0     -162
+
+    Compensation
+    Month    Status  Redraw       Collector  Old route  Income  From collectors  From the fund
+    2026-04  due     East + West  Asha            1000     150              550              0
+    2026-04  due     East + West  Bina               0     600             -388              0
+    2026-04  due     East + West  Chand              0     250             -162              0
+
+    Arrears that aren't collected yet
+    Earned by   Rupees
+    Asha       3150.00
+    Bina        600.00
+    Chand       250.00
+    """
+}
+
+test "so do those that are linked through another, and the rest stay apart" {
+  var book = ward(
+    [70],
+    [("Lotus", "Asha", 600), ("Neem", "Asha", 400), ("Palm", "Devi", 200), ("Teak", "Esha", 100)],
+  )
+  list(edit book, "West", handover("Neem", "Chand", "2026-04-01"))
+  list(edit book, "South", handover("Teak", "Farid", "2026-04-01"))
+  list(edit book, "North", handover("Palm", "Chand", "2026-04-01"))
+  list(edit book, "East", handover("Lotus", "Bina", "2026-04-01"))
+  expect report_on(book, "2026-04-30") == """
+    Settlement to the end of 2026-04-30, in rupees
+
+    Transfers
+    From   To    Rupees
+    Bina   Asha     420
+    Chand  Asha     280
+    Chand  Devi     140
+    Farid  Esha      70
+
+    Accounts (a minus means that the collector owes)
+    Collector  Prepaid  Same month  Arrears  Compensation  Past transfers  Balance
+    Asha          0.00        0.00     0.00           700               0      700
+    Bina          0.00        0.00     0.00          -420               0     -420
+    Chand         0.00        0.00     0.00          -420               0     -420
+    Devi          0.00        0.00     0.00           140               0      140
+    Esha          0.00        0.00     0.00            70               0       70
+    Farid         0.00        0.00     0.00           -70               0      -70
+
+    Compensation
+    Month    Status  Redraw               Collector  Old route  Income  From collectors  From the fund
+    2026-04  due     East + North + West  Asha            1000       0              700              0
+    2026-04  due     East + North + West  Bina               0     600             -420              0
+    2026-04  due     East + North + West  Chand              0     600             -420              0
+    2026-04  due     East + North + West  Devi             200       0              140              0
+    2026-04  due     South                Esha             100       0               70              0
+    2026-04  due     South                Farid              0     100              -70              0
+
+    Arrears that aren't collected yet
+    Earned by   Rupees
+    Asha       3000.00
+    Bina        600.00
+    Chand       600.00
+    Devi        600.00
+    Esha        300.00
+    Farid       100.00
+    """
+}
