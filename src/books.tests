@@ -103,6 +103,19 @@ pub fn Dice.redraws(edit self, most_per_building: Size) -> List<Redraw> {
   redraws
 }
 
+// The handovers are on just a few days, so redraws often begin together.
+pub fn Dice.redraws_in_waves(edit self) -> List<Redraw> {
+  var redraws = (redraw_names + ["r10 b", "a"]).map(name => Redraw { name, handovers: [] })
+  for on in Set.of(List.filled_by(2 + @below(6), _ => @day())) {
+    for building in building_names {
+      if @below(4) == 0 { continue }
+      redraws[@below(redraws.size)].handovers.push(Handover { building, to: @person(), on })
+    }
+  }
+
+  redraws
+}
+
 // A cover has any number of buildings, and may repeat one or overlap its substitute's other covers.
 fn Dice.covers(edit self) -> List<Cover> {
   var covers = List<Cover>()

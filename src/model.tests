@@ -130,25 +130,54 @@ fn Model.is_over(self, redraw: Redraw, day: Date) -> Bool {
   passed.any(month => not redraw.handovers.any(handover => @is_in_term(handover, month)))
 }
 
+// A redraw as it counts, with the names of the listed ones that began it.
+data Joint { names: List<Text>, handovers: List<Handover> }
+
+fn Joint.redraw(self) -> Redraw {
+  Redraw { name: @names.sorted().join(" + "), handovers: @handovers }
+}
+
+// Whether both begin on this day, and someone loses or takes over a building in both.
+fn Model.are_linked(self, one: Redraw, another: Redraw, day: Date) -> Bool {
+  began(one) == day and began(another) == day and people.any(person => {
+    [one, another].all(
+      redraw => @moves(redraw).any(each => each.0 == person or each.1.to == person)
+    )
+  })
+}
+
+fn Model.join_linked(self, edit joints: List<Joint>, day: Date) {
+  for at in reverse 0..joints.size {
+    one = joints[at].redraw()
+    if joints[..at].find_where(each => @are_linked(one, each.redraw(), day)) is some(other) {
+      Joint { names, handovers } = joints.remove(at)
+      joints[other].names.append(names)
+      joints[other].handovers.append(handovers)
+    }
+  }
+}
+
 // The redraws as they count, with the handovers so far.
 fn Model.redraws(self) -> List<Redraw> {
-  var redraws = List<Redraw>()
+  var joints = List<Joint>()
   listed = @book.redraws.flat_map(redraw => redraw.handovers.map(each => (redraw.name, each)))
   for (name, handover) in listed.filter(each => each.1.on <= @today).sorted_by(each => each.1.on) {
     found = if @undone_by(handover) is some(given) {
-      redraws.find_where(redraw => redraw.handovers.has(given))
+      joints.find_where(each => each.handovers.has(given))
     } else {
-      redraws.find_where(redraw => redraw.name == name and not @is_over(redraw, handover.on))
+      joints.find_where(each => each.names.has(name) and not @is_over(each.redraw(), handover.on))
     }
 
     if found is some(at) {
-      redraws[at].handovers.push(handover)
+      joints[at].handovers.push(handover)
     } else {
-      redraws.push(Redraw { name, handovers: [handover] })
+      joints.push(Joint { names: [name], handovers: [handover] })
     }
+
+    @join_linked(edit joints, handover.on)
   }
 
-  redraws
+  joints.map(joint => joint.redraw())
 }
 
 fn Model.floor(self, person: Str, redraw: Redraw, month: YearMonth) -> Int {
@@ -331,7 +360,12 @@ fn generated(seed: u64) -> Model {
 fn generated_busy(seed: u64) -> Model {
   var dice = Dice(seed)
   var book = dice.book()
-  book.redraws = dice.redraws(most_per_building: 8)
+  book.redraws = if dice.below(2) == 0 {
+    dice.redraws(most_per_building: 8)
+  } else {
+    dice.redraws_in_waves()
+  }
+
   book.rules.floor_percents = List.filled_by(1 + dice.below(3), _ => [100, 85][dice.below(2)])
   Model { book, today: date("2029-09-30") }
 }
@@ -476,6 +510,24 @@ test "after a month with no protection, only the routes matter, and not their pa
 
   expect settle(model.book, model.today).compensation.filter(award => quiet <= award.month)
     == settle(fresh, model.today).compensation
+}
+
+test "who pays for one day's handovers doesn't depend on what their redraws are called" (
+  seed: u64,
+) {
+  var book = generated_busy(seed).book, dice = Dice(~seed)
+  on = dice.day()
+  book.redraws = book.buildings.map(building => Redraw { name: building.name, handovers: [] })
+  for building in book.buildings {
+    handover = Handover { building: building.name, to: dice.person(), on }
+    book.redraws[dice.below(book.buildings.size)].handovers.push(handover)
+  }
+
+  var renamed = copy book
+  for at, redraw in book.redraws.reversed() { renamed.redraws[at].name = redraw.name }
+
+  (first, second) = (settle(book, date("2030-01-01")), settle(renamed, date("2030-01-01")))
+  expect first.accounts == second.accounts and first.payouts == second.payouts
 }
 
 test "a month's compensation is final once it has ended" (seed: u64) {
