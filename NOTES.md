@@ -8,7 +8,6 @@ SPEC.md is a short brief, so these were decided without the cooperative.
 3. **Is someone who gives up a building by choice, or retires, compensated?** Yes, since the brief says "anyone".
 4. **Which month does a payment pay for?** The oldest unpaid one, unless its receipt names a month. A new collector could put off the old one's arrears by always naming their own month.
 5. **Does paying ahead fix the price?** No. If the fee rises, the money covers fewer months. To honor the old price, start that household's new fee after its prepaid months.
-7. **Should redraws that begin on one day count as one?** Today the first by name bears the whole fall. If Asha loses 600 of 1,000 to Bina and 250 to Chand, with a floor of 70%, either Bina pays all 550, or Chand pays 250, the fund 300 and Bina nothing. As one redraw, Bina and Chand would pay in proportion, and the fund nothing.
 8. **Should a gain be only what that redraw gave?** Today it's measured on the whole route. Someone who took over 10 rupees in one redraw and 500 in the next can pay 234 in a month toward the first. With a cap at the buildings that they took over, the other gainers or the fund would pay more.
 
 ## Rules that must always hold
@@ -39,4 +38,5 @@ SPEC.md is a short brief, so these were decided without the cooperative.
 - A collector's protection runs from their latest loss in the redraw. A handover to whoever already has the building is neither a loss nor a gain.
 - A collector pays toward a redraw only from the month of their own first takeover in it. Their gain is measured on their whole route, so it may come partly from a later redraw.
 - Where redraws overlap, the newest is worked out first (by name if they began together), and an older one counts those awards as income. So a fall is made up once in a month, and a gainer who has passed a building on may pass on their top-up too.
+- Once a joint redraw is over, each listed redraw that was in it begins again under its own name.
 - A negative payout means that the fund has paid a collector too much.

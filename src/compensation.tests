@@ -1,4 +1,4 @@
-import ./book { Rules }
+import ./book { Name, Rules }
 import ./helpers { book_of, building, cover, date, fee, handover, redraw }
 
 // Asha's route brings in 1,000 rupees a month, and Bina's and Chand's 500 each.
@@ -22,6 +22,10 @@ fn described(line: Line) -> Text {
 fn schedule(book: Book) -> Text {
   awards = awards_of(book, date("9999-12-31"))
   awards.map(award => "{award.month}: {award.lines.map(described).join(", ")}").join("; ")
+}
+
+fn names_and_sizes(redraws: [Redraw]) -> List<(Name, Size)> {
+  counted_redraws(Routes(ward([90], redraws))).map(each => (each.name, each.handovers.size))
 }
 
 test "compensation follows the floors, and then stops" {
@@ -151,16 +155,62 @@ test "a return prolongs the redraw that it counts in, and not the one that lists
     Redraw { name: "listing", handovers: listing + [handover("lotus", "asha", "2026-03-31")] },
   ]
 
-  expect counted_redraws(Routes(ward([90], redraws))).map(each => (each.name, each.handovers.size))
-    == [("listing", 1), ("given", 3), ("listing", 1)]
+  expect names_and_sizes(redraws) == [("listing", 1), ("given", 3), ("listing", 1)]
 }
 
-test "of two redraws that began on one day, the first by name is worked out first" {
+test "of two separate redraws that began on one day, the first by name is worked out first" {
   (first_name, second_name) = each(("a", "b"), ("aa", "b"), ("a", "bb"), ("10", "9"))
   first = Redraw { ..redraw("lotus", "bina", "2026-04-01"), name: first_name }
-  second = Redraw { ..redraw("neem", "chand", "2026-04-01"), name: second_name }
-  expect schedule(ward([70], [first, second])) == "2026-04: asha 550, bina -550"
-  expect schedule(ward([70], [second, first])) == "2026-04: asha 550, bina -550"
+
+  // A handover that changes nothing begins this one, but doesn't link it to the other.
+  handovers = [handover("palm", "asha", "2026-04-01"), handover("neem", "chand", "2026-04-02")]
+  second = Redraw { name: second_name, handovers }
+  expect schedule(ward([70], each([first, second], [second, first])))
+    == "2026-04: asha 542, bina -542; 2026-05: asha 250 and 300 from the fund, chand -250"
+}
+
+test "redraws stay joined until the joint one is over, and may then join again" {
+  east = [
+    handover("lotus", "bina", "2026-02-01"),
+    handover("lotus", "devi", "2026-03-01"),
+    handover("rose", "chand", "2026-06-01"),
+    handover("lotus", "bina", "2026-10-01"),
+  ]
+
+  // Without East's handover in March, the joint redraw would be over by April.
+  west = [
+    handover("neem", "chand", "2026-02-01"),
+    handover("neem", "devi", "2026-04-01"),
+    handover("neem", "asha", "2026-06-01"),
+    handover("neem", "bina", "2026-10-01"),
+  ]
+
+  redraws = [Redraw { name: "west", handovers: west }, Redraw { name: "east", handovers: east }]
+  expect names_and_sizes(redraws)
+    == [("east + west", 4), ("east", 1), ("west", 1), ("east + west", 2)]
+}
+
+test "a return doesn't begin the redraw that lists it, or link it to another" {
+  listing = [handover("lotus", "asha", "2026-04-10"), handover("teak", "devi", "2026-04-10")]
+  redraws = [
+    Redraw { name: "listing", handovers: listing },
+    redraw("lotus", "bina", "2026-04-01"),
+    redraw("rose", "asha", "2026-04-10"),
+  ]
+
+  expect names_and_sizes(redraws)
+    == [("lotus 2026-04-01", 2), ("listing", 1), ("rose 2026-04-10", 1)]
+}
+
+test "a listed redraw may have the same name as a joint one, and stays apart from it" {
+  redraws = [
+    Redraw { ..redraw("lotus", "bina", "2026-04-01"), name: "a" },
+    Redraw { ..redraw("neem", "bina", "2026-04-01"), name: "b" },
+    Redraw { ..redraw("teak", "devi", "2026-04-01"), name: "a + b" },
+  ]
+
+  expect schedule(ward([90], each(copy redraws[..], redraws.reversed())))
+    == "2026-04: asha 750, bina -750; 2026-04: chand 450, devi -450"
 }
 
 test "half a rupee of route income is rounded up" {

@@ -1,4 +1,5 @@
 // Which redraw each handover counts in for compensation, which isn't always the one that lists it.
+import graph
 import time { Date }
 import ./book { Handover, Redraw }
 import ./routes { Routes }
@@ -21,9 +22,11 @@ data Tally {
 // handover can't change a month that has ended.
 pub fn counted_redraws(routes: Routes) -> List<Redraw> {
   var tally = Tally { floor_count: routes.book.rules.floor_percents.size }
-  for move in moves_of(routes) {
-    if tally.redraw_for(move) is none { tally.begin(move.listed_in) }
-    tally.add(move)
+  moves = moves_of(routes)
+  for of_day in moves.chunks_by(move => move.handover.on) {
+    beginning = of_day.filter(move => tally.redraw_for(move) is none)
+    for names in linked_names(beginning) { tally.begin(names) }
+    for move in of_day { tally.add(move) }
   }
 
   tally.redraws
@@ -38,6 +41,28 @@ fn moves_of(routes: Routes) -> List<Move> {
   moves.sorted_by(move => (move.handover.on, move.listed_in[..]))
 }
 
+// Groups the names of the redraws that these moves begin, so that those in which one collector
+// loses or takes over a building are together. The moves must be in order of name, and so is the
+// result.
+fn linked_names(moves: [Move]) -> List<List<Text>> {
+  listings = moves.chunks_by(move => move.listed_in[..])
+  var linked = graph.UnionFind(), first_with = Map<Text, Size>()
+  for at, listing in listings {
+    for move in listing {
+      if move.from == move.handover.to { continue }
+      _ = linked.union(at, first_with.get_or_insert(move.from, at))
+      _ = linked.union(at, first_with.get_or_insert(move.handover.to, at))
+    }
+  }
+
+  var groups = Map<Size, List<Text>>()
+  for at, listing in listings {
+    groups.get_or_insert(linked.find(at), []).push(listing[0].listed_in)
+  }
+
+  groups.values()
+}
+
 // Returns none if the move has to begin a redraw.
 fn Tally.redraw_for(self, move: Move) -> Size? {
   if @arrivals.get(move.handover.building) is some(arrival)
@@ -49,9 +74,10 @@ fn Tally.redraw_for(self, move: Move) -> Size? {
   if is_over(@redraws[at], move.handover.on, @floor_count) { none } else { at }
 }
 
-fn Tally.begin(edit self, name: Str) {
-  @latest[name] = @redraws.size
-  @redraws.push(Redraw { name, handovers: [] })
+// Begins one redraw for all of these listed ones.
+fn Tally.begin(edit self, names: [Text]) {
+  for name in names { @latest[name] = @redraws.size }
+  @redraws.push(Redraw { name: names.join(" + "), handovers: [] })
 }
 
 fn Tally.add(edit self, move: Move) {
