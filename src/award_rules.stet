@@ -2,14 +2,19 @@
 // rosters or the changes, which are what they judge.
 part of compensation
 
-pub spec fn Award.is_allowed(self, book: Book) -> Bool {
-  any redraw in book.redraws {
-    redraw.name == @redraw
-      and @lines.all_distinct(line => line.standing.collector)
-      and every line in @lines {
-        is_fair(line) and is_party_to(line.standing, redraw, @month, book)
-      }
+// `redraws` are the book's, as they count.
+pub spec fn are_allowed(awards: [Award], redraws: [Redraw], book: Book) -> Bool {
+  every award in awards {
+    any redraw in redraws { award.is_allowed(redraw, book) }
   }
+}
+
+spec fn Award.is_allowed(self, redraw: Redraw, book: Book) -> Bool {
+  redraw.name == @redraw
+    and @lines.all_distinct(line => line.standing.collector)
+    and every line in @lines {
+      is_fair(line) and is_party_to(line.standing, redraw, @month, book)
+    }
 }
 
 // Only someone who has taken over a building in this redraw by the end of the month contributes,
@@ -119,12 +124,12 @@ proof fn measures_as_the_book_does(
   change: Change,
   name: Str,
   day: Date,
-  redraw: Redraw,
   month: YearMonth,
   book: Book,
 ) {
-  require change.is_for(redraw, book), change.parts.has(name)
+  require change.is_true_of(book), change.parts.has(name)
 
+  spec redraw = change.redraw
   spec part = change.parts[name]
   claim is_measured_on(day, name, redraw, month, book)
     == (day == change.began

@@ -20,7 +20,7 @@ pub type Award {
 pub Award is Json
 
 // What a redraw did, and the part that each collector had in it.
-data Change { name: Text, began: Date, parts: Map<Text, Part> }
+data Change { redraw: Redraw, began: Date, parts: Map<Text, Part> }
 data Part { lost_on: List<Date> = [], took_over_on: List<Date> = [] }
 
 // Returns the awards in order of month. The book must have passed its checks, and have nothing
@@ -28,12 +28,12 @@ data Part { lost_on: List<Date> = [], took_over_on: List<Date> = [] }
 pub fn awards_of(book: Book, day: Date) -> List<Award> {
   proved require book.is_unambiguous()
   claim every award in result { award.is_due == (award.month.last_day() <= day) }
-  claim every award in result { award.is_allowed(book) }
+  claim are_allowed(result, counted_redraws(Routes(book)), book)
   claim have_true_incomes(result, book)
 
   routes = Routes(book)
   changes = counted_redraws(routes).filter_map(redraw => change_of(redraw, routes))
-  newest_first = changes.sorted_by(change => (-change.began.day_number(), change.name[..]))
+  newest_first = changes.sorted_by(change => (-change.began.day_number(), change.redraw.name[..]))
 
   var awards = List<Award>()
   months = protected_months(changes, book.rules.floor_percents.size)
@@ -49,15 +49,15 @@ pub fn awards_of(book: Book, day: Date) -> List<Award> {
 }
 
 fn awards_in(month: YearMonth, changes: [Change], routes: Routes, day: Date) -> List<Award> {
-  proved require every change in changes {
-    any redraw in routes.book.redraws { change.is_for(redraw, routes.book) }
-  }
-
+  proved require every change in changes { change.is_true_of(routes.book) }
   claim every award in result {
     award.month == month and award.is_due == (month.last_day() <= day)
   }
 
-  claim every award in result { award.is_allowed(routes.book) }
+  claim every award in result {
+    any change in changes { award.is_allowed(change.redraw, routes.book) }
+  }
+
   claim have_true_incomes(result, routes.book)
 
   floors = routes.book.rules.floor_percents
@@ -92,7 +92,7 @@ fn awards_in(month: YearMonth, changes: [Change], routes: Routes, day: Date) -> 
 
 // Returns none if the redraw has no handovers.
 fn change_of(redraw: Redraw, routes: Routes) -> Change? {
-  claim if result is some(change) { change.is_for(redraw, routes.book) }
+  claim if result is some(change) { change.redraw == redraw and change.is_true_of(routes.book) }
 
   began = try redraw.handovers.map(handover => handover.on).min()
   var parts = Map<Text, Part>()
@@ -106,14 +106,13 @@ fn change_of(redraw: Redraw, routes: Routes) -> Change? {
     parts.get_or_insert(handover.to, Part {}).took_over_on.push(handover.on)
   }
 
-  Change { name: redraw.name, began, parts }
+  Change { redraw, began, parts }
 }
 
-spec fn Change.is_for(self, redraw: Redraw, book: Book) -> Bool {
-  @name == redraw.name
-    and @began == redraw.handovers.map(handover => handover.on).min()
-    and are_parts_in(@parts, redraw, book)
-    and has_parts_for(@parts, redraw.handovers, book)
+spec fn Change.is_true_of(self, book: Book) -> Bool {
+  @began == @redraw.handovers.map(handover => handover.on).min()
+    and are_parts_in(@parts, @redraw, book)
+    and has_parts_for(@parts, @redraw.handovers, book)
 }
 
 spec fn are_parts_in(parts: Map<Text, Part>, redraw: Redraw, book: Book) -> Bool {
@@ -186,24 +185,16 @@ fn Part.is_measured_on(self, day: Date, month: YearMonth) -> Bool {
 // Another redraw may have added to a route between this one's start and a loss, so the old route
 // is the best that the collector had.
 fn Change.old_route(self, collector: Str, month: YearMonth, routes: Routes) -> Int {
-  claim every redraw in routes.book.redraws {
-    if @is_for(redraw, routes.book) { is_old_route(result, collector, redraw, month, routes.book) }
-  }
+  proved require @is_true_of(routes.book)
+  claim is_old_route(result, collector, @redraw, month, routes.book)
 
   part = @parts[collector]
   days =
     Set.of(part.lost_on + part.took_over_on).keys().filter(day => part.is_measured_on(day, month))
-  prove every redraw in routes.book.redraws {
-    every day: Date {
-      if @is_for(redraw, routes.book) {
-        is_measured_on(day, collector, redraw, month, routes.book)
-          == (day == @began or days.has(day))
-      }
-    }
+  prove every day: Date {
+    is_measured_on(day, collector, @redraw, month, routes.book) == (day == @began or days.has(day))
   } by {
-    if @is_for(redraw, routes.book) {
-      measures_as_the_book_does(self, collector, day, redraw, month, routes.book)
-    }
+    measures_as_the_book_does(self, collector, day, month, routes.book)
   }
 
   var best = routes.income(collector, month, frozen_before: @began)
@@ -226,9 +217,9 @@ fn Change.award(
   awarded: Map<Text, Int>,
   day: Date,
 ) -> Award {
-  proved require any redraw in routes.book.redraws { @is_for(redraw, routes.book) }
+  proved require @is_true_of(routes.book)
   claim result.month == month and result.is_due == (month.last_day() <= day)
-  claim result.is_allowed(routes.book)
+  claim result.is_allowed(@redraw, routes.book)
   claim every line in result.lines {
     line.standing.income
       == route_income(routes.book, line.standing.collector, month, none)
@@ -238,7 +229,7 @@ fn Change.award(
   all = top_up(@standings(month, routes, awarded))
   prove all.all_distinct(line => line.standing.collector)
   lines = all.filter(line => line.from_collectors != 0 or line.from_fund != 0)
-  Award { month, redraw: @name, is_due: month.last_day() <= day, lines }
+  Award { month, redraw: @redraw.name, is_due: month.last_day() <= day, lines }
 }
 
 fn Change.standings(
@@ -247,12 +238,8 @@ fn Change.standings(
   routes: Routes,
   awarded: Map<Text, Int>,
 ) -> List<Standing> {
-  claim every redraw in routes.book.redraws {
-    if @is_for(redraw, routes.book) {
-      every standing in result { is_party_to(standing, redraw, month, routes.book) }
-    }
-  }
-
+  proved require @is_true_of(routes.book)
+  claim every standing in result { is_party_to(standing, @redraw, month, routes.book) }
   claim result.all_distinct(standing => standing.collector)
   claim every standing in result {
     standing.income

@@ -3,8 +3,10 @@ import json { Json }
 import time { Date }
 import ./book { Book, PastPayout, PastTransfer, homes_in }
 import ./checks { check_book }
-import ./compensation { Award, awards_of, have_true_incomes }
+import ./compensation { Award, are_allowed, awards_of, have_true_incomes }
 import ./ledger { Account, Cell, Ledger, paise_in }
+import ./redraws { counted_redraws }
+import ./routes { Routes }
 import ./statements { Statement, are_statements_for, in_order, statements_of }
 import ./transfers { Balance, Transfer, net, owed, received }
 
@@ -46,9 +48,15 @@ pub fn settle(whole_book: Book, day: Date) -> Settlement {
   // Compensation is temporary, goes only to those who lost a building in that redraw, and is paid
   // only by those who took one over. It never takes anyone past their old route's income.
   claim if succeeds {
-    every award in result.compensation {
-      award.is_allowed(whole_book.as_of(day)) and award.is_due == (award.month.last_day() <= day)
+    if Routes(whole_book.as_of(day)) returns routes {
+      if counted_redraws(routes) returns redraws {
+        are_allowed(result.compensation, redraws, whole_book.as_of(day))
+      }
     }
+  }
+
+  claim if succeeds {
+    every award in result.compensation { award.is_due == (award.month.last_day() <= day) }
   }
 
   // Where redraws overlap, an award counts the earlier ones as income, so no month's fall is made
