@@ -65,19 +65,6 @@ spec fn is_measured_on(day: Date, name: Str, redraw: Redraw, month: YearMonth, b
       and every gain in handovers { not gains_by(gain, name, book) or day <= gain.on })
 }
 
-spec fn gains_by(handover: Handover, name: Str, book: Book) -> Bool {
-  handover.to == name and every building in book.buildings {
-    building.name != handover.building
-      or not book.has_route(name, building, handover.on, handover.on)
-  }
-}
-
-spec fn loses_by(handover: Handover, name: Str, book: Book) -> Bool {
-  handover.to != name and every building in book.buildings {
-    building.name != handover.building or book.has_route(name, building, handover.on, handover.on)
-  }
-}
-
 // Each line's income is its route's, plus what that month's earlier awards gave or took.
 pub spec fn have_true_incomes(awards: [Award], book: Book) -> Bool {
   every at, award in awards {

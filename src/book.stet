@@ -95,6 +95,19 @@ pub spec fn Handover.counts_for(self, building: Building, frozen_before: Date?) 
   @building == building.name and (frozen_before is not some(day) or @on < day)
 }
 
+pub spec fn gains_by(handover: Handover, name: Str, book: Book) -> Bool {
+  handover.to == name and every building in book.buildings {
+    building.name != handover.building
+      or not book.has_route(name, building, handover.on, handover.on)
+  }
+}
+
+pub spec fn loses_by(handover: Handover, name: Str, book: Book) -> Bool {
+  handover.to != name and every building in book.buildings {
+    building.name != handover.building or book.has_route(name, building, handover.on, handover.on)
+  }
+}
+
 pub spec fn is_covering(covers: [Cover], name: Str, building: Str, day: Date) -> Bool {
   any cover in covers { cover.substitute == name and cover.includes(building, day) }
 }

@@ -3,7 +3,7 @@ part award_rules
 
 import json { Json }
 import time { Date, YearMonth }
-import ./book { Book, Handover, Percent, Redraw }
+import ./book { Book, Handover, Percent, Redraw, gains_by, loses_by }
 import ./redraws { counted_redraws }
 import ./routes { Routes, route_income }
 import ./top_ups { Line, Standing, is_fair, top_up }

@@ -413,6 +413,15 @@ test "households pay just what they would if their collector had never changed" 
   expect months_paid_and_owed(settle(book, today)) == months_paid_and_owed(settle(unchanged, today))
 }
 
+test "which redraw a handover is in never changes who earns a fee" (seed: u64) {
+  Model { book, today } = generated_busy(seed)
+  handovers = book.redraws.flat_map(redraw => redraw.handovers)
+  together = [Redraw { name: "all", handovers }]
+  apart = handovers.map(one => Redraw { name: "{one.building} {one.on}", handovers: [one] })
+  relisted = Book { ..book, redraws: each(copy together[..], apart) }
+  expect settle(relisted, today).households == settle(book, today).households
+}
+
 test "however much is owed, no fees move if nothing is collected" (seed: u64) {
   Model { book, today } = generated(seed)
   rules = Rules { ..book.rules, floor_percents: [] }

@@ -1,14 +1,16 @@
 // Which redraw each handover counts in for compensation, which isn't always the one that lists it.
+part redraw_rules, redraw_proofs
+
 import graph
-import time { Date }
-import ./book { Handover, Redraw }
+import time { Date, YearMonth }
+import ./book { Book, Handover, Redraw, gains_by, handovers_in, loses_by }
 import ./routes { Routes }
 
 // A handover, with the redraw that lists it and whoever had the building until then.
 data Move { handover: Handover, listed_in: Text, from: Text }
 
-// How a building's holder got it. `redraw` is a position in the tally.
-data Arrival { from: Text, on: Date, redraw: Size }
+// The move by which a building's holder got it, and the position of the redraw that it counts in.
+data Arrival { move: Move, redraw: Size }
 
 // The redraws as they count, as far as some day.
 data Tally {
@@ -18,15 +20,38 @@ data Tally {
   arrivals: Map<Text, Arrival> = Map(),  // By building.
 }
 
-// Returns the redraws as they count. Each day is decided from the days before it, so a later
-// handover can't change a month that has ended.
+// Returns the redraws as they count. No day depends on the ones after it, so a later handover can't
+// change a month that has ended.
 pub fn counted_redraws(routes: Routes) -> List<Redraw> {
+  claim are_counted_from(result, routes.book)
+
   var tally = Tally { floor_count: routes.book.rules.floor_percents.size }
   moves = moves_of(routes)
-  for of_day in moves.chunks_by(move => move.handover.on) {
-    beginning = of_day.filter(move => tally.redraw_for(move) is none)
-    for names in linked_names(beginning) { tally.begin(names) }
-    for move in of_day { tally.add(move) }
+  for at, move in moves {
+    invariant tally.floor_count == routes.book.rules.floor_percents.size
+    invariant every handover: Handover {
+      times_in(tally.redraws, handover) == times_moved(moves[..at], handover)
+    }
+
+    invariant if at == 0 {
+      tally.redraws.is_empty()
+    } else {
+      are_unbroken_by(tally.redraws, moves[at - 1].handover.on, tally.floor_count)
+    }
+
+    invariant tally.has_arrivals(moves[..at])
+    invariant have_returns_of(tally.redraws, moves[..at], routes.book)
+
+    if tally.redraw_for(move) is none { tally.begin_redraws(move.handover.on, moves[at..]) }
+    prove tally.has_arrivals(moves[..at])
+    prove have_returns_of(tally.redraws, moves[..at], routes.book)
+    prove are_unbroken_by(tally.redraws, move.handover.on, tally.floor_count)
+    spec before = tally
+    tally.add(move)
+    spec to = before.redraw_for(move) else 0
+    proof keeps_arrivals(before, tally, moves[..at], move, to)
+    proof keeps_unbroken(before, tally, move, to)
+    proof keeps_returns(before, tally, moves, at, to, routes.book)
   }
 
   tally.redraws
@@ -34,9 +59,36 @@ pub fn counted_redraws(routes: Routes) -> List<Redraw> {
 
 // They're in order of date, and then of their redraw's name.
 fn moves_of(routes: Routes) -> List<Move> {
-  moves = routes.book.redraws.flat_map(redraw => redraw.handovers.map(handover => {
-    Move { handover, listed_in: redraw.name, from: routes.collector_before(handover) }
-  }))
+  claim are_moves_of(result, routes.book)
+  claim every handover: Handover {
+    times_moved(result, handover) == times_in(routes.book.redraws, handover)
+  }
+
+  var moves = List<Move>()
+  for at, redraw in routes.book.redraws {
+    spec earlier = routes.book.redraws[..at]
+
+    invariant every move in moves { move.is_true_of(routes.book) }
+    invariant every each: Handover { times_moved(moves, each) == times_in(earlier, each) }
+
+    for done, handover in redraw.handovers {
+      invariant every move in moves { move.is_true_of(routes.book) }
+      invariant every each: Handover {
+        times_moved(moves, each)
+          == times_in(earlier, each) + redraw.handovers[..done].count(one => one == each)
+      }
+
+      moves.push(Move { handover, listed_in: redraw.name, from: routes.collector_before(handover) })
+    }
+  }
+
+  prove every handover in handovers_in(routes.book.redraws) {
+    times_in(routes.book.redraws, handover) > 0
+  }
+
+  prove every handover in handovers_in(routes.book.redraws) {
+    any move in moves { move.handover == handover }
+  }
 
   moves.sorted_by(move => (move.handover.on, move.listed_in[..]))
 }
@@ -66,7 +118,7 @@ fn linked_names(moves: [Move]) -> List<List<Text>> {
 // Returns none if the move has to begin a redraw.
 fn Tally.redraw_for(self, move: Move) -> Size? {
   if @arrivals.get(move.handover.building) is some(arrival)
-      and arrival.is_undone_by(move.handover, @floor_count) {
+      and arrival.move.is_undone_by(move.handover, @floor_count) {
     return arrival.redraw
   }
 
@@ -74,24 +126,36 @@ fn Tally.redraw_for(self, move: Move) -> Size? {
   if is_over(@redraws[at], move.handover.on, @floor_count) { none } else { at }
 }
 
-// Begins one redraw for all of these listed ones.
-fn Tally.begin(edit self, names: [Text]) {
-  for name in names { @latest[name] = @redraws.size }
-  @redraws.push(Redraw { name: names.join(" + "), handovers: [] })
-}
+// Begins all the redraws that this day's moves need. `remaining` starts with those moves.
+fn Tally.begin_redraws(edit self, day: Date, remaining: [Move]) {
+  claim @floor_count == old @floor_count and identical(@arrivals, old @arrivals)
+  claim (old @redraws).is_prefix_of(@redraws)
+  claim every at in (old @redraws).size..@redraws.size { @redraws[at].handovers.is_empty() }
+  claim every each: Handover { times_in(@redraws, each) == times_in(old @redraws, each) }
 
-fn Tally.add(edit self, move: Move) {
-  Move { handover, from, .. } = move
-  redraw = @redraw_for(move) else panic("its redraw has begun")
-  @redraws[redraw].handovers.push(handover)
-  if from != handover.to {
-    @arrivals[handover.building] = Arrival { from, on: handover.on, redraw }
+  of_day = remaining[..remaining.partition_point(move => move.handover.on == day)]
+  for names in linked_names(of_day.filter(move => @redraw_for(move) is none)) {
+    for name in names { @latest[name] = @redraws.size }
+    @redraws.push(Redraw { name: names.join(" + "), handovers: [] })
   }
 }
 
+fn Tally.add(edit self, move: Move) {
+  claim (old self).redraw_for(move) is some(to) and @has_added_at(to, move, old self)
+  claim every each: Handover {
+    times_in(@redraws, each)
+      == times_in(old @redraws, each) + (if each == move.handover { 1 } else { 0 })
+  }
+
+  redraw = @redraw_for(move) else panic("its redraw has begun")
+  @redraws[redraw].handovers.push(move.handover)
+  if move.from != move.handover.to { @arrivals[move.handover.building] = Arrival { move, redraw } }
+}
+
 // Whether the building's next handover is a return.
-fn Arrival.is_undone_by(self, handover: Handover, floor_count: Size) -> Bool {
-  handover.to == @from and months_between(@on, handover.on) < term_length(@on, floor_count)
+fn Move.is_undone_by(self, next: Handover, floor_count: Size) -> Bool {
+  next.to == @from
+    and months_between(@handover.on, next.on) < term_length(@handover.on, floor_count)
 }
 
 // Whether a whole month before `day` is in none of the redraw's terms. No term ends later than its

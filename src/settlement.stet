@@ -5,7 +5,7 @@ import ./book { Book, PastPayout, PastTransfer, homes_in }
 import ./checks { check_book }
 import ./compensation { Award, are_allowed, awards_of, have_true_incomes }
 import ./ledger { Account, Cell, Ledger, paise_in }
-import ./redraws { counted_redraws }
+import ./redraws { are_counted_from, counted_redraws }
 import ./routes { Routes }
 import ./statements { Statement, are_statements_for, in_order, statements_of }
 import ./transfers { Balance, Transfer, net, owed, received }
@@ -46,11 +46,14 @@ pub fn settle(whole_book: Book, day: Date) -> Settlement {
   }
 
   // Compensation is temporary, goes only to those who lost a building in that redraw, and is paid
-  // only by those who took one over. It never takes anyone past their old route's income.
+  // only by those who took one over. It never takes anyone past their old route's income. That's
+  // of the redraws as they count, which have each handover once, keep a return with what it undoes,
+  // and never span a month that's in none of their terms.
   claim if succeeds {
     if Routes(whole_book.as_of(day)) returns routes {
       if counted_redraws(routes) returns redraws {
-        are_allowed(result.compensation, redraws, whole_book.as_of(day))
+        are_counted_from(redraws, whole_book.as_of(day))
+          and are_allowed(result.compensation, redraws, whole_book.as_of(day))
       }
     }
   }
