@@ -89,14 +89,6 @@ proof fn keeps_unbroken(before: Tally, after: Tally, move: Move, to: Int) {
   }
 
   claim are_unbroken_by(after.redraws, move.handover.on, after.floor_count)
-
-  if handovers.first_where(
-    near => months_between(near.on, move.handover.on) <= term_length(near.on, before.floor_count)
-  ) is some(near) {
-    stays_unbroken(handovers, near, move.handover, before.floor_count)
-  }
-
-  prove is_unbroken(after.redraws[to].handovers, after.floor_count)
 }
 
 proof fn keeps_returns(before: Tally, after: Tally, moves: [Move], at: Int, to: Int, book: Book) {
@@ -113,31 +105,12 @@ proof fn keeps_returns(before: Tally, after: Tally, moves: [Move], at: Int, to: 
 
   claim have_returns_of(after.redraws, moves[..at + 1], book)
 
-  prove every one: Handover {
-    every another: Handover {
-      if are_together(one, another, before.redraws) { are_together(one, another, after.redraws) }
-    }
-  }
-
-  prove have_returns_of(after.redraws, moves[..at], book)
   prove every given in handovers_in(book.redraws) {
     if is_return(back, given, book) { are_together(given, back, after.redraws) }
   } by {
     if is_return(back, given, book) and moves[..at].all(move => move.handover != back) {
       finds_the_return(before, moves, at, given, book)
       prove after.redraws[to].handovers.has(given) and after.redraws[to].handovers.has(back)
-    }
-  }
-}
-
-proof fn stays_unbroken(handovers: [Handover], near: Handover, next: Handover, floor_count: Size) {
-  require is_unbroken(handovers, floor_count), every each in handovers { each.on <= next.on }
-  require handovers.has(near), months_between(near.on, next.on) <= term_length(near.on, floor_count)
-  claim is_unbroken(handovers + [next], floor_count)
-
-  prove every month: YearMonth {
-    if near.on.year_month() <= month < next.on.year_month() {
-      is_in_term(month, near.on, floor_count)
     }
   }
 }

@@ -28,7 +28,6 @@ pub fn counted_redraws(routes: Routes) -> List<Redraw> {
   var tally = Tally { floor_count: routes.book.rules.floor_percents.size }
   moves = moves_of(routes)
   for at, move in moves {
-    invariant tally.floor_count == routes.book.rules.floor_percents.size
     invariant every handover: Handover {
       times_in(tally.redraws, handover) == times_moved(moves[..at], handover)
     }
@@ -43,8 +42,6 @@ pub fn counted_redraws(routes: Routes) -> List<Redraw> {
     invariant have_returns_of(tally.redraws, moves[..at], routes.book)
 
     if tally.redraw_for(move) is none { tally.begin_redraws(move.handover.on, moves[at..]) }
-    prove tally.has_arrivals(moves[..at])
-    prove have_returns_of(tally.redraws, moves[..at], routes.book)
     prove are_unbroken_by(tally.redraws, move.handover.on, tally.floor_count)
     spec before = tally
     tally.add(move)
