@@ -14,7 +14,9 @@ type LongList =
   | fees
   | floors
   | redraws
+  | linked_redraws
   | handovers
+  | returns
   | covers
   | covered_buildings
   | payments
@@ -41,9 +43,19 @@ fn add_item(edit book: Book, list: LongList, at: Int) {
       book.buildings.push(building(name, name, 100))
       book.redraws.push(redraw(name, "{name}'s heir", "2026-04-01"))
     }
+    :linked_redraws => {
+      book.collectors.push(name)
+      add_building(edit book, name)
+      book.redraws.push(redraw(name, name, "2026-04-01"))
+    }
     :handovers => {
       add_building(edit book, name)
       book.redraws[0].handovers.push(handover(name, "bina", "2026-04-01"))
+    }
+    :returns => {
+      add_building(edit book, name)
+      book.redraws[0].handovers.push(handover(name, "bina", "2026-04-01"))
+      book.redraws.push(redraw(name, "chand", "2026-04-20"))
     }
     :covers => book.covers.push(cover("lotus", "devi", "2026-03-01", "2026-03-10"))
     :covered_buildings => {
