@@ -1,14 +1,7 @@
 # Notes
 
 ## Open questions
-SPEC.md is a short brief, so these were decided without the cooperative.
-
-1. **Who pays for compensation?** The rules choose between the collectors who gained from the redraw and the cooperative's fund. The fund also pays whatever the gains can't cover.
-2. **What is "route income"?** The fees that a route's households are charged, whether or not they pay. So poor collecting, a fee cut or a household that moves out earns no compensation. But someone who takes over a building pays compensation in cash even if its households pay nothing, and a fee rise there raises the old collector's floor too.
-3. **Is someone who gives up a building by choice, or retires, compensated?** Yes, since the brief says "anyone".
-4. **Which month does a payment pay for?** The oldest unpaid one, unless its receipt names a month. A new collector could put off the old one's arrears by always naming their own month.
-5. **Does paying ahead fix the price?** No. If the fee rises, the money covers fewer months. To honor the old price, start that household's new fee after its prepaid months.
-8. **Should a gain be only what that redraw gave?** Today it's measured on the whole route. Someone who took over 10 rupees in one redraw and 500 in the next can pay 234 in a month toward the first. With a cap at the buildings that they took over, the other gainers or the fund would pay more.
+1. **Do redraws stay joined once their joint redraw is over?** Today they don't. After "East + West" is over, East's next handover begins a redraw called "East", which only joins West's if they're linked again on that day. The alternative is that they share every later stage, and its cost.
 
 ## Rules that must always hold
 1. A household never pays again for a month because its collector changed.
@@ -27,16 +20,20 @@ SPEC.md is a short brief, so these were decided without the cooperative.
 - A book is refused, even for records dated after the settlement, if it repeats a name or a receipt, names something that isn't listed, or has a field that isn't known. Names are compared exactly, and a household's is unique in the whole book.
 - It's also refused for two fees that begin in the same month, two handovers of a building on one day, two substitutes for a building on one day, or a receipt for a month before the household's first fee.
 - Fees are for whole calendar months. A household that moves out gets a fee of 0 from the next month.
+- Paying ahead doesn't fix the price. If the fee rises, the money covers fewer months. To honor the old price, start that household's new fee after its prepaid months.
+- A receipt that names a month pays for it even if older ones are unpaid. So a new collector can put off the old one's arrears by naming their own month.
 - Payments on the same day are applied in order of receipt, compared as text, so "10" comes before "9". One for a month that's already paid goes to the next unpaid month.
 - Money with no later month to pay for goes to the household's older arrears, and then is overpaid. It stays with whoever took it. Once they give it back, lower that payment in the book.
 - A part payment is divided among the whole month's workers.
 - A month is in arrears from the end of its last day. In an account, a fee counts as prepaid, same month or arrears by the day that it was paid.
 - The largest fractions of a rupee are rounded up, and a tie goes by name. So a later settlement can move a rupee for someone whose own account hasn't changed.
 - Transfers are netted across the cooperative, so a collector may pay someone whose buildings they never had.
+- Someone who gives up a building by choice, or retires, is compensated like anyone else.
+- Route income is the fees that a route's households are charged, whether or not they pay. So poor collecting, a fee cut or a household that moves out earns no compensation. Someone who takes over a building pays compensation in cash even if its households pay nothing, and a fee rise there raises the old collector's floor too.
 - The old route is the one from just before the redraw's first handover, or from just before one of the collector's own losses if that's worth more. Once the redraw has given them a building, it isn't measured again. So a swap's halves are compensated separately unless they count in one redraw.
 - Route income is rounded to the nearest rupee, and a floor is rounded down. Days that a substitute covered still count toward the route's income.
-- A collector's protection runs from their latest loss in the redraw. A handover to whoever already has the building is neither a loss nor a gain.
-- A collector pays toward a redraw only from the month of their own first takeover in it. Their gain is measured on their whole route, so it may come partly from a later redraw.
-- Where redraws overlap, the newest is worked out first (by name if they began together), and an older one counts those awards as income. So a fall is made up once in a month, and a gainer who has passed a building on may pass on their top-up too.
-- Once a joint redraw is over, each listed redraw that was in it begins again under its own name.
+- A handover to whoever already has the building is neither a loss nor a gain, so it links no redraws.
+- A floor of 0 still counts as a month of a term.
+- A collector pays toward a redraw only from the month of their own first takeover in it. Their gain is measured on their whole route, so it may come partly from a later redraw, and isn't capped at the buildings that they took over.
+- Where redraws overlap, the newest is worked out first (by name if they began together but stay apart), and an older one counts those awards as income. So a fall is made up once in a month, and a gainer who has passed a building on may pass on their top-up too.
 - A negative payout means that the fund has paid a collector too much.

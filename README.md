@@ -62,8 +62,12 @@ For compensation, a handover counts in the redraw that lists it, except as follo
 
 A handover to whoever already has the building is never a return, nor the one by which they got it. It still begins or prolongs its redraw.
 
+Two limits remain:
+- A building that's passed on to a third collector is protected, however briefly it was held.
+- Protection runs from a collector's latest loss until the redraw is over. So while the redraw lasts, even a small loss starts the floors again for all that they've lost in it.
+
 ## What's proved
-These hold for every settlement that `settle` returns, judged against the book that it was given. Its claims are at the top of the function in src/settlement.stet, and src/statement_rules.stet and src/award_rules.stet define their terms.
+These hold for every settlement that `settle` returns, judged against the book that it was given. Its claims are at the top of the function in src/settlement.stet, and src/statement_rules.stet, src/redraw_rules.stet and src/award_rules.stet define their terms.
 
 **Households**
 - Each household has one statement, with one receipt for each of its payments so far. A book that lists a household or a receipt twice is refused.
@@ -72,14 +76,19 @@ These hold for every settlement that `settle` returns, judged against the book t
 
 **Fees**
 - Every paisa of a payment is somebody's share, or is listed as overpaid.
-- Each collector's share of a month's fee, paid or in arrears, is less than a paisa from what their days are worth by the book's handovers and covers. Someone who neither worked the building nor had it on their route that month gets nothing.
+- Each collector's share of a month's fee, paid or in arrears, is less than a paisa from what their days are worth by the book's handovers and covers, whichever redraws those count in. Someone who neither worked the building nor had it on their route that month gets nothing.
 
 **Accounts and transfers**
 - An account holds exactly the shares of collected payments (each under prepaid, same month or arrears), the compensation that's due and the past transfers. So uncollected arrears move no money.
 - The balances are whole rupees, add up to zero, and are each less than a rupee from the account's exact total. The transfers clear every balance, and go only from someone who owes to someone who is owed.
 - The fund owes each collector its part of the awards that are due, less what it has already paid them.
 
-**Compensation,** for each award that's made
+**Redraws,** as they count
+- Every handover so far counts in exactly one.
+- A return counts in the same one as the handover that it undoes.
+- None goes on across a whole month that's in none of its handovers' terms.
+
+**Compensation,** for each award that's made. Its redraw is one of those, as the library counted them.
 - Its incomes and old routes are what the book's fees and handovers make them, by the rule in NOTES.md. An income includes that month's earlier awards, so no fall is made up twice in one month.
 - Only someone who lost a building in that redraw is topped up. That's never before the month of the loss, or more months after it than `floor_percents` has entries.
 - It brings them to their floor, which is one of `floor_percents`, to within a rupee. It never lifts them past that, or past their old route's income. They may still have to pay toward another redraw.
@@ -91,6 +100,8 @@ One more is proved only of the step that works out an award, given who contribut
 Whole settlements are compared with a slow model on generated books, and so are refusals. There are also worked examples, and each loss in a generated book is checked for its top-up. Only those tests cover:
 - that everyone who should get or pay compensation is in an award, since the proofs would allow one to be left out
 - which of `floor_percents` applies in a month, the order in which overlapping redraws are worked out, and that gainers pay in proportion
+- the rest of what counts as one redraw: that one isn't ended early, which ones are joined and which stay apart, and their names
+- that an undone handover costs nothing once both routes are as they were
 - that later handovers don't change the compensation for a month that has ended
 - that a sound book is accepted, and that most kinds of mistake are refused
 - who gets a spare paisa or rupee, how few transfers there are, the order of most lists, and the current collector on a statement
