@@ -1,7 +1,7 @@
 # Notes
 
 ## Open questions
-1. **Do redraws stay joined once their joint redraw is over?** Today they don't. After "East + West" is over, East's next handover begins a redraw called "East", which only joins West's if they're linked again on that day. The alternative is that they share every later stage, and its cost.
+None.
 
 ## Rules that must always hold
 1. A household never pays again for a month because its collector changed.
@@ -14,6 +14,9 @@
 8. Once a month has ended, later handovers don't change its compensation.
 9. If a handover is undone within its term, and nothing else changes hands, no compensation moves for a month in which both routes are as they were.
 10. Every handover counts in exactly one redraw, and which one never changes who earns a fee.
+11. A slip adds up, to the paisa, to the balance and payout in that day's settlement.
+12. Back-to-back slips from one book miss nothing and count nothing twice, and every fee line is on exactly two slips, with opposite signs.
+13. A round never asks a household for money that it has paid.
 
 ## Other rules
 - Fees, payments and past transfers are whole rupees, up to ten crore each, which keeps the sums from overflowing.
@@ -33,7 +36,12 @@
 - The old route is the one from just before the redraw's first handover, or from just before one of the collector's own losses if that's worth more. Once the redraw has given them a building, it isn't measured again. So a swap's halves are compensated separately unless they count in one redraw.
 - Route income is rounded to the nearest rupee, and a floor is rounded down. Days that a substitute covered still count toward the route's income.
 - A handover to whoever already has the building is neither a loss nor a gain, so it links no redraws.
+- Redraws don't stay joined once their joint redraw is over. After "East + West", East's next handover begins a redraw called "East", which only joins West's if they're linked again on that day.
 - A floor of 0 still counts as a month of a term.
 - A collector pays toward a redraw only from the month of their own first takeover in it. Their gain is measured on their whole route, so it may come partly from a later redraw, and isn't capped at the buildings that they took over.
 - Where redraws overlap, the newest is worked out first (by name if they began together but stay apart), and an older one counts those awards as income. So a fall is made up once in a month, and a gainer who has passed a building on may pass on their top-up too.
 - A negative payout means that the fund has paid a collector too much.
+- Every listed collector gets a slip, even one with nothing on it. All the slips take at most about three times as long as a settlement.
+- A round, like the rest of a slip, goes by the payments through `--on`. So one for a past day doesn't know of later payments.
+- On the calendar's last day every month has ended, so a round has no column for the month that hasn't.
+- A `--since` that's too late is refused before the book is read. A `--collector` is looked up only in a sound book, so a mistake in the book is reported first.
