@@ -327,3 +327,17 @@ test "so do those that are linked through another, and the rest stay apart" {
     Farid       100.00
     """
 }
+
+test "redraws don't stay joined once their joint redraw is over" {
+  var book = ward(
+    [100],
+    [("Lotus", "Asha", 600), ("Neem", "Asha", 250), ("Palm", "Devi", 150), ("Teak", "Esha", 100)],
+  )
+  list(edit book, "East", handover("Lotus", "Bina", "2026-04-01"))
+  list(edit book, "West", handover("Neem", "Chand", "2026-04-01"))
+  list(edit book, "East", handover("Palm", "Bina", "2026-08-01"))
+  list(edit book, "West", handover("Teak", "Chand", "2026-08-01"))
+  awards = settle(book, date("2026-08-31")).compensation
+  expect awards.map(award => "{award.month} {award.redraw}").join(", ")
+    == "2026-04 East + West, 2026-08 East, 2026-08 West"
+}
