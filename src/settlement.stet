@@ -116,16 +116,31 @@ pub fn settle(whole_book: Book, day: Date) -> Settlement {
   }
 
   check_book(whole_book)
+  Reckoning { payouts, accounts, compensation, households } = take reckon(whole_book, day)
+  balances =
+    accounts.map(account => Balance { collector: account.collector, rupees: account.balance })
+  Settlement { on: day, transfers: net(balances), payouts, accounts, compensation, households }
+}
+
+// A settlement without its transfers, which are slow to find when many collectors aren't square.
+pub data Reckoning {
+  payouts: List<Balance>,
+  accounts: List<Account>,
+  compensation: List<Award>,
+  households: List<Statement>,
+}
+
+// Works out what everyone is owed at the close of `day`. The book must have passed its checks.
+pub fn reckon(whole_book: Book, day: Date) -> Reckoning {
+  proved require whole_book.is_unambiguous()
+
   book = whole_book.as_of(day)
   households = statements_of(book, day)
   compensation = awards_of(book, day)
   due = compensation.filter(award => award.is_due)
 
   accounts = ledger_of(book, households, due).accounts()
-  balances =
-    accounts.map(account => Balance { collector: account.collector, rupees: account.balance })
-  payouts = payouts_owed(due, book.past_payouts)
-  Settlement { on: day, transfers: net(balances), payouts, accounts, compensation, households }
+  Reckoning { payouts: payouts_owed(due, book.past_payouts), accounts, compensation, households }
 }
 
 spec fn balance_of(accounts: [Account], name: Str) -> Int {
