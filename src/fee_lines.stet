@@ -1,0 +1,76 @@
+// Totals the shares of payments that one collector took and another earned.
+import time { Date, YearMonth }
+import ./money { Money }
+import ./period { Period }
+import ./statements { Receipt, Statement }
+
+// The months are the first and the last whose amount isn't 0. `rupees` is what the earner is owed,
+// except on the slip of whoever collected it, which reverses its sign.
+pub data FeeLine {
+  building: Text,
+  collected_by: Text,
+  earned_by: Text,
+  first_month: YearMonth,
+  last_month: YearMonth,
+  rupees: Money,
+}
+
+// What one line is about.
+data Parties { building: Text, collected_by: Text, earned_by: Text }
+
+// What each line has so far, for each month.
+data Tally { amounts: Map<Parties, Map<YearMonth, Money>> = Map() }
+
+// Returns the lines for the payments that are dated in the period.
+pub fn new_payments(households: [Statement], period: Period) -> List<FeeLine> {
+  var tally = Tally {}
+  tally.add(households, 1, day => period.has(day))
+  tally.lines()
+}
+
+// Returns the lines for how the shares of older payments have changed. `before` has the statements
+// from just before the period, and `now` those from its end.
+pub fn divided_again(before: [Statement], now: [Statement], period: Period) -> List<FeeLine> {
+  var tally = Tally {}
+  tally.add(now, 1, day => not period.has(day))
+  tally.add(before, -1, _ => true)
+  tally.lines()
+}
+
+// Adds the payments whose day `counts` accepts, or takes them off if `sign` is -1.
+fn Tally.add(edit self, households: [Statement], sign: Int, counts: pure fn(Date) -> Bool) {
+  for statement in households {
+    for receipt in statement.receipts {
+      if counts(receipt.on) { @add_receipt(statement.building, receipt, sign) }
+    }
+  }
+}
+
+fn Tally.add_receipt(edit self, building: Str, receipt: Receipt, sign: Int) {
+  for earning in receipt.months {
+    for share in earning.shares {
+      if share.collector == receipt.collected_by { continue }
+      parties = Parties { building, collected_by: receipt.collected_by, earned_by: share.collector }
+      @amounts.get_or_insert(parties, Map()).get_or_insert(earning.month, 0) += share.rupees * sign
+    }
+  }
+}
+
+// They're in order of building, taker and earner.
+fn Tally.lines(self) -> List<FeeLine> {
+  var lines = @amounts.filter_map((parties, amounts) => line_for(parties, amounts))
+  lines.sort_by(line => (line.building[..], line.collected_by[..], line.earned_by[..]))
+  lines
+}
+
+// Returns none if the amounts total 0.
+fn line_for(parties: Parties, amounts: Map<YearMonth, Money>) -> FeeLine? {
+  rupees = Money.units(amounts.values().sum(amount => amount.units))
+  if rupees == 0 { return none }
+
+  months = amounts.keys().filter(month => amounts[month] != 0)
+  first_month = months.min() else panic("some month's amount isn't 0")
+  last_month = months.max() else panic("some month's amount isn't 0")
+  Parties { building, collected_by, earned_by } = parties
+  FeeLine { building, collected_by, earned_by, first_month, last_month, rupees }
+}
