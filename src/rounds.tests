@@ -1,0 +1,61 @@
+import ./book { Book, Payment }
+import ./helpers { book_of, building, cover, date, fee, month, payment, redraw }
+import ./settlement { settle }
+
+fn round_of(name: Str, book: Book, day: Str) -> List<Stop> {
+  households = settle(book, date(day)).households
+  rounds_of(book.buildings, households, open_month(date(day))).get(name) else []
+}
+
+// Asha's building, at 100 rupees a month, is Bina's from March.
+fn handed_over() -> Book {
+  Book {
+    ..book_of([building("lotus", "asha", 100)]),
+    redraws: [redraw("lotus", "bina", "2026-03-01")],
+  }
+}
+
+test "a month is open until the close of its last day" {
+  expect open_month(date(each("2028-01-31", "2028-02-01", "2028-02-28"))) == month("2028-02")
+  expect open_month(date("2026-12-31")) == month("2027-01")
+  expect open_month(date("9999-12-31")) is none
+}
+
+test "the new collector asks for all the arrears, and earned only part of them" {
+  var book = handed_over()
+  book.covers.push(cover("lotus", "bina", "2026-02-01", "2026-02-07"))
+  book.payments.push(payment("lotus", 30, "asha", "2026-01-02"))
+  expect round_of("asha", book, "2026-03-31").is_empty()
+  expect round_of("bina", book, "2026-03-31") == [
+    Stop {
+      building: "lotus",
+      household: "lotus",
+      next_due: month("2026-01"),
+      arrears: 270,
+      own_share: 125,
+      unpaid: 100,
+    },
+  ]
+}
+
+test "what has been paid for the open month isn't asked for, even if older months are owed" {
+  var book = handed_over()
+  for (day, rupees, unpaid) in [("2026-03-02", 30, 70), ("2026-03-03", 170, 0)] {
+    book.payments.push(Payment {
+      ..payment("lotus", rupees, "bina", day),
+      for_month: month("2026-03"),
+    })
+
+    [stop] = round_of("bina", book, day) else panic("there's one household")
+    expect stop.arrears == 200 and stop.unpaid == unpaid
+  }
+}
+
+test "a household that has moved out is on the round only until it has paid" {
+  var book = handed_over()
+  book.buildings[0].households[0].fees.push(fee("2026-02", 0))
+  book.payments.push(payment("lotus", 100, "bina", "2026-03-10"))
+  expect round_of("bina", book, "2026-03-09").map(stop => (stop.arrears, stop.unpaid == 0))
+    == [(100, true)]
+  expect round_of("bina", book, "2026-03-10").is_empty()
+}
