@@ -1,0 +1,78 @@
+// The rules that every slip has to keep, on generated books.
+import ./books { Dice, people }
+import ./helpers { date }
+
+// Half of the books change hands often. The days are in order, and some may be the same.
+fn generated(seed: u64) -> (Book, List<Date>) {
+  var dice = Dice(seed)
+  var book = dice.book()
+  if dice.below(2) == 0 { book.redraws = dice.redraws_in_waves() }
+  (book, List.filled_by(3, _ => dice.day()).sorted() + [date("2029-09-30")])
+}
+
+fn owed_on(book: Book, day: Date, name: Str) -> (Money, Int, Int) {
+  settlement = settle(book, day)
+  account = settlement.accounts.first_where(each => each.collector == name) else panic("listed")
+  payout = settlement.payouts.filter(each => each.collector == name).sum(each => each.rupees)
+  (account.entries.total(), account.balance, payout)
+}
+
+test "a slip leads from one settlement to the next, to the paisa" (seed: u64) {
+  (book, days) = generated(seed)
+  (since, on) = (days[1], days[each(1, 2, 3)])
+  slips = slips_for(book, Period(on, since))
+  expect slips.map(slip => slip.collector) == people.sorted()
+  for slip in slips {
+    Slip { collector, with_collectors: column, with_fund: fund, .. } = slip
+    (opening, _, opening_payout) = owed_on(book, since, collector)
+    (_, balance, payout) = owed_on(book, on, collector)
+    expect column.brought_forward == opening and fund.brought_forward == opening_payout
+    expect column.balance == balance and fund.balance == payout
+    expect opening + column.new_payments + column.earlier_payments + column.rounding
+      == exact(balance - column.compensation - column.handed_over)
+    expect opening_payout + fund.compensation + fund.handed_over == payout
+    expect column.rounding.units.abs() < 100
+  }
+}
+
+// The fees for each building, taker and earner, leaving out those that total 0.
+fn fee_totals(activities: [Activity]) -> Map<(Text, Text, Text), Money> {
+  var totals = Map<(Text, Text, Text), Money>()
+  for line in activities.flat_map(each => each.new_payments + each.earlier_payments) {
+    totals.get_or_insert((line.building, line.collected_by, line.earned_by), 0) += line.rupees
+  }
+
+  totals.filter((_, rupees) => rupees != 0)
+}
+
+test "back-to-back slips have just what one slip for the whole time has" (seed: u64) {
+  (book, days) = generated(seed)
+  periods = [Period(days[0])] + List.filled_by(3, at => Period(days[at + 1], days[at]))
+  runs = periods.map(period => slips_for(book, period))
+  for at, slip in slips_for(book, Period(days[3])) {
+    (whole, parts) = (slip.activity, runs.map(slips => slips[at].activity))
+    expect fee_totals(parts) == fee_totals([whole])
+    expect parts.flat_map(part => part.compensation).filter(row => row.is_due)
+      == whole.compensation.filter(row => row.is_due)
+    expect parts.flat_map(part => part.past_transfers) == whole.past_transfers
+    expect parts.flat_map(part => part.past_payouts) == whole.past_payouts
+  }
+}
+
+test "every fee line is on exactly two slips, with opposite signs" (seed: u64) {
+  (book, days) = generated(seed)
+  is_new = each(true, false)
+  var lines = List<(Text, FeeLine)>()
+  for slip in slips_for(book, Period(days[2], days[0])) {
+    table = if is_new { slip.activity.new_payments } else { slip.activity.earlier_payments }
+    for line in table { lines.push((slip.collector, line)) }
+  }
+
+  for (name, line) in lines {
+    other = if name == line.earned_by { line.collected_by } else { line.earned_by }
+    reversed = FeeLine { ..line, rupees: -line.rupees }
+    expect name != other and (name == line.earned_by or name == line.collected_by)
+    expect lines.has((other, reversed))
+    expect lines.count(each => each.1 == line or each.1 == reversed) == 2
+  }
+}
