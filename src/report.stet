@@ -3,9 +3,8 @@
 import unicode
 import ./compensation { Award }
 import ./ledger { Account }
-import ./money { Money }
 import ./settlement { Settlement }
-import ./statements { Earning, Statement }
+import ./statements { Earning, Statement, uncollected }
 import ./transfers { Balance, Transfer }
 
 type Row = List<Text>
@@ -96,13 +95,7 @@ fn award_rows(award: Award) -> List<Row> {
 }
 
 fn uncollected_rows(households: [Statement]) -> List<Row> {
-  var totals = Map<Text, Money>()
-  for statement in households {
-    for earning in statement.arrears {
-      for share in earning.shares { totals.get_or_insert(share.collector, 0) += share.rupees }
-    }
-  }
-
+  totals = uncollected(households)
   totals.keys().sorted().map(collector => [collector, "{totals[collector]}"])
 }
 

@@ -4,7 +4,9 @@ import time { YearMonth }
 import ./book { PastPayout, PastTransfer }
 import ./compensation { Award }
 import ./fee_lines { FeeLine }
+import ./money { Money, Rupees }
 import ./period { Period }
+import ./statements { Statement, uncollected }
 import ./top_ups { Line }
 import ./transfers { Transfer }
 
@@ -68,4 +70,44 @@ pub fn past_payout_rows(payouts: [PastPayout], period: Period) -> Rows<PastPayou
   var dated = payouts.filter(past => period.has(past.on))
   dated.sort_by(past => (past.on, past.rupees))
   dated.group_by(past => Text(past.collector))
+}
+
+// A collector's share of one building's arrears.
+pub data ArrearsRow { building: Text, now_with: Text, own_share: Money }
+
+pub fn arrears_rows(households: [Statement]) -> Rows<ArrearsRow> {
+  var buildings = households.chunks_by(statement => statement.building[..])
+  buildings.sort_by(statements => statements[0].building[..])
+
+  var rows: Rows<ArrearsRow> = Map()
+  for statements in buildings {
+    Statement { building, collector: now_with, .. } = statements[0]
+    for name, own_share in uncollected(statements) {
+      if own_share == 0 { continue }
+      rows.get_or_insert(name, []).push(ArrearsRow { building, now_with, own_share })
+    }
+  }
+
+  rows
+}
+
+// What a collector holds of a payment, and has to give back.
+pub data OverpaidRow { household: Text, receipt: Text, rupees: Rupees }
+
+pub fn overpaid_rows(households: [Statement]) -> Rows<OverpaidRow> {
+  var rows: Rows<OverpaidRow> = Map()
+  for statement in households {
+    for each in statement.receipts {
+      if each.overpaid == 0 { continue }
+      row = OverpaidRow {
+        household: statement.household,
+        receipt: each.receipt,
+        rupees: each.overpaid,
+      }
+
+      rows.get_or_insert(each.collected_by, []).push(row)
+    }
+  }
+
+  rows
 }

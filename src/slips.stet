@@ -1,15 +1,16 @@
 // Each collector's slip, which explains their part of a settlement by what has happened since the
 // last one.
 import json { Json }
-import time { Date }
+import time { Date, YearMonth }
 import ./book { Book, PastPayout, PastTransfer }
 import ./fee_lines { FeeLine, divided_again, new_payments }
 import ./ledger { Account }
 import ./money { Money, exact }
 import ./period { Period }
+import ./rounds { Stop, open_month, rounds_of }
 import ./settlement { Reckoning, reckon, settle }
-import ./slip_rows { AwardRow, award_rows, fee_rows, past_payout_rows, past_transfer_rows }
-import ./slip_rows { rows_for, transfer_rows }
+import ./slip_rows { ArrearsRow, AwardRow, OverpaidRow, arrears_rows, award_rows, fee_rows }
+import ./slip_rows { overpaid_rows, past_payout_rows, past_transfer_rows, rows_for, transfer_rows }
 import ./transfers { Balance, Transfer }
 
 pub data Slip is Json {
@@ -20,6 +21,12 @@ pub data Slip is Json {
   with_collectors: CollectorsColumn,
   with_fund: FundColumn,
   activity: Activity,
+
+  // The rest aren't in the account.
+  arrears: List<ArrearsRow>,
+  overpaid: List<OverpaidRow>,
+  open_month: YearMonth?,  // The first month that hasn't ended, unless the calendar has.
+  round: List<Stop>,
 }
 
 // The tables that the two columns total. Forecasts of compensation are listed, but aren't counted.
@@ -63,6 +70,10 @@ pub fn slips_for(book: Book, period: Period) -> List<Slip> {
   awards = award_rows(now.compensation, period)
   past_transfers = past_transfer_rows(book.past_transfers, period)
   past_payouts = past_payout_rows(book.past_payouts, period)
+  arrears = arrears_rows(now.households)
+  overpaid = overpaid_rows(now.households)
+  month = open_month(period.on)
+  rounds = rounds_of(book.buildings, now.households, month)
 
   now.accounts.map(account => {
     name = account.collector
@@ -82,6 +93,10 @@ pub fn slips_for(book: Book, period: Period) -> List<Slip> {
       with_collectors: activity.with_collectors(account, opening.get(name) else 0),
       with_fund: activity.with_fund(opening_payouts.get(name) else 0, payouts.get(name) else 0),
       activity,
+      arrears: rows_for(name, arrears),
+      overpaid: rows_for(name, overpaid),
+      open_month: month,
+      round: rows_for(name, rounds),
     }
   })
 }

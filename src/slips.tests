@@ -1,4 +1,5 @@
 // The rules that every slip has to keep, on generated books.
+import ./book { Payment }
 import ./books { Dice, people }
 import ./helpers { date }
 
@@ -74,5 +75,34 @@ test "every fee line is on exactly two slips, with opposite signs" (seed: u64) {
     expect name != other and (name == line.earned_by or name == line.collected_by)
     expect lines.has((other, reversed))
     expect lines.count(each => each.1 == line or each.1 == reversed) == 2
+  }
+}
+
+test "a household can pay all that its round asks, and then owes nothing more" (seed: u64) {
+  (book, days) = generated(seed)
+  period = Period(days[each(1, 2)])
+  var paid = copy book
+  for slip in slips_for(book, period) {
+    for stop in slip.round {
+      paid.payments.push(Payment {
+        receipt: "z {stop.household}",
+        household: stop.household,
+        on: period.on,
+        rupees: stop.arrears + (stop.unpaid else 0),
+        collected_by: slip.collector,
+      })
+    }
+  }
+
+  // Anything that was asked for twice would be overpaid, or would go to a later month.
+  open = open_month(period.on) else panic("that's within the calendar")
+  for statement in settle(paid, period.on).households {
+    for receipt in statement.receipts.filter(each => each.receipt.starts_with("z")) {
+      expect receipt.overpaid == 0 and receipt.months.all(earning => earning.month <= open)
+    }
+  }
+
+  for slip in slips_for(paid, period) {
+    expect slip.round.all(stop => stop.arrears == 0 and stop.unpaid == 0 and open < stop.next_due)
   }
 }

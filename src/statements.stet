@@ -4,7 +4,7 @@ part statement_rules
 import time { Date, YearMonth }
 import ./book { Book, Building, Fee, Home, Household, Payment, handovers_in, homes_in }
 import ./dues { Dues, Portion, comes_before, fee_for }
-import ./money { Rupees }
+import ./money { Money, Rupees }
 import ./roster { Roster, Share, Split, days_of, paise_for, rosters_of, weighs_as_the_book_does }
 
 pub data Statement {
@@ -28,6 +28,18 @@ pub data Receipt {
 
 // Some or all of one month's fee, and who earns it.
 pub data Earning { month: YearMonth, rupees: Rupees, shares: List<Share> }
+
+// Totals the households' arrears by who earned them.
+pub fn uncollected(households: [Statement]) -> Map<Text, Money> {
+  var totals = Map<Text, Money>()
+  for statement in households {
+    for earning in statement.arrears {
+      for share in earning.shares { totals.get_or_insert(share.collector, 0) += share.rupees }
+    }
+  }
+
+  totals
+}
 
 // One building's splits, each worked out when a household first needs it.
 type Splits {
