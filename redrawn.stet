@@ -7,10 +7,15 @@ import time { Date }
 import ./src/book
 import ./src/checks
 import ./src/compensation
+import ./src/fee_lines
 import ./src/ledger
 import ./src/money
+import ./src/periods
 import ./src/roster
+import ./src/rounds
 import ./src/settlement
+import ./src/slip_rows
+import ./src/slips
 import ./src/statements
 import ./src/top_ups
 import ./src/transfers
@@ -21,6 +26,14 @@ pub fn settle(whole_book: Book, day: Date) -> Settlement fails Mistake {
   claim same as settlement.settle
 
   settlement.settle(whole_book, day)
+}
+
+// Returns a slip for each collector, in order of name, that explains their part of the settlement
+// at the end of the period. Fails if the book contradicts itself.
+pub fn slips_for(whole_book: Book, period: Period) -> List<Slip> fails Mistake {
+  claim same as slips.slips_for
+
+  slips.slips_for(whole_book, period)
 }
 
 // The cooperative's records.
@@ -50,6 +63,21 @@ pub type Statement = statements.Statement
 pub type Receipt = statements.Receipt
 pub type Earning = statements.Earning
 pub type Share = roster.Share
+
+// The days that a slip covers, as in `Period(on, since)`, which fails if `since` is later.
+pub type Period = periods.Period
+pub type LateSince = periods.LateSince
+
+// What's on a slip.
+pub type Slip = slips.Slip
+pub type CollectorsColumn = slips.CollectorsColumn
+pub type FundColumn = slips.FundColumn
+pub type Activity = slips.Activity
+pub type FeeLine = fee_lines.FeeLine
+pub type AwardRow = slip_rows.AwardRow
+pub type ArrearsRow = slip_rows.ArrearsRow
+pub type OverpaidRow = slip_rows.OverpaidRow
+pub type Stop = rounds.Stop
 
 // Why a book is refused.
 pub type Mistake = checks.Mistake

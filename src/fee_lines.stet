@@ -1,7 +1,7 @@
 // Totals the shares of payments that one collector took and another earned.
 import time { Date, YearMonth }
 import ./money { Money }
-import ./period { Period }
+import ./periods { Period }
 import ./statements { Receipt, Statement }
 
 // The months are the first and the last whose amount isn't 0. `rupees` is what the earner is owed,

@@ -6,7 +6,7 @@ import ./books { Dice, all_months, people }
 import ./fee_lines { FeeLine }
 import ./helpers { date }
 import ./money { Money }
-import ./period { Period }
+import ./periods { Period }
 import ./rounds { Stop }
 import ./settlement { Settlement, settle }
 import ./slip_rows { ArrearsRow, AwardRow, OverpaidRow }

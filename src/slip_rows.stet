@@ -5,7 +5,7 @@ import ./book { PastPayout, PastTransfer }
 import ./compensation { Award }
 import ./fee_lines { FeeLine }
 import ./money { Money, Rupees }
-import ./period { Period }
+import ./periods { Period }
 import ./statements { Statement, uncollected }
 import ./top_ups { Line }
 import ./transfers { Transfer }

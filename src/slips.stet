@@ -6,7 +6,7 @@ import ./book { Book, PastPayout, PastTransfer }
 import ./fee_lines { FeeLine, divided_again, new_payments }
 import ./ledger { Account }
 import ./money { Money, exact }
-import ./period { Period }
+import ./periods { Period }
 import ./rounds { Stop, open_month, rounds_of }
 import ./settlement { Reckoning, reckon, settle }
 import ./slip_rows { ArrearsRow, AwardRow, OverpaidRow, arrears_rows, award_rows, fee_rows }
@@ -58,9 +58,9 @@ pub data FundColumn { brought_forward: Int, compensation: Int, handed_over: Int,
 
 // Returns a slip for each collector, in order of name. Fails with a `checks.Mistake` if the book
 // contradicts itself.
-pub fn slips_for(book: Book, period: Period) -> List<Slip> {
-  now = settle(book, period.on)
-  before = reckon_before(book, period)
+pub fn slips_for(whole_book: Book, period: Period) -> List<Slip> {
+  now = settle(whole_book, period.on)
+  before = reckon_before(whole_book, period)
   opening = Map.of(before.accounts, account => (account.collector, account.entries.total()))
   (opening_payouts, payouts) = (by_name(before.payouts), by_name(now.payouts))
 
@@ -68,12 +68,12 @@ pub fn slips_for(book: Book, period: Period) -> List<Slip> {
   new_fees = fee_rows(new_payments(now.households, period))
   earlier_fees = fee_rows(divided_again(before.households, now.households, period))
   awards = award_rows(now.compensation, period)
-  past_transfers = past_transfer_rows(book.past_transfers, period)
-  past_payouts = past_payout_rows(book.past_payouts, period)
+  past_transfers = past_transfer_rows(whole_book.past_transfers, period)
+  past_payouts = past_payout_rows(whole_book.past_payouts, period)
   arrears = arrears_rows(now.households)
   overpaid = overpaid_rows(now.households)
   month = open_month(period.on)
-  rounds = rounds_of(book.buildings, now.households, month)
+  rounds = rounds_of(whole_book.buildings, now.households, month)
 
   now.accounts.map(account => {
     name = account.collector
@@ -102,10 +102,10 @@ pub fn slips_for(book: Book, period: Period) -> List<Slip> {
 }
 
 // Nobody is owed anything before the book begins.
-fn reckon_before(book: Book, period: Period) -> Reckoning {
-  proved require book.is_unambiguous()
+fn reckon_before(whole_book: Book, period: Period) -> Reckoning {
+  proved require whole_book.is_unambiguous()
 
-  if period.since is some(day) { return reckon(book, day) }
+  if period.since is some(day) { return reckon(whole_book, day) }
   Reckoning { payouts: [], accounts: [], compensation: [], households: [] }
 }
 

@@ -31,6 +31,8 @@ cat > src/main.tests <<'END'
 import coop/redrawn { Account, Award, Balance, Building, Cover, Earning, Entries, Fee, Handover }
 import coop/redrawn { Household, Line, Mistake, PastPayout, PastTransfer, Payer, Payment, Receipt }
 import coop/redrawn { Redraw, Rules, Settlement, Share, Standing, Statement, Transfer }
+import coop/redrawn { Activity, ArrearsRow, AwardRow, CollectorsColumn, FeeLine, FundColumn }
+import coop/redrawn { LateSince, OverpaidRow, Period, Slip, Stop, slips_for }
 
 test "a book that's built in code is settled, or refused" {
   on = time.Date.parse("2026-04-01") else panic("that isn't a date")
@@ -63,6 +65,26 @@ test "a book that's built in code is settled, or refused" {
   earning: Earning = receipt.months[0]
   expect earning.shares[0] == Share { collector: "asha", rupees: 10 }
   expect settle(Book { ..book, collectors: ["asha"] }, on) fails Mistake.unknown(:collector, "bina", _)
+}
+
+test "it can ask for slips, and name each part of one" {
+  since = time.Date.parse("2026-03-31") else panic("that isn't a date")
+  on = time.Date.parse("2026-04-30") else panic("that isn't a date")
+  book = json.decode_strict<Book>(ward)
+  slip: Slip = slips_for(book, Period(on, since))[0]
+  column: CollectorsColumn = slip.with_collectors
+  activity: Activity = slip.activity
+  line: FeeLine = activity.earlier_payments[0]
+  award: AwardRow = activity.compensation[0]
+  stop: Stop = slip.round[0]
+  expect column.balance == -94 and line.rupees == -900 and stop.household == "Palm 1"
+  expect award.redraw.value == "April redraw"
+  expect slip.with_fund == FundColumn { brought_forward: 0, compensation: 0, handed_over: 0, balance: 0 }
+  expect slip.arrears[1] == ArrearsRow { building: "Palm Row", now_with: "Asha", own_share: 90 }
+  expect slip.overpaid == [OverpaidRow { household: "Neem 1", receipt: "A-2", rupees: 80 }]
+
+  expect Period(since, since: on) fails LateSince { .. }
+  expect slips_for(Book { ..book, collectors: [] }, Period(on)) fails Mistake.unknown(:collector, _, _)
 }
 END
 
