@@ -90,3 +90,90 @@ test "a reader that goes away ends the tool with 141" with scenarios {
     expect process.wait_for_exit(1m) == 141
   })
 }
+
+const ward_april: Str = embed "../test/slips/ward_april.out"
+const ward_bina: Str = embed "../test/slips/ward_bina.out"
+const ward_no_days: Str = embed "../test/slips/ward_no_days.out"
+const handed_on: Str = embed "../test/slips/handed_on.json"
+const handed_on_slips: Str = embed "../test/slips/handed_on.out"
+const covered: Str = embed "../test/slips/covered.json"
+const covered_slips: Str = embed "../test/slips/covered.out"
+
+fn expect_slips(book: Str, options: Str, stdout: Str) {
+  expect run_command("- --slips {options}", input: book) == CommandResult { stdout }
+}
+
+test "the example's slips are printed for a month, the whole book or no days" with scenarios {
+  with_tool(() => {
+    expect_slips(ward, "--on 2026-04-30 --since 2026-03-31", ward_april)
+    expect_slips(ward, "--on 2026-04-25 --collector Bina --details", ward_bina)
+    expect_slips(
+      ward,
+      "--on 2026-04-30 --since 2026-04-30 --collector Asha --details",
+      ward_no_days,
+    )
+  })
+}
+
+test "slips show how prepaid fees are divided again after a handover or a cover" with scenarios {
+  with_tool(() => {
+    expect_slips(handed_on, "--on 2026-05-31 --since 2026-04-15", handed_on_slips)
+    expect_slips(covered, "--on 2026-02-28 --since 2026-02-10 --details", covered_slips)
+  })
+}
+
+test "the JSON is the library's slips, with their rounds" with scenarios {
+  with_tool(() => {
+    slips = slips_for(json.decode<Book>(ward), Period(date("2026-04-30"), date("2026-03-31")))
+    command = "ward --on 2026-04-30 --since 2026-03-31 --slips --json"
+    expect json.decode<List<Slip>>(run_command(command).stdout) == slips
+    expect json.decode<List<Slip>>(run_command("{command} --collector Bina").stdout) == [slips[1]]
+    expect slips[1].round.size == 2
+  })
+}
+
+test "a wrong request for slips ends with 2, and names what's wrong" with scenarios {
+  with_tool(() => {
+    for (options, message) in [
+      ("--slips --collector Zoya", "--collector: 'Zoya' isn't listed"),
+      ("--slips --collector asha --json", "--collector: 'asha' isn't listed"),
+      ("--slips --since 2026-05-01", "--since: the last settlement, on 2026-05-01, is later"),
+      ("--collector Asha", "--collector needs --slips"),
+      ("--since 2026-03-31", "--since needs --slips"),
+    ] {
+      outcome = run_command("ward --on 2026-04-30 {options}")
+      expect outcome.exit_code == 2 and outcome.stdout == "" and outcome.stderr.contains(message)
+    }
+  })
+}
+
+test "a mistaken book gets no slips, and one with no collectors has none" with scenarios {
+  with_tool(() => {
+    expect run_command("- --on 2026-04-30 --slips", input: ward.replace("A-2", "A-1"))
+      == refusal("receipt 'A-1' is listed twice")
+    expect_slips(`{"collectors": [], "buildings": []}`, "--on 2026-04-30", "")
+  })
+}
+
+test "no name on a slip can send control codes to the terminal" with scenarios {
+  with_tool(() => {
+    name = each("Devi", "Lotus", "Neem", "April", "A-2")
+    input = ward.replace(name, name + `\u001b\u202e`)
+    output = run_command("- --on 2026-04-30 --slips --details", input: input).stdout
+    expect output.contains("{name}\u{fffd}\u{fffd}")
+    expect not output.has('\u{1b}') and not output.contains("\u{202e}")
+  })
+}
+
+test "on the calendar's last day, a round has no month that's still open" with scenarios {
+  with_tool(() => {
+    input = ward.replace("2026", "9999").replace("1200", "1100")
+    expect run_command("- --on 9999-12-31 --slips --collector Bina --details", input: input).stdout
+      .ends_with("""
+        Building     Household  Next due  Arrears  Own share
+        Lotus Court  Lotus 1    9999-12       100     100.00
+        Lotus Court  Lotus 2    9999-03       900     800.00
+
+        """)
+  })
+}

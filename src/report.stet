@@ -7,15 +7,14 @@ import ./settlement { Settlement }
 import ./statements { Earning, Statement, uncollected }
 import ./transfers { Balance, Transfer }
 
-type Row = List<Text>
+pub type Row = List<Text>
 
 // What has to be handed over, and why.
 pub fn summary(settlement: Settlement) -> Text {
   Settlement { transfers, payouts, accounts, compensation, households, .. } = settlement
-  nothing_to_do = if transfers.is_empty() { "\nNo transfers are needed.\n" } else { "" }
 
-  "Settlement to the end of {settlement.on}, in rupees\n{nothing_to_do}"
-    + section("Transfers", "From|To|>Rupees", transfers.map(transfer_row))
+  "Settlement to the end of {settlement.on}, in rupees\n"
+    + transfers_section(transfers)
     + section("Owed by the cooperative's fund", "To|>Rupees", payouts.map(payout_row))
     + section(
       "Accounts (a minus means that the collector owes)",
@@ -55,13 +54,18 @@ pub fn details(settlement: Settlement) -> Text {
 }
 
 // Returns nothing if there are no rows. A heading that begins with > is aligned right.
-fn section(title: Str, headings: Str, take rows: List<Row>) -> Text {
+pub fn section(title: Str, headings: Str, take rows: List<Row>) -> Text {
   if rows.is_empty() { return "" }
   columns = headings.split('|').list()
   rows.insert(0, columns.map(heading => Text(heading.trim_prefix(">"))))
   alignments =
     columns.map(heading => if heading.starts_with(">") { unicode.Align.right } else { :left })
   "\n{title}\n{unicode.format_table(rows, alignments)}"
+}
+
+pub fn transfers_section(transfers: [Transfer]) -> Text {
+  if transfers.is_empty() { return "\nNo transfers are needed.\n" }
+  section("Transfers", "From|To|>Rupees", transfers.map(transfer_row))
 }
 
 fn transfer_row(transfer: Transfer) -> Row { [transfer.from, transfer.to, "{transfer.rupees}"] }
