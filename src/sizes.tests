@@ -3,7 +3,9 @@
 import tasks
 import ./book { Book, Cover, Fee, Handover, Household, PastPayout, PastTransfer, Payment, Redraw }
 import ./helpers { book_of, building, cover, date, fee, handover, month, payment, redraw }
+import ./periods { Period }
 import ./settlement { settle }
+import ./slips { slips_for }
 
 const length = 2000
 
@@ -70,17 +72,29 @@ fn add_item(edit book: Book, list: LongList, at: Int) {
   }
 }
 
-test "a book is settled in little memory, whichever of its lists is long" {
-  list = each(LongList.all)
+fn book_with(list: LongList) -> Book {
   var book = book_of([building("lotus", "asha", 100)])
   book.rules.floor_percents = [90]
   book.redraws.push(redraw("lotus", "bina", "2026-04-01"))
   book.covers.push(cover("lotus", "devi", "2026-02-01", "2026-02-10"))
   for at in 0..length { add_item(edit book, list, at) }
 
+  book
+}
+
+test "a book is settled in little memory, whichever of its lists is long" {
+  book = book_with(each(LongList.all))
   statements = tasks.isolated(
     limits: tasks.Limits { memory: 16 << 20 },
     () => settle(book, date("2026-04-30")).households.size,
   )
   expect statements == book.buildings.sum(each => each.households.size)
+}
+
+test "its slips need at most twice as much" {
+  book = book_with(each(LongList.all))
+  period = Period(date("2026-04-30"), since: date("2026-04-25"))
+  slips =
+    tasks.isolated(limits: tasks.Limits { memory: 32 << 20 }, () => slips_for(book, period).size)
+  expect slips == book.collectors.size
 }

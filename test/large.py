@@ -1,5 +1,5 @@
 #!/usr/bin/env python3
-"""Settles a large generated book with the built program, $PROGRAM, and checks its totals.
+"""Settles a large generated book with the built program, $PROGRAM, and checks its totals and slips.
 
 An argument sets the number of collectors, who have 200 households each.
 """
@@ -74,3 +74,15 @@ for award in settlement["compensation"]:
 assert settlement["compensation"] and 0 < len(settlement["transfers"]) < collector_count
 for collector in collectors:
     assert abs(cash[collector] - earned[collector]) < 1, collector
+
+# The slips come to the same balances, and their rounds ask for all the arrears.
+command += ["--slips", "--since", "2026-06-15"]
+assert subprocess.check_output(command + ["--details"]).count(b"Slip for ") == collector_count
+slips = json.loads(subprocess.check_output(command + ["--json"]), parse_float=decimal.Decimal)
+assert len(slips) == collector_count
+for slip, account in zip(slips, settlement["accounts"]):
+    column = slip["with_collectors"]
+    assert column.pop("balance") == account["balance"] == sum(column.values()), slip["collector"]
+
+assert sum(stop["arrears"] for slip in slips for stop in slip["round"]) == sum(
+    month["rupees"] for household in settlement["households"] for month in household["arrears"])
