@@ -16,13 +16,47 @@ pub data FeeLine {
 }
 
 // What one line is about.
-data Parties { building: Text, collected_by: Text, earned_by: Text }
+pub data Parties { building: Text, collected_by: Text, earned_by: Text }
 
 // What each line has so far, for each month.
 data Tally { amounts: Map<Parties, Map<YearMonth, Money>> = Map() }
 
+spec fn Tally.paise(self, parties: Parties) -> Int {
+  if @amounts.get(parties) is some(amounts) { amounts.values().sum(each => each.units) } else { 0 }
+}
+
+spec fn FeeLine.is_about(self, parties: Parties) -> Bool {
+  @building == parties.building
+    and @collected_by == parties.collected_by
+    and @earned_by == parties.earned_by
+}
+
+pub spec fn paise_on(lines: [FeeLine], parties: Parties) -> Int {
+  lines.sum(line => if line.is_about(parties) { line.rupees.units } else { 0 })
+}
+
+// What the taker owes the earner for the building's payments whose day `counts` accepts.
+pub spec fn paise_owed(households: [Statement], parties: Parties, counts: fn(Date) -> Bool) -> Int {
+  households.sum(statement => statement.receipts.sum(receipt => {
+    if counts(receipt.on) { paise_owed_of(receipt, statement.building, parties) } else { 0 }
+  }))
+}
+
+spec fn paise_owed_of(receipt: Receipt, building: Str, parties: Parties) -> Int {
+  receipt.months.sum(earning => earning.shares.sum(share => {
+    is_theirs = building == parties.building
+      and receipt.collected_by == parties.collected_by
+      and share.collector == parties.earned_by
+    if is_theirs and share.collector != receipt.collected_by { share.rupees.units } else { 0 }
+  }))
+}
+
 // Returns the lines for the payments that are dated in the period.
 pub fn new_payments(households: [Statement], period: Period) -> List<FeeLine> {
+  claim every parties: Parties {
+    paise_on(result, parties) == paise_owed(households, parties, day => period.has(day))
+  }
+
   var tally = Tally {}
   tally.add(households, 1, day => period.has(day))
   tally.lines()
@@ -31,6 +65,12 @@ pub fn new_payments(households: [Statement], period: Period) -> List<FeeLine> {
 // Returns the lines for how the shares of older payments have changed. `before` has the statements
 // from just before the period, and `now` those from its end.
 pub fn divided_again(before: [Statement], now: [Statement], period: Period) -> List<FeeLine> {
+  claim every parties: Parties {
+    paise_on(result, parties)
+      == paise_owed(now, parties, day => not period.has(day))
+        - paise_owed(before, parties, _ => true)
+  }
+
   var tally = Tally {}
   tally.add(now, 1, day => not period.has(day))
   tally.add(before, -1, _ => true)
@@ -39,6 +79,10 @@ pub fn divided_again(before: [Statement], now: [Statement], period: Period) -> L
 
 // Adds the payments whose day `counts` accepts, or takes them off if `sign` is -1.
 fn Tally.add(edit self, households: [Statement], sign: Int, counts: pure fn(Date) -> Bool) {
+  claim every parties: Parties {
+    @paise(parties) == (old self).paise(parties) + sign * paise_owed(households, parties, counts)
+  }
+
   for statement in households {
     for receipt in statement.receipts {
       if counts(receipt.on) { @add_receipt(statement.building, receipt, sign) }
@@ -47,17 +91,31 @@ fn Tally.add(edit self, households: [Statement], sign: Int, counts: pure fn(Date
 }
 
 fn Tally.add_receipt(edit self, building: Str, receipt: Receipt, sign: Int) {
+  claim every parties: Parties {
+    @paise(parties) == (old self).paise(parties) + sign * paise_owed_of(receipt, building, parties)
+  }
+
   for earning in receipt.months {
     for share in earning.shares {
       if share.collector == receipt.collected_by { continue }
       parties = Parties { building, collected_by: receipt.collected_by, earned_by: share.collector }
-      @amounts.get_or_insert(parties, Map()).get_or_insert(earning.month, 0) += share.rupees * sign
+      @add_amount(parties, earning.month, share.rupees * sign)
     }
   }
 }
 
+fn Tally.add_amount(edit self, parties: Parties, month: YearMonth, rupees: Money) {
+  claim every each: Parties {
+    @paise(each) == (old self).paise(each) + if each == parties { rupees.units } else { 0 }
+  }
+
+  @amounts.get_or_insert(parties, Map()).get_or_insert(month, 0) += rupees
+}
+
 // They're in order of building, taker and earner.
 fn Tally.lines(self) -> List<FeeLine> {
+  claim every parties: Parties { paise_on(result, parties) == @paise(parties) }
+
   var lines = @amounts.filter_map((parties, amounts) => line_for(parties, amounts))
   lines.sort_by(line => (line.building[..], line.collected_by[..], line.earned_by[..]))
   lines

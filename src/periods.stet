@@ -3,6 +3,7 @@ import time { Date }
 
 // From the day after `since` through `on`. With no `since`, it's from the start of the book.
 pub type Period { pub readonly since: Date?, pub readonly on: Date }
+  claim @since is not some(last) or last <= @on
 
 // The last settlement can't have come after this one.
 pub data LateSince { since: Date, on: Date }
@@ -13,10 +14,22 @@ pub LateSince is Shown {
 
 // `since` is the last settlement's day. If it's the same as `on`, the period has no days.
 pub fn Period.new(on: Date, since: Date? = none) -> Period fails LateSince {
+  claim fails == (since is some(last) and on < last)
+  claim if succeeds { result.since == since and result.on == on }
+
   if since is some(last) and on < last { fail LateSince { since: last, on } }
   Period { since, on }
 }
 
 pub fn Period.has(self, day: Date) -> Bool {
+  claim result != (@on < day or (@since is some(last) and day <= last))
+
   (@since is not some(last) or last < day) and day <= @on
+}
+
+// Two periods that are back to back share no day, and leave none out.
+pub proof fn back_to_back(first: Period, second: Period, both: Period, day: Date) {
+  require both.since == first.since, second.since == first.on, both.on == second.on
+  claim both.has(day) == (first.has(day) or second.has(day))
+  claim not (first.has(day) and second.has(day))
 }

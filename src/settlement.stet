@@ -68,6 +68,16 @@ pub fn settle(whole_book: Book, day: Date) -> Settlement {
     have_true_incomes(result.compensation, whole_book.as_of(day))
   }
 
+  // All but the transfers is that day's reckoning, which is what a later slip begins from.
+  claim if succeeds {
+    whole_book.is_unambiguous()
+      and if reckon(whole_book, day) returns reckoning {
+        result.accounts == reckoning.accounts
+          and result.payouts == reckoning.payouts
+          and result.households == reckoning.households
+      }
+  }
+
   // The balances add up to zero, and the transfers clear each of them.
   claim if succeeds { result.accounts.sum(account => account.balance) == 0 }
   claim if succeeds {

@@ -3,7 +3,7 @@
 import time { YearMonth }
 import ./book { PastPayout, PastTransfer }
 import ./compensation { Award }
-import ./fee_lines { FeeLine }
+import ./fee_lines { FeeLine, Parties, paise_on }
 import ./money { Money, Rupees }
 import ./periods { Period }
 import ./statements { Statement, uncollected }
@@ -25,7 +25,20 @@ pub fn transfer_rows(transfers: [Transfer]) -> Rows<Transfer> {
   rows
 }
 
+// How a line's amount shows on a collector's slip. It's 0 for someone who has no part in it.
+pub spec fn as_seen_by(name: Str, parties: Parties, paise: Int) -> Int {
+  (if name == parties.earned_by { paise } else { 0 })
+    - (if name == parties.collected_by { paise } else { 0 })
+}
+
 pub fn fee_rows(lines: [FeeLine]) -> Rows<FeeLine> {
+  claim every name: Text {
+    every parties: Parties {
+      paise_on(result.get(name) else [], parties)
+        == as_seen_by(name, parties, paise_on(lines, parties))
+    }
+  }
+
   var rows: Rows<FeeLine> = Map()
   for line in lines {
     rows.get_or_insert(line.earned_by, []).push(line)
@@ -38,27 +51,96 @@ pub fn fee_rows(lines: [FeeLine]) -> Rows<FeeLine> {
 // One collector's line in an award. A joint redraw's name can be long, so the rows share it.
 pub data AwardRow { month: YearMonth, redraw: Frozen<Text>, is_due: Bool, line: Line }
 
+// The rows that are due come to just what the collector was awarded for the period's months.
+pub spec fn are_rows_of(rows: [AwardRow], name: Str, awards: [Award], period: Period) -> Bool {
+  ended = awards.filter(award => award.is_due and period.has(award.month.last_day()))
+  due_from_collectors(rows) == ended.sum(award => own_from_collectors(award.lines, name))
+    and due_from_fund(rows) == ended.sum(award => own_from_fund(award.lines, name))
+}
+
+pub spec fn due_from_collectors(rows: [AwardRow]) -> Int {
+  rows.sum(row => if row.is_due { row.line.from_collectors } else { 0 })
+}
+
+pub spec fn due_from_fund(rows: [AwardRow]) -> Int {
+  rows.sum(row => if row.is_due { row.line.from_fund } else { 0 })
+}
+
+spec fn own_from_collectors(lines: [Line], name: Str) -> Int {
+  lines.sum(line => if line.standing.collector == name { line.from_collectors } else { 0 })
+}
+
+spec fn own_from_fund(lines: [Line], name: Str) -> Int {
+  lines.sum(line => if line.standing.collector == name { line.from_fund } else { 0 })
+}
+
 // These are for the months that ended in the period, and the forecasts.
 pub fn award_rows(awards: [Award], period: Period) -> Rows<AwardRow> {
+  claim every name: Text { are_rows_of(result.get(name) else [], name, awards, period) }
+
   var rows: Rows<AwardRow> = Map()
-  for award in awards {
-    if award.is_due and not period.has(award.month.last_day()) { continue }
-    redraw = Frozen.of(award.redraw)
-    for line in award.lines {
-      row = AwardRow { month: award.month, redraw, is_due: award.is_due, line }
-      rows.get_or_insert(line.standing.collector, []).push(row)
+  for at, award in awards {
+    invariant every name: Text {
+      are_rows_of(rows.get(name) else [], name, awards[..at], period)
     }
+
+    if award.is_due and not period.has(award.month.last_day()) { continue }
+    add_award(edit rows, award)
   }
 
   rows
 }
 
+fn add_award(edit rows: Rows<AwardRow>, award: Award) {
+  claim every name: Text { has_added(old rows, rows, name, award.is_due, award.lines) }
+
+  redraw = Frozen.of(award.redraw)
+  for at, line in award.lines {
+    invariant every name: Text {
+      has_added(old rows, rows, name, award.is_due, award.lines[..at])
+    }
+
+    row = AwardRow { month: award.month, redraw, is_due: award.is_due, line }
+    rows.get_or_insert(line.standing.collector, []).push(row)
+  }
+}
+
+spec fn has_added(
+  before: Rows<AwardRow>,
+  after: Rows<AwardRow>,
+  name: Str,
+  is_due: Bool,
+  lines: [Line],
+) -> Bool {
+  was: [AwardRow] = before.get(name) else []
+  now: [AwardRow] = after.get(name) else []
+  due_from_collectors(now)
+      == due_from_collectors(was) + (if is_due { own_from_collectors(lines, name) } else { 0 })
+    and due_from_fund(now)
+      == due_from_fund(was) + (if is_due { own_from_fund(lines, name) } else { 0 })
+}
+
 pub fn past_transfer_rows(transfers: [PastTransfer], period: Period) -> Rows<PastTransfer> {
+  claim every name: Text {
+    every past: PastTransfer {
+      (result.get(name) else []).count_of(past)
+        == if period.has(past.on) and (past.from == name or past.to == name) {
+          transfers.count_of(past)
+        } else {
+          0
+        }
+    }
+  }
+
   var dated = transfers.filter(past => period.has(past.on))
   dated.sort_by(past => (past.on, past.from[..], past.to[..], past.rupees))
 
   var rows: Rows<PastTransfer> = Map()
-  for past in dated {
+  for at, past in dated {
+    invariant every name: Text {
+      (rows.get(name) else []) == dated[..at].filter(each => each.from == name or each.to == name)
+    }
+
     rows.get_or_insert(past.from, []).push(past)
     rows.get_or_insert(past.to, []).push(past)
   }
@@ -67,6 +149,13 @@ pub fn past_transfer_rows(transfers: [PastTransfer], period: Period) -> Rows<Pas
 }
 
 pub fn past_payout_rows(payouts: [PastPayout], period: Period) -> Rows<PastPayout> {
+  claim every name: Text {
+    every past: PastPayout {
+      (result.get(name) else []).count_of(past)
+        == if period.has(past.on) and past.collector == name { payouts.count_of(past) } else { 0 }
+    }
+  }
+
   var dated = payouts.filter(past => period.has(past.on))
   dated.sort_by(past => (past.on, past.rupees))
   dated.group_by(past => Text(past.collector))

@@ -1,17 +1,21 @@
 // Each collector's slip, which explains their part of a settlement by what has happened since the
 // last one.
+part slip_rules
+
 import json { Json }
 import time { Date, YearMonth }
-import ./book { Book, PastPayout, PastTransfer }
-import ./fee_lines { FeeLine, divided_again, new_payments }
+import ./book { Book, PastPayout, PastTransfer, homes_in }
+import ./fee_lines { FeeLine, Parties, divided_again, new_payments, paise_on, paise_owed }
 import ./ledger { Account }
 import ./money { Money, exact }
 import ./periods { Period }
-import ./rounds { Stop, open_month, rounds_of }
+import ./rounds { Stop, is_round_of, open_month, rounds_of }
 import ./settlement { Reckoning, reckon, settle }
 import ./slip_rows { ArrearsRow, AwardRow, OverpaidRow, arrears_rows, award_rows, fee_rows }
 import ./slip_rows { overpaid_rows, past_payout_rows, past_transfer_rows, rows_for, transfer_rows }
-import ./transfers { Balance, Transfer }
+import ./slip_rows { are_rows_of, as_seen_by, due_from_collectors, due_from_fund }
+import ./statements { Statement }
+import ./transfers { Balance, Transfer, owed }
 
 pub data Slip is Json {
   collector: Text,
@@ -59,9 +63,66 @@ pub data FundColumn { brought_forward: Int, compensation: Int, handed_over: Int,
 // Returns a slip for each collector, in order of name. Fails with a `checks.Mistake` if the book
 // contradicts itself.
 pub fn slips_for(whole_book: Book, period: Period) -> List<Slip> {
+  // Each account in that day's settlement has a slip, which ends at its balance and payout.
+  claim if succeeds {
+    if settle(whole_book, period.on) returns now {
+      result.size == now.accounts.size
+        and every at, slip in result { slip.ends_at(now.accounts[at], now.payouts) }
+    }
+  }
+
+  // It begins where the last settlement ended, and has the fees that have come or changed since.
+  claim if succeeds {
+    if settle(whole_book, period.on) returns now {
+      if period.since is some(day) {
+        if reckon(whole_book, day) returns before {
+          every slip in result {
+            slip.begins_at(before.accounts, before.payouts)
+              and slip.has_fees_of(before.households, now.households, period)
+          }
+        }
+      } else {
+        every slip in result {
+          slip.begins_at([], []) and slip.has_fees_of([], now.households, period)
+        }
+      }
+    }
+  }
+
+  // It has the period's compensation and what was handed over in it, and its account totals those.
+  claim if succeeds {
+    if settle(whole_book, period.on) returns now {
+      every slip in result {
+        are_rows_of(slip.activity.compensation, slip.collector, now.compensation, period)
+      }
+    }
+  }
+
+  claim if succeeds {
+    every slip in result {
+      slip.has_records_of(whole_book, period) and slip.totals_its_tables()
+    }
+  }
+
+  // A round asks only for what the settlement's statements show to be unpaid.
+  claim if succeeds {
+    if settle(whole_book, period.on) returns now {
+      every slip in result {
+        slip.open_month == open_month(period.on)
+          and is_round_of(
+            slip.round,
+            slip.collector,
+            homes_in(whole_book.buildings),
+            now.households,
+            slip.open_month,
+          )
+      }
+    }
+  }
+
   now = settle(whole_book, period.on)
   before = reckon_before(whole_book, period)
-  opening = Map.of(before.accounts, account => (account.collector, account.entries.total()))
+  opening = totals_by_name(before.accounts)
   (opening_payouts, payouts) = (by_name(before.payouts), by_name(now.payouts))
 
   transfers = transfer_rows(now.transfers)
@@ -109,8 +170,24 @@ fn reckon_before(whole_book: Book, period: Period) -> Reckoning {
   Reckoning { payouts: [], accounts: [], compensation: [], households: [] }
 }
 
+fn totals_by_name(accounts: [Account]) -> Map<Text, Money> {
+  claim every name: Text { (result.get(name) else 0).units == paise_of(accounts, name) }
+
+  var totals = Map<Text, Money>()
+  for account in accounts {
+    totals.get_or_insert(account.collector, 0) += account.entries.total()
+  }
+
+  totals
+}
+
 fn by_name(payouts: [Balance]) -> Map<Text, Int> {
-  Map.of(payouts, payout => (payout.collector, payout.rupees))
+  claim every name: Text { (result.get(name) else 0) == owed(payouts, name) }
+
+  var totals = Map<Text, Int>()
+  for payout in payouts { totals.get_or_insert(payout.collector, 0) += payout.rupees }
+
+  totals
 }
 
 fn Activity.with_collectors(self, account: Account, brought_forward: Money) -> CollectorsColumn {

@@ -90,7 +90,7 @@ spec fn percents_earned(book: Book, name: Str, building: Building, month: YearMo
 
 spec fn paise_in(earning: Earning) -> Int { earning.shares.sum(share => share.rupees.units) }
 
-spec fn paid_for(receipts: [Receipt], month: YearMonth) -> Int {
+pub spec fn paid_for(receipts: [Receipt], month: YearMonth) -> Int {
   receipts.sum(receipt => toward(receipt.months, month))
 }
 
