@@ -1,6 +1,6 @@
 # Collection Routes Redrawn
 
-A library that settles between doorstep waste collectors when buildings change hands, with a small command that drives it. Given the cooperative's book and a date, it works out who earned each payment, who is owed compensation for a smaller route, and a few whole-rupee transfers that leave everyone square.
+A library that settles between doorstep waste collectors when buildings change hands, with a small command that drives it. Given the cooperative's book and a date, it works out who earned each payment, who is owed compensation for a smaller route, and a few whole-rupee transfers that leave everyone square. It also gives each collector a slip that explains their part.
 
 ## The command
 
@@ -15,8 +15,54 @@ That prints these transfers, and then the accounts behind them:
 
 `--details` adds who earned each payment and what each household owes, and `--json` prints it all as JSON. It exits with 1 for a mistake in the book, 2 for a wrong command line or a file that can't be read, 3 if output was lost, and 141 if a pipe was closed.
 
+## Slips
+`--slips` prints a slip for every collector, in order of name, in place of the settlement. `--collector NAME` prints only that one. `--since DATE` is the last settlement's day, and the *period* runs from the next day through `--on`. Without it, the period is the whole book. It may equal `--on`, but can't be later.
+
+A month's routine:
+1. Print the slips, with `--details` for each collector's round.
+
+       tmp/main examples/ward.json --on 2026-04-30 --since 2026-03-31 --slips --details
+
+2. Record what was handed over, in the book's `past_transfers` and `past_payouts`.
+3. Next time, give that day as `--since`.
+
+       tmp/main examples/ward.json --on 2026-05-31 --since 2026-04-30 --slips --details
+
+**A record that's entered late, with an older date, shows only in Brought forward,** which then differs from where the last slip ended. That's any record dated on or before `--since`, so it includes a transfer that was made on that very day, after the slips were printed.
+
+[test/slips/ward_april.out](test/slips/ward_april.out) has the example's slips for April. Empty tables are left out.
+
+| Table | What it has |
+|-|-|
+| Transfers | Those of the settlement that the collector pays or gets |
+| Account | A column for the other collectors and one for the fund. Brought forward is what they were owed at the end of `--since`, before rounding, by the book as it now stands. The next four rows total the tables below, and Rounding leads to the settlement's balance |
+| New payments | The shares of the period's payments that one person took and another earned, by building, taker and earner. The taker's slip reverses the sign. A line that totals 0 is left out, and Months gives the first and last month whose amount isn't 0 |
+| Earlier payments, divided again | Such lines for how the shares of older payments have changed, as when a prepaid building is handed over or covered |
+| Compensation | Their rows for the months that ended in the period, and their forecasts, which aren't in the account |
+| Past transfers, Past payouts | Theirs that are dated in the period, which make up Handed over |
+| Arrears that aren't collected yet | Their share in each building, and who has it now. This isn't in the account |
+| Overpaid | All that they hold, however old |
+| Round, with `--details` | The households now on their route, except those with no next due month. It gives that month, the arrears, their own share of those, and what's unpaid of the first month that hasn't ended. That may be 0 while older months are owed |
+
+### Slips as JSON
+`--slips --json` prints an array with an object for each slip, even with `--collector`, and always with rounds. Amounts are numbers of rupees, with the signs that the text has. Dates are like `"2026-04-30"`, and months like `"2026-04"`. An empty table is `[]`.
+
+| Field | What it holds |
+|-|-|
+| `collector`, `since`, `on` | Whose slip it is, and its period. `since` is left out if it wasn't given |
+| `transfers` | A list of `from`, `to` and `rupees` |
+| `with_collectors` | `brought_forward`, `new_payments`, `earlier_payments`, `compensation`, `handed_over`, `rounding` and `balance` |
+| `with_fund` | `brought_forward`, `compensation`, `handed_over` and `balance` |
+| `activity.new_payments`, `activity.earlier_payments` | Lists of `building`, `collected_by`, `earned_by`, `first_month`, `last_month` and `rupees` |
+| `activity.compensation` | A list of `month`, `redraw`, `is_due` and `line`. A line has `from_collectors`, `from_fund` and a `standing`, with `collector`, `old_route`, `income`, `floor_percent` and `contributes` |
+| `activity.past_transfers`, `activity.past_payouts` | Lists of records as they are in the book |
+| `arrears` | A list of `building`, `now_with` and `own_share` |
+| `overpaid` | A list of `household`, `receipt` and `rupees` |
+| `open_month` | The first month that hasn't ended. On 9999-12-31 it's left out, and so is each `unpaid` |
+| `round` | A list of `building`, `household`, `next_due`, `arrears`, `own_share` and `unpaid`, which is for the open month |
+
 ## The library
-`settle`, in redrawn.stet, is the one call. It reads no files and keeps nothing. Add this folder to your project with `stet add DIR coop/redrawn`, and then:
+redrawn.stet has two calls, `settle` and `slips_for`. They read no files and keep nothing. Add this folder to your project with `stet add DIR coop/redrawn`, and then:
 
 ```stet
 import json
@@ -29,6 +75,8 @@ fn print_transfers(book_json: Str, day: time.Date) {
   }
 }
 ```
+
+`slips_for(book, Period(on, since))` returns the slips that the command prints, with their rounds. `since` may be left out, and `Period` fails with `LateSince` if it's later than `on`.
 
 ## The book
 [examples/ward.json](examples/ward.json) has every part, and src/book.stet describes each field.
@@ -58,7 +106,7 @@ For compensation, a handover counts in the redraw that lists it, except as follo
 
 - **A return** gives a building back to whoever its holder got it from, within the term of the handover by which they got it. It counts in the same redraw as that handover, and can itself be returned.
 - **A redraw is over** once a whole calendar month passes that's in the term of none of the handovers counted in it so far. Its next listed handover that isn't a return begins a new redraw of the same name, with its own first day, old routes, losers and gainers. So a swap whose halves are that far apart is compensated.
-- **Redraws that begin on the same day** count as one if some collector loses or takes over a building in both on that day. So do those linked through others, and it makes no difference if one is a new stage. Their later handovers count in the joint redraw until it's over. Its name is theirs, in order of name, as in "East + West".
+- **Redraws that begin on the same day** count as one if some collector loses or takes over a building in both on that day. So do those linked through others, and it makes no difference if one is a new stage. Their later handovers count in the joint redraw until it's over, and they don't stay joined after that. Its name is theirs, in order of name, as in "East + West".
 
 A handover to whoever already has the building is never a return, nor the one by which they got it. It still begins or prolongs its redraw.
 
@@ -96,8 +144,17 @@ These hold for every settlement that `settle` returns, judged against the book t
 
 One more is proved only of the step that works out an award, given who contributes: the fund pays nothing until they've all given up their whole gain.
 
+**Slips,** for each one that `slips_for` returns. Its claims are in src/slips.stet, and src/slip_rules.stet defines their terms.
+- Each account in that day's settlement has one slip, which ends at its balance and payout. Rounding is just what the settlement rounded, and Brought forward is what the settlement for `--since` owed them before rounding.
+- For each building, taker and earner, New payments totals the shares of the period's payments, and Earlier payments the change in the shares of older ones between those two settlements. That amount is on the earner's slip, is reversed on the taker's, and is 0 on every other.
+- The compensation that's due on it totals their awards for the months that ended in the period. It has each of their past transfers and payouts in the period as often as the book does, and no others. The account's rows total these tables.
+- Periods that are back to back share no day, and leave none out.
+- Each household on a round is one that the settlement puts on that collector's route. It's asked for its statement's arrears, and for the open month's fee less what it has paid toward that. So it's never asked for what it had paid by that day.
+
+That a slip's two columns add up is checked on every call, and isn't proved, since it relies on an ended month's compensation being final. If one didn't, the call would panic and no slip would be printed.
+
 ## What's only tested
-Whole settlements are compared with a slow model on generated books, and so are refusals. There are also worked examples, and each loss in a generated book is checked for its top-up. Only those tests cover:
+Whole settlements and slips are compared with a slow model on generated books, and so are refusals. There are also worked examples, and each loss in a generated book is checked for its top-up. Only those tests cover:
 - that everyone who should get or pay compensation is in an award, since the proofs would allow one to be left out
 - which of `floor_percents` applies in a month, the order in which overlapping redraws are worked out, and that gainers pay in proportion
 - the rest of what counts as one redraw: that one isn't ended early, which ones are joined and which stay apart, and their names
@@ -105,9 +162,11 @@ Whole settlements are compared with a slow model on generated books, and so are 
 - that later handovers don't change the compensation for a month that has ended
 - that a sound book is accepted, and that most kinds of mistake are refused
 - who gets a spare paisa or rupee, how few transfers there are, the order of most lists, and the current collector on a statement
+- that back-to-back slips, taken together, have just what one slip for the whole time has
+- on a slip: its transfers, arrears and overpayments, each row of compensation, a fee line's months, that no fee line is repeated or totals 0, the order of each table, and that a round has each household once
 - reading the book, what the command prints, and that another project can call the library
-- that a long list in the book doesn't need much memory
+- that a long list in the book doesn't need much memory, and that slips for many collectors don't take long
 
 The proofs are about calls that return. That the arithmetic doesn't overflow is checked at run time.
 
-A book of 100,000 households and 1.3 million payments took about 10 seconds and 1.7 GB.
+A book of 100,000 households and 1.3 million payments took about 4 seconds and 1.7 GB to settle, and 8 seconds and 2 GB for all its slips with `--since`.
