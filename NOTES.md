@@ -1,7 +1,7 @@
 # Notes
 
 ## Open questions
-None.
+- **Should `floor_rupees` lift someone above what their old route would bring in?** Its ticket makes the floor the larger of that amount and the percentage, but rule 6 forbids such a lift, and the ticket doesn't name that rule. So for now the floor stops at the old route: with a `floor_rupees` of 3,500, a collector whose route brought in 3,000 is topped up to 3,000. Paying the whole 3,500 would mean giving up rule 6, and rule 9 too, since a handover that was undone would still cost 500 a month.
 
 ## Rules that must always hold
 1. A household never pays again for a month because its collector changed.
@@ -17,6 +17,8 @@ None.
 11. A slip adds up, to the paisa, to the balance and payout in that day's settlement.
 12. Back-to-back slips from one book miss nothing and count nothing twice, and every fee line is on exactly two slips, with opposite signs.
 13. A round never asks a household for money that it has paid.
+14. Nobody's floor is ever lower than their percentage alone would make it.
+15. A book without `floor_rupees`, or with 0, prints exactly what its percentages alone give, with no extra field or column.
 
 ## Other rules
 - Fees, payments and past transfers are whole rupees, up to ten crore each, which keeps the sums from overflowing.
@@ -37,7 +39,8 @@ None.
 - Route income is rounded to the nearest rupee, and a floor is rounded down. Days that a substitute covered still count toward the route's income.
 - A handover to whoever already has the building is neither a loss nor a gain, so it links no redraws.
 - Redraws don't stay joined once their joint redraw is over. After "East + West", East's next handover begins a redraw called "East", which only joins West's if they're linked again on that day.
-- A floor of 0 still counts as a month of a term.
+- A percentage of 0 still counts as a month of a term, so `floor_rupees` applies in it.
+- Each redraw holds `floor_rupees` to its own old route. So where two overlap, the newer one makes up the fall as far as its old route, and the older one may add the rest.
 - A collector pays toward a redraw only from the month of their own first takeover in it. Their gain is measured on their whole route, so it may come partly from a later redraw, and isn't capped at the buildings that they took over.
 - Where redraws overlap, the newest is worked out first (by name if they began together but stay apart), and an older one counts those awards as income. So a fall is made up once in a month, and a gainer who has passed a building on may pass on their top-up too.
 - A negative payout means that the fund has paid a collector too much.
