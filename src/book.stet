@@ -26,6 +26,10 @@ pub data Rules {
   // How much of their old route's income a collector is guaranteed after losing a building, for
   // each full month in turn. [90, 80] is two months of compensation, and [] is none.
   floor_percents: List<Percent> = [],
+
+  // The least that they're guaranteed in each of those months, whatever its percentage. If their
+  // old route would have brought in less than this, they're guaranteed all of that instead.
+  floor_rupees: Rupees = 0,
   compensation_from: Payer = :gainers,
 }
 

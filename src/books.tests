@@ -4,6 +4,7 @@ import time { Date, YearMonth }
 import ./book { Book, Building, Cover, Fee, Handover, Household, PastPayout, PastTransfer }
 import ./book { Payment, Redraw, Rules }
 import ./helpers { month }
+import ./money { max_rupees }
 
 // In these lists, the order by name isn't the order by length, or the order that they're in.
 pub const people: List<Text> = ["bina", "asha", "devi", "chand"]
@@ -62,6 +63,7 @@ fn Dice.rules(edit self) -> Rules {
   Rules {
     substitute_percent: [100, 70, 0][@below(3)],
     floor_percents: List.filled_by(@below(7), _ => [100, 85, 50, 0][@below(4)]),
+    floor_rupees: [0, 0, 60, @below(500), max_rupees][@below(5)],
     compensation_from: if @below(3) == 0 { :fund } else { :gainers },
   }
 }

@@ -3,7 +3,8 @@ part award_rules
 
 import json { Json }
 import time { Date, YearMonth }
-import ./book { Book, Handover, Percent, Redraw, gains_by, loses_by }
+import ./book { Book, Handover, Percent, Redraw, Rules, gains_by, loses_by }
+import ./money { Rupees }
 import ./redraws { counted_redraws }
 import ./routes { Routes, route_income }
 import ./top_ups { Line, Standing, is_fair, top_up }
@@ -22,6 +23,9 @@ pub Award is Json
 // What a redraw did, and the part that each collector had in it.
 data Change { redraw: Redraw, began: Date, parts: Map<Text, Part> }
 data Part { lost_on: List<Date> = [], took_over_on: List<Date> = [] }
+
+// What the rules guarantee a collector in one month. It's all 0 if they aren't protected.
+data Floor { percent: Percent = 0, rupees: Rupees = 0 }
 
 // Returns the awards in order of month. The book must have passed its checks, and have nothing
 // after `day`.
@@ -60,8 +64,6 @@ fn awards_in(month: YearMonth, changes: [Change], routes: Routes, day: Date) -> 
 
   claim have_true_incomes(result, routes.book)
 
-  floors = routes.book.rules.floor_percents
-
   // An older redraw counts what newer ones have awarded as income, so no fall is made up twice.
   var awards = List<Award>(), awarded = Map<Text, Int>()
   for change in changes {
@@ -69,7 +71,10 @@ fn awards_in(month: YearMonth, changes: [Change], routes: Routes, day: Date) -> 
       (awarded.get(name) else 0) == awarded_in(awards, month, name)
     }
 
-    if change.parts.all((_, part) => part.floor_in(month, floors) == 0) { continue }
+    if change.parts.all((_, part) => part.floor_in(month, routes.book.rules) == Floor {}) {
+      continue
+    }
+
     award = change.award(month, routes, awarded, day)
     lines = award.lines
     if lines.is_empty() { continue }
@@ -158,16 +163,19 @@ fn protected_months(changes: [Change], length: Size) -> List<YearMonth> {
 
 // Protection runs from the collector's latest loss in the redraw. The rest of a month that has
 // already begun has the first floor, and doesn't use it up.
-fn Part.floor_in(self, month: YearMonth, floors: [Percent]) -> Percent {
+fn Part.floor_in(self, month: YearMonth, rules: Rules) -> Floor {
   // Protection never comes before a loss, and always runs out.
-  claim result == 0
-    or any day in @lost_on { 0 <= day.year_month().months_until(month) <= floors.size }
-  claim result == 0 or floors.has(result)
+  claim result == Floor {} or any day in @lost_on {
+    0 <= day.year_month().months_until(month) <= rules.floor_percents.size
+  }
 
-  lost_on = @lost_on.filter(day => day.year_month() <= month).max() else return 0
+  claim result == Floor {} or rules.floor_percents.has(result.percent)
+
+  lost_on = @lost_on.filter(day => day.year_month() <= month).max() else return Floor {}
   months_since = lost_on.year_month().months_until(month)
   step = if lost_on.day == 1 or months_since == 0 { months_since } else { months_since - 1 }
-  if step < floors.size { floors[step] } else { 0 }
+  percent = rules.floor_percents.get(step) else return Floor {}
+  Floor { percent, rupees: rules.floor_rupees }
 }
 
 // A later takeover mustn't count, or it would change a month that has already been settled.
@@ -252,7 +260,8 @@ fn Change.standings(
     collector,
     old_route: @old_route(collector, month, routes),
     income: routes.income(collector, month) + (awarded.get(collector) else 0),
-    floor_percent: @parts[collector].floor_in(month, rules.floor_percents),
+    floor_percent: @parts[collector].floor_in(month, rules).percent,
+    floor_rupees: @parts[collector].floor_in(month, rules).rupees,
     contributes: @parts[collector].has_taken_over_by(month) and rules.compensation_from == :gainers,
   })
 }

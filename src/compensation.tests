@@ -1,5 +1,6 @@
 import ./book { Name, Rules }
 import ./helpers { book_of, building, cover, date, fee, handover, redraw }
+import ./money { max_rupees }
 
 // Asha's route brings in 1,000 rupees a month, and Bina's and Chand's 500 each.
 fn ward(floor_percents: [Percent], redraws: [Redraw]) -> Book {
@@ -211,6 +212,49 @@ test "a listed redraw may have the same name as a joint one, and stays apart fro
 
   expect schedule(ward([90], each(copy redraws[..], redraws.reversed())))
     == "2026-04: asha 750, bina -750; 2026-04: chand 450, devi -450"
+}
+
+fn with_floor(floor_rupees: Rupees, book: Book) -> Book {
+  Book { ..book, rules: Rules { ..book.rules, floor_rupees } }
+}
+
+test "a floor in rupees applies in each month of the term, even at 0 percent, and in no other" {
+  redraws = [redraw("lotus", "bina", "2026-04-01")]
+  expect schedule(with_floor(700, ward([90, 60, 0], redraws)))
+    == "2026-04: asha 500, bina -500; 2026-05: asha 300, bina -300; 2026-06: asha 300, bina -300"
+
+  on = each("2026-04-01", "2026-04-16")
+  expect schedule(with_floor(700, ward([], [redraw("lotus", "bina", on)]))) == ""
+}
+
+test "a floor in rupees is the whole amount in a month that has begun" {
+  expect schedule(with_floor(800, ward([0], [redraw("lotus", "bina", "2026-04-16")])))
+    == "2026-04: asha 100, bina -100; 2026-05: asha 400, bina -400"
+}
+
+test "a floor in rupees lifts nobody above their old route, and isn't for a gainer" {
+  book = ward([50], [redraw("palm", "devi", "2026-04-01")])
+  expect schedule(with_floor(each(1000, 1001, max_rupees), book)) == "2026-04: asha 150, devi -150"
+}
+
+test "a floor in rupees costs nothing once a handover is undone" {
+  redraws = [redraw("rose", "asha", "2026-04-01"), redraw("rose", "bina", "2026-05-01")]
+  expect schedule(with_floor(3500, ward([50, 50, 50], redraws))) == "2026-04: asha -500, bina 500"
+}
+
+test "each collector has the floor in rupees for their own term in a redraw" {
+  handovers = [handover("rose", "devi", "2026-04-01"), handover("teak", "devi", "2026-05-01")]
+  expect schedule(with_floor(300, ward([0], [Redraw { name: "staged", handovers }])))
+    == "2026-04: bina 300, devi -300; 2026-05: chand 300, devi -300"
+}
+
+test "where redraws overlap, each holds the floor in rupees to its own old route" {
+  redraws = [redraw("neem", "bina", "2026-04-01"), redraw("lotus", "chand", "2026-05-01")]
+
+  // Before May's redraw, Asha had 750 rupees.
+  expect schedule(with_floor(800, ward([0, 0], redraws)))
+    == "2026-04: asha 50, bina -50; 2026-05: asha 600, chand -600; 2026-05: asha 50, bina -50; "
+      + "2026-06: asha 600, chand -600"
 }
 
 test "half a rupee of route income is rounded up" {

@@ -180,11 +180,12 @@ fn Model.redraws(self) -> List<Redraw> {
   joints.map(joint => joint.redraw())
 }
 
-fn Model.floor(self, person: Str, redraw: Redraw, month: YearMonth) -> Int {
+// The month's percentage, or none if the person has no loss that's protected in it.
+fn Model.floor(self, person: Str, redraw: Redraw, month: YearMonth) -> Int? {
   losses = @moves(redraw).filter(each => each.0 == person).map(each => each.1.on)
-  lost_on = losses.filter(on => on <= month.last_day()).max() else return 0
+  lost_on = try losses.filter(on => on <= month.last_day()).max()
   full_months = all_months().count(each => lost_on <= each.first_day() and each <= month)
-  @book.rules.floor_percents.get(max(full_months, 1) - 1) else 0
+  @book.rules.floor_percents.get(max(full_months, 1) - 1).map(percent => Int(percent))
 }
 
 fn began(redraw: Redraw) -> Date {
@@ -208,18 +209,21 @@ fn Model.old_route(self, person: Str, redraw: Redraw, month: YearMonth) -> Int {
 }
 
 fn Model.standing(self, person: Str, redraw: Redraw, month: YearMonth, income: Int) -> Standing {
+  percent = @floor(person, redraw, month)
   Standing {
     collector: person,
     old_route: @old_route(person, redraw, month),
     income,
-    floor_percent: @floor(person, redraw, month),
+    floor_percent: percent else 0,
+    floor_rupees: if percent is none { 0 } else { @book.rules.floor_rupees },
     contributes: @book.rules.compensation_from == :gainers
       and @moves(redraw).any(each => each.1.to == person and each.1.on <= month.last_day()),
   }
 }
 
 fn shortfall(standing: Standing) -> Int {
-  max(standing.old_route * standing.floor_percent / 100 - standing.income, 0)
+  larger = max(standing.floor_rupees, standing.old_route * standing.floor_percent / 100)
+  max(min(larger, standing.old_route) - standing.income, 0)
 }
 
 fn gain(standing: Standing) -> Int {

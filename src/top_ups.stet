@@ -1,6 +1,8 @@
 // One month's compensation for one redraw: who is topped up, and who pays for it.
 import decimal
+import json { Json }
 import ./book { Percent }
+import ./money { Rupees }
 
 // How a collector who took part in the redraw stands in this month, in rupees.
 pub data Standing {
@@ -8,15 +10,24 @@ pub data Standing {
   old_route: Size,  // What they'd have had if they had kept their route from before the redraw.
   income: Size,
   floor_percent: Percent = 0,  // How much of `old_route` is protected.
+  floor_rupees: Rupees = 0,    // How much of it is protected, whatever the percentage.
   contributes: Bool = false,   // Whether they pay toward the top-ups, if they gained.
 }
+
+// The JSON has the same fields whether or not a book sets a floor in rupees.
+pub Standing is Json { skip floor_rupees }
 
 // `from_collectors` is negative for someone who pays.
 pub data Line { standing: Standing, from_collectors: Int, from_fund: Int }
 
 pub fn Line.total(self) -> Int { @from_collectors + @from_fund }
 
-fn Standing.shortfall(self) -> Int { max(@old_route * @floor_percent / 100 - @income, 0) }
+// A floor stops at the old route, so that nobody is better off for losing a building.
+fn Standing.floor(self) -> Int {
+  max(@old_route * @floor_percent / 100, min(@floor_rupees, @old_route))
+}
+
+fn Standing.shortfall(self) -> Int { max(@floor() - @income, 0) }
 
 fn Standing.gain(self) -> Int {
   if @contributes { max(@income - @old_route, 0) } else { 0 }
@@ -64,12 +75,15 @@ pub fn top_up(standings: [Standing]) -> List<Line> {
 }
 
 pub spec fn is_fair(line: Line) -> Bool {
-  Standing { old_route, income, floor_percent, contributes, .. } = line.standing
+  Standing { old_route, income, floor_percent, floor_rupees, contributes, .. } = line.standing
   after = income + line.from_collectors + line.from_fund
 
-  // Everyone reaches their floor, to within a rupee, and nobody is lifted past it.
-  is_protected = (after + 1) * 100 > old_route * floor_percent
-  is_not_overpaid = after <= income or after * 100 <= old_route * floor_percent
+  // Everyone reaches their percentage, to within a rupee. They also reach their floor in rupees, or
+  // else their whole old route. Nobody is lifted past the larger of the two floors.
+  is_protected =
+    (after + 1) * 100 > old_route * floor_percent and (after >= floor_rupees or after >= old_route)
+  is_not_overpaid =
+    after <= income or after * 100 <= old_route * floor_percent or after <= floor_rupees
 
   // Whatever the floor is, compensation never takes anyone to the other side of their old income.
   is_harmless = min(income, old_route) <= after <= max(income, old_route)

@@ -20,6 +20,18 @@ test "a floor is rounded down to a whole rupee" {
   expect amounts([loser(999, 0, 80), gainer(0, 999)]) == [(799, 0), (-799, 0)]
 }
 
+test "a floor is the larger of the rupees and the percentage, and stops at the old route" {
+  (floor_rupees, owed) =
+    each((0, 200), (599, 200), (600, 200), (601, 201), (999, 599), (1000, 600), (1001, 600))
+  expect amounts([Standing { ..loser(1000, 400, 60), floor_rupees }]) == [(0, owed)]
+}
+
+test "someone whose income hasn't fallen gets nothing, and still pays from a gain" {
+  unchanged = Standing { ..loser(1000, 1000, 60), floor_rupees: 3500 }
+  swapped = Standing { ..gainer(1000, 1300), floor_percent: 60, floor_rupees: 3500 }
+  expect amounts([unchanged, swapped, loser(1000, 400, 80)]) == [(0, 0), (-300, 0), (300, 100)]
+}
+
 test "gainers pay in proportion to their gains" {
   expect amounts([loser(1000, 400, 80), gainer(500, 950), gainer(700, 850), gainer(300, 290)])
     == [(400, 0), (-300, 0), (-100, 0), (0, 0)]
