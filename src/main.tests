@@ -177,3 +177,68 @@ test "on the calendar's last day, a round has no month that's still open" with s
         """)
   })
 }
+
+const two_months: Str = embed "../test/floors/two_months.json"
+const two_months_report: Str = embed "../test/floors/two_months.out"
+const mid_month: Str = embed "../test/floors/mid_month.json"
+const mid_month_report: Str = embed "../test/floors/mid_month.out"
+const two_losers: Str = embed "../test/floors/two_losers.json"
+const two_losers_report: Str = embed "../test/floors/two_losers.out"
+const overlapping: Str = embed "../test/floors/overlapping.json"
+const overlapping_report: Str = embed "../test/floors/overlapping.out"
+const from_fund: Str = embed "../test/floors/from_fund.json"
+const from_fund_report: Str = embed "../test/floors/from_fund.out"
+const no_percents: Str = embed "../test/floors/no_percents.json"
+const no_percents_report: Str = embed "../test/floors/no_percents.out"
+
+test "settlements, forecasts and slips follow a floor in rupees" with scenarios {
+  with_tool(() => {
+    for (book, options, stdout) in [
+      (two_months, "--on 2026-06-30", two_months_report),
+      (mid_month, "--on 2026-05-15", mid_month_report),
+      (two_losers, "--on 2026-04-30", two_losers_report),
+      (overlapping, "--on 2026-06-30", overlapping_report),
+      (from_fund, "--on 2026-05-31 --slips --since 2026-04-30 --collector Asha", from_fund_report),
+      (no_percents, "--on 2026-04-30", no_percents_report),
+    ] {
+      expect run_command("- {options}", input: book) == CommandResult { stdout }
+    }
+  })
+}
+
+test "a floor in rupees is whole, and from 0 to ten crore" with scenarios {
+  with_tool(() => {
+    for (floor, reason) in [
+      ("-1", "must be 0 to 100000000"),
+      ("100000001", "must be 0 to 100000000"),
+      ("3500.5", "must be a whole number"),
+      (`"3500"`, "must be a whole number"),
+      ("null", "is null"),
+    ] {
+      expect run_command("- --on 2026-04-30", input: two_months.replace("3500", floor))
+        == refusal(`"rules.floor_rupees": ` + reason)
+    }
+
+    expect run_command("- --on 2026-04-30", input: two_months.replace("3500", "100000000")).stdout
+      .contains("\nBina  Asha    3000\n")
+  })
+}
+
+test "a floor of 0 rupees changes nothing that's printed" with scenarios {
+  with_tool(() => {
+    form = each("--details", "--json", "--slips", "--slips --json")
+    options = "--on 2026-04-30 {form}"
+    input = ward.replace(`"floor_percents"`, `"floor_rupees": 0, "floor_percents"`)
+    expect run_command("- {options}", input: input) == run_command("ward {options}")
+  })
+}
+
+test "JSON has the month's percentage, and no field for the floor in rupees" with scenarios {
+  with_tool(() => {
+    command = each("- --on 2026-05-31 --json", "- --on 2026-05-31 --json --slips")
+    expect run_command(command, input: two_months).stdout.contains(
+      `{"collector":"Asha","old_route":5000,"income":2000,"floor_percent":60,"contributes":false},`
+        + `"from_collectors":1500,`
+    )
+  })
+}
