@@ -2,12 +2,12 @@
 // and calls nothing of the library's but `settle`.
 import time { Date, YearMonth }
 import ./book { Book, Building, Handover, Household, PastPayout, PastTransfer, Payment, Redraw }
-import ./book { Rules }
+import ./book { Percent, Rules }
 import ./books { Dice, all_months, days_in, people }
 import ./compensation { Award }
 import ./helpers { date }
 import ./ledger { Entries }
-import ./money { Money }
+import ./money { Money, max_rupees }
 import ./settlement { Settlement, settle }
 import ./statements { Earning }
 import ./top_ups { Line, Standing }
@@ -471,6 +471,36 @@ test "whoever loses a building is made up to the route that they had" (seed: u64
         >= had
     }
   }
+}
+
+// What a collector is topped up by in a month, over all redraws.
+fn topped_up(person: Str, month: YearMonth, awards: [Award]) -> Int {
+  lines = awards.filter(award => award.month == month).flat_map(award => award.lines)
+  lines.filter(line => line.standing.collector == person).sum(line => line.total())
+}
+
+test "a floor in rupees never leaves anyone with less from the fund" (seed: u64) {
+  var model = each(generated(seed), generated_busy(seed))
+  model.book.rules.compensation_from = :fund
+  with_floor = settle(model.book, model.today).compensation
+  model.book.rules.floor_rupees = 0
+  without = settle(model.book, model.today).compensation
+  for month in all_months() {
+    for person in people {
+      expect topped_up(person, month, with_floor) >= topped_up(person, month, without)
+    }
+  }
+}
+
+test "the largest floor in rupees costs just what protecting whole routes does" (seed: u64) {
+  Model { book, today } = each(generated(seed), generated_busy(seed))
+  largest = Rules { ..book.rules, floor_rupees: max_rupees }
+  floor_percents = List.filled<Percent>(book.rules.floor_percents.size, 100)
+  whole = Rules { ..book.rules, floor_percents, floor_rupees: 0 }
+
+  first = settle(Book { ..book, rules: largest }, today)
+  second = settle(Book { ..book, rules: whole }, today)
+  expect first.accounts == second.accounts and first.payouts == second.payouts
 }
 
 test "a handover that's undone in its term costs nothing once both routes are back" (seed: u64) {
