@@ -19,9 +19,9 @@ spec fn Award.is_allowed(self, redraw: Redraw, book: Book) -> Bool {
 
 // Only someone who has taken over a building in this redraw by the end of the month contributes,
 // and only if the rules say so. Only someone who lost one has a floor, which is one of the rules'
-// and is temporary.
+// and is temporary. They have the rules' floor in rupees in just the months of a loss's term.
 spec fn is_party_to(standing: Standing, redraw: Redraw, month: YearMonth, book: Book) -> Bool {
-  Standing { collector, old_route, floor_percent, contributes, .. } = standing
+  Standing { collector, old_route, floor_percent, floor_rupees, contributes, .. } = standing
   floors = book.rules.floor_percents
   may_pay = book.rules.compensation_from == :gainers and any handover in redraw.handovers {
     gains_by(handover, collector, book) and handover.on <= month.last_day()
@@ -32,8 +32,13 @@ spec fn is_party_to(standing: Standing, redraw: Redraw, month: YearMonth, book: 
       and 0 <= handover.on.year_month().months_until(month) <= floors.size
   }
 
+  has_term = any handover in redraw.handovers {
+    loses_by(handover, collector, book) and is_in_term(month, handover.on, floors.size)
+  }
+
   (may_pay or not contributes)
     and (is_protected or floor_percent == 0)
+    and floor_rupees == (if has_term { book.rules.floor_rupees } else { 0 })
     and is_old_route(old_route, collector, redraw, month, book)
 }
 

@@ -5,7 +5,7 @@ import json { Json }
 import time { Date, YearMonth }
 import ./book { Book, Handover, Percent, Redraw, Rules, gains_by, loses_by }
 import ./money { Rupees }
-import ./redraws { counted_redraws }
+import ./redraws { counted_redraws, is_in_term }
 import ./routes { Routes, route_income }
 import ./top_ups { Line, Standing, is_fair, top_up }
 
@@ -170,6 +170,10 @@ fn Part.floor_in(self, month: YearMonth, rules: Rules) -> Floor {
   }
 
   claim result == Floor {} or rules.floor_percents.has(result.percent)
+
+  // The floor in rupees lasts for just the term of a loss.
+  spec has_term = any day in @lost_on { is_in_term(month, day, rules.floor_percents.size) }
+  claim result.rupees == if has_term { rules.floor_rupees } else { 0 }
 
   lost_on = @lost_on.filter(day => day.year_month() <= month).max() else return Floor {}
   months_since = lost_on.year_month().months_until(month)
