@@ -89,7 +89,7 @@ fn print_transfers(book_json: Str, day: time.Date) {
 | `covers` | The days on which a substitute worked some buildings |
 | `payments` | What households paid, when and to whom |
 | `past_transfers`, `past_payouts` | What collectors, and the cooperative's fund, have already handed over |
-| `rules` | `substitute_percent` (100 if it's left out), `floor_percents` (none) and `compensation_from` (`"gainers"`, or else `"fund"`) |
+| `rules` | `substitute_percent` (100 if it's left out), `floor_percents` (none), `floor_rupees` (0; whole rupees, up to ten crore) and `compensation_from` (`"gainers"`, or else `"fund"`) |
 
 A settlement covers everything from the start of the book to the end of the given day, and ignores what's dated later. Later fees do count, since a payment may be for their months. Once its transfers and payouts are made, add them to the book, and the next settlement asks only for what's new.
 
@@ -98,6 +98,7 @@ A settlement covers everything from the start of the book to the end of the give
 - **A month's fee** is divided by calendar days among those who had the building. A substitute gets `substitute_percent` of each day that they covered. Days still to come count for whoever has the building now.
 - **Arrears** are divided in the same way, but are only listed until somebody collects them.
 - **Compensation** tops up a collector who lost a building to a floor. That's a percentage of what their old route would have brought in that month. `floor_percents` has one for each full month after the loss, and the rest of a month that has already begun uses the first. Each month is a forecast until it ends.
+- **`floor_rupees`** is the floor in any of those months whose percentage gives less, even a percentage of 0. With percentages of 80 and 60 and a `floor_rupees` of 3,500, an old route of 5,000 is topped up to 4,000 and then to 3,500. **It stops at the old route,** so one of 3,000 is topped up only to 3,000. In a month that has already begun, it's the whole amount, against that whole month's income. It makes no term longer, so it does nothing without `floor_percents`. In JSON, `floor_percent` is still the month's percentage, and `floor_rupees` isn't repeated.
 - **Those who took over buildings** in that redraw pay for it, in proportion to their gains and never more than those. A gain is how far their whole income is above their old route's. The fund pays the rest, or all of it if the rules say so.
 - **Shares** are kept to the paisa, and each collector's total is rounded once.
 
@@ -139,7 +140,9 @@ These hold for every settlement that `settle` returns, judged against the book t
 **Compensation,** for each award that's made. Its redraw is one of those, as the library counted them.
 - Its incomes and old routes are what the book's fees and handovers make them, by the rule in NOTES.md. An income includes that month's earlier awards, so no fall is made up twice in one month.
 - Only someone who lost a building in that redraw is topped up. That's never before the month of the loss, or more months after it than `floor_percents` has entries.
-- It brings them to their floor, which is one of `floor_percents`, to within a rupee. It never lifts them past that, or past their old route's income. They may still have to pay toward another redraw.
+- It brings them to their percentage, which is one of `floor_percents`, to within a rupee, whatever `floor_rupees` is.
+- In just the months of the term of a loss of theirs in that redraw, it also brings them to `floor_rupees`, or to their old route's income if that's less.
+- It never lifts them past the larger of those floors, or past their old route's income. They may still have to pay toward another redraw.
 - Only someone who has taken over a building in that redraw by the end of the month pays, only if the rules say so, and never so much that their income falls below their old route's. What they pay from may have come from another redraw.
 
 One more is proved only of the step that works out an award, given who contributes: the fund pays nothing until they've all given up their whole gain.
@@ -158,6 +161,7 @@ Whole settlements and slips are compared with a slow model on generated books, a
 - that everyone who should get or pay compensation is in an award, since the proofs would allow one to be left out
 - which of `floor_percents` applies in a month, the order in which overlapping redraws are worked out, and that gainers pay in proportion
 - the rest of what counts as one redraw: that one isn't ended early, which ones are joined and which stay apart, and their names
+- that a `floor_rupees` of 0 changes nothing that's printed
 - that an undone handover costs nothing once both routes are as they were
 - that later handovers don't change the compensation for a month that has ended
 - that a sound book is accepted, and that most kinds of mistake are refused
