@@ -125,7 +125,7 @@ These hold for every settlement that `settle` returns, judged against the book t
 
 **Fees**
 - Every paisa of a payment is somebody's share, or is listed as overpaid.
-- Each collector's share of a month's fee, paid or in arrears, is less than a paisa from what their days are worth by the book's handovers and covers, whichever redraws those count in. Someone who neither worked the building nor had it on their route that month gets nothing.
+- Each collector's share of a month's fee, paid or in arrears, is less than a paisa from what their days are worth by the book's handovers and covers so far, whichever redraws the handovers count in. Someone who neither worked the building nor had it on their route that month gets nothing.
 
 **Accounts and transfers**
 - An account holds exactly the shares of collected payments (each under prepaid, same month or arrears), the compensation that's due and the past transfers. So uncollected arrears move no money.
@@ -137,15 +137,20 @@ These hold for every settlement that `settle` returns, judged against the book t
 - A return counts in the same one as the handover that it undoes.
 - None goes on across a whole month that's in none of its handovers' terms.
 
-**Compensation,** for each award that's made. Its redraw is one of those, as the library counted them.
-- Its incomes and old routes are what the book's fees and handovers make them, by the rule in NOTES.md. An income includes that month's earlier awards, so no fall is made up twice in one month.
-- Only someone who lost a building in that redraw is topped up. That's never before the month of the loss, or more months after it than `floor_percents` has entries.
-- It brings them to their percentage, which is one of `floor_percents`, to within a rupee, whatever `floor_rupees` is.
-- In just the months of the term of a loss of theirs in that redraw, it also brings them to `floor_rupees`, or to their old route's income if that's less.
-- It never lifts them past the larger of those floors, or past their old route's income. They may still have to pay toward another redraw.
-- Only someone who has taken over a building in that redraw by the end of the month pays, only if the rules say so, and never so much that their income falls below their old route's. What they pay from may have come from another redraw.
+**Compensation,** for each collector who gets or pays something in an *award*, which is one month's compensation for one of those redraws
+- Their income is what the book's fees and handovers make it. It includes that month's earlier awards, so no fall is made up twice in one month.
+- Their old route is the one from just before the redraw began. Once they've lost a building in it, it's also measured just before each of their own handovers as far as that loss, and the best counts. It isn't measured again after the redraw has given them a building.
+- Only someone who lost a building in that redraw is topped up. That's never before the month of the loss, or more months after it than there are `floor_percents`.
+- In the term of their loss, they're brought up to `floor_rupees`, or to their old route's income if that's less. `floor_rupees` does nothing outside that term.
+- They're brought up to the percentage that the award gives them, to within a rupee. That's one of `floor_percents`, or 0.
+- They're never lifted past the larger of those two floors, or past their old route's income.
+- Only someone who has taken over a building in that redraw by the end of the month pays, only if the rules say so, and never so much that their income falls below their old route's.
 
-One more is proved only of the step that works out an award, given who contributes: the fund pays nothing until they've all given up their whole gain.
+**That everyone who is due compensation gets it, at the right percentage, is only tested.** The proofs would allow a collector to be left out, or to be given 0 percent or another month's percentage. After a loss on the 1st, they'd also allow a percentage for one month too many.
+
+Those rules hold for each award by itself. Someone who is topped up in one redraw may still pay toward another, and so end the month below their floor.
+
+The fund pays nothing until those who contribute have given up their whole gain. That's proved only of the step that divides the cost, and it's only tested that every gainer who should contribute does.
 
 **Slips,** for each one that `slips_for` returns. Its claims are in src/slips.stet, and src/slip_rules.stet defines their terms.
 - Each account in that day's settlement has one slip, which ends at its balance and payout. Rounding is just what the settlement rounded, and Brought forward is what the settlement for `--since` owed them before rounding.
@@ -158,10 +163,9 @@ That a slip's two columns add up is checked on every call, and isn't proved, sin
 
 ## What's only tested
 Whole settlements and slips are compared with a slow model on generated books, and so are refusals. There are also worked examples, and each loss in a generated book is checked for its top-up. Only those tests cover:
-- that everyone who should get or pay compensation is in an award, since the proofs would allow one to be left out
-- which of `floor_percents` applies in a month, the order in which overlapping redraws are worked out, and that gainers pay in proportion
+- the gaps in compensation that are named above, the order in which overlapping redraws are worked out, and that gainers pay in proportion
 - the rest of what counts as one redraw: that one isn't ended early, which ones are joined and which stay apart, and their names
-- that a `floor_rupees` of 0 changes nothing that's printed
+- that `floor_rupees` never lowers anyone's floor, and that 0 changes nothing that's printed
 - that an undone handover costs nothing once both routes are as they were
 - that later handovers don't change the compensation for a month that has ended
 - that a sound book is accepted, and that most kinds of mistake are refused
