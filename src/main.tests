@@ -242,3 +242,17 @@ test "JSON has the month's percentage, and no field for the floor in rupees" wit
     )
   })
 }
+
+const joint_names: Str = embed "../test/redraws/joint_names.json"
+const joint_names_report: Str = embed "../test/redraws/joint_names.out"
+
+test "a joint redraw of four has a short name, on slips and in JSON too" with scenarios {
+  with_tool(() => {
+    expect run_command("- --on 2026-04-30", input: joint_names)
+      == CommandResult { stdout: joint_names_report }
+    for form in ["--json", "--slips", "--slips --json"] {
+      output = run_command("- --on 2026-04-30 {form}", input: joint_names).stdout
+      expect output.contains("East + 3 more") and not output.contains("North")
+    }
+  })
+}
