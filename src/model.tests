@@ -134,8 +134,16 @@ fn Model.is_over(self, redraw: Redraw, day: Date) -> Bool {
 data Joint { names: List<Text>, handovers: List<Handover> }
 
 fn Joint.redraw(self) -> Redraw {
-  Redraw { name: @names.sorted().join(" + "), handovers: @handovers }
+  name = if @names.size < 4 {
+    @all_names()
+  } else {
+    "{@names.sorted()[0]} + {@names.size - 1} more"
+  }
+
+  Redraw { name, handovers: @handovers }
 }
+
+fn Joint.all_names(self) -> Text { @names.sorted().join(" + ") }
 
 // Whether both begin on this day, and someone loses or takes over a building in both.
 fn Model.are_linked(self, one: Redraw, another: Redraw, day: Date) -> Bool {
@@ -157,7 +165,7 @@ fn Model.join_linked(self, edit joints: List<Joint>, day: Date) {
   }
 }
 
-// The redraws as they count, with the handovers so far.
+// The redraws as they count, with the handovers so far, in the order that they're worked out in.
 fn Model.redraws(self) -> List<Redraw> {
   var joints = List<Joint>()
   listed = @book.redraws.flat_map(redraw => redraw.handovers.map(each => (redraw.name, each)))
@@ -177,6 +185,7 @@ fn Model.redraws(self) -> List<Redraw> {
     @join_linked(edit joints, handover.on)
   }
 
+  joints.sort_by(joint => (-began(joint.redraw()).day_number(), joint.all_names()))
   joints.map(joint => joint.redraw())
 }
 
@@ -268,7 +277,7 @@ fn Model.checked_awards(
 ) -> List<Award> {
   var incomes = Map.of(people, person => (person, @income(person, month, date("9999-01-01"))))
   var checked = List<Award>()
-  for redraw in redraws.sorted_by(each => (-began(each).day_number(), each.name[..])) {
+  for redraw in redraws {
     // Two stages of a redraw have the same name, but never a month in common.
     if not redraw.handovers.any(handover => @is_in_term(handover, month)) { continue }
     award = settlement.compensation.first_where(

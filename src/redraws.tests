@@ -2,8 +2,11 @@
 import ./book { Book, Percent, Rules }
 import ./helpers { building, date, handover }
 import ./money { Rupees }
+import ./periods { Period }
 import ./report
 import ./settlement { settle }
+import ./slip_report
+import ./slips { slips_for }
 
 // Each building has a name, a first collector and a monthly fee.
 fn ward(floor_percents: [Percent], buildings: [(Str, Str, Rupees)]) -> Book {
@@ -340,4 +343,21 @@ test "redraws don't stay joined once their joint redraw is over" {
   awards = settle(book, date("2026-08-31")).compensation
   expect awards.map(award => "{award.month} {award.redraw}").join(", ")
     == "2026-04 East + West, 2026-08 East, 2026-08 West"
+}
+
+type JoinedCount = Int where 1 <= it <= 500
+
+test "however many redraws are joined, every line fits on a page" (count: JoinedCount) {
+  var book = ward([90], [])
+  book.collectors.push("Asha")
+  for at in 0..count {
+    book.buildings.push(building("Block {at}", "Asha", 100))
+    list(edit book, "Route {at}", handover("Block {at}", "Bina", "2026-04-01"))
+  }
+
+  slips = slips_for(book, Period(date("2026-04-30")))
+  expect slips.all(slip => slip.activity.compensation.size == 1)
+  for page in slips.map(slip => slip_report.text_of(slip, true)) + [report_on(book, "2026-04-30")] {
+    expect page.lines().all(line => line.size <= 110)
+  }
 }
