@@ -42,7 +42,7 @@
 - A percentage of 0 still counts as a month of a term, so `floor_rupees` applies in it.
 - Each redraw holds `floor_rupees` to its own old route. So where two overlap, the newer one makes up the fall as far as its old route, and the older one may add the rest.
 - A collector pays toward a redraw only from the month of their own first takeover in it. Their gain is measured on their whole route, so it may come partly from a later redraw, and isn't capped at the buildings that they took over.
-- Where redraws overlap, the newest is worked out first (by name if they began together but stay apart), and an older one counts those awards as income. So a fall is made up once in a month, and a gainer who has passed a building on may pass on their top-up too.
+- Where redraws overlap, the newest is worked out first (by name if they began together but stay apart, and a joint one by all of its names, even if they aren't all printed), and an older one counts those awards as income. So a fall is made up once in a month, and a gainer who has passed a building on may pass on their top-up too.
 - A negative payout means that the fund has paid a collector too much.
 - Every listed collector gets a slip, even one with nothing on it. All the slips take at most about three times as long as a settlement.
 - A round, like the rest of a slip, goes by the payments through `--on`. So one for a past day doesn't know of later payments.

@@ -107,7 +107,7 @@ For compensation, a handover counts in the redraw that lists it, except as follo
 
 - **A return** gives a building back to whoever its holder got it from, within the term of the handover by which they got it. It counts in the same redraw as that handover, and can itself be returned.
 - **A redraw is over** once a whole calendar month passes that's in the term of none of the handovers counted in it so far. Its next listed handover that isn't a return begins a new redraw of the same name, with its own first day, old routes, losers and gainers. So a swap whose halves are that far apart is compensated.
-- **Redraws that begin on the same day** count as one if some collector loses or takes over a building in both on that day. So do those linked through others, and it makes no difference if one is a new stage. Their later handovers count in the joint redraw until it's over, and they don't stay joined after that. Its name is theirs, in order of name, as in "East + West".
+- **Redraws that begin on the same day** count as one if some collector loses or takes over a building in both on that day. So do those linked through others, and it makes no difference if one is a new stage. Their later handovers count in the joint redraw until it's over, and they don't stay joined after that. Its name is theirs, in order of name, as in "East + West". Four or more are named by the first and a count of the others, as in "East + 3 more", in JSON too.
 
 A handover to whoever already has the building is never a return, nor the one by which they got it. It still begins or prolongs its redraw.
 

@@ -37,7 +37,7 @@ pub fn awards_of(book: Book, day: Date) -> List<Award> {
 
   routes = Routes(book)
   changes = counted_redraws(routes).filter_map(redraw => change_of(redraw, routes))
-  newest_first = changes.sorted_by(change => (-change.began.day_number(), change.redraw.name[..]))
+  newest_first = changes.sorted_by(change => -change.began.day_number())
 
   var awards = List<Award>()
   months = protected_months(changes, book.rules.floor_percents.size)

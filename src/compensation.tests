@@ -214,6 +214,19 @@ test "a listed redraw may have the same name as a joint one, and stays apart fro
     == "2026-04: asha 750, bina -750; 2026-04: chand 450, devi -450"
 }
 
+test "cutting a joint redraw's name short doesn't change which is worked out first" {
+  redraws = [
+    Redraw { ..redraw("lotus", "bina", "2026-04-01"), name: "a" },
+    Redraw { ..redraw("neem", "bina", "2026-04-01"), name: "c" },
+    Redraw { ..redraw("palm", "bina", "2026-04-01"), name: "d" },
+    Redraw { ..redraw("rose", "asha", "2026-04-01"), name: "e" },
+    Redraw { ..redraw("teak", "devi", "2026-04-01"), name: "a + b" },
+  ]
+
+  expect awards_of(ward([90], redraws), date("2026-04-30")).map(award => award.redraw).join(", ")
+    == "a + b, a + 3 more"
+}
+
 fn with_floor(floor_rupees: Rupees, book: Book) -> Book {
   Book { ..book, rules: Rules { ..book.rules, floor_rupees } }
 }

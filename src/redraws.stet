@@ -20,8 +20,8 @@ data Tally {
   arrivals: Map<Text, Arrival> = Map(),  // By building.
 }
 
-// Returns the redraws as they count. No day depends on the ones after it, so a later handover can't
-// change a month that has ended.
+// Returns the redraws as they count, in order of their first day and then of all their names. No
+// day depends on the ones after it, so a later handover can't change a month that has ended.
 pub fn counted_redraws(routes: Routes) -> List<Redraw> {
   claim are_counted_from(result, routes.book)
 
@@ -91,8 +91,8 @@ fn moves_of(routes: Routes) -> List<Move> {
 }
 
 // Groups the names of the redraws that these moves begin, so that those in which one collector
-// loses or takes over a building are together. The moves must be in order of name, and so is the
-// result.
+// loses or takes over a building are together. The moves must be in order of name. So is each
+// group, and the groups are in order of all their names.
 fn linked_names(moves: [Move]) -> List<List<Text>> {
   listings = moves.chunks_by(move => move.listed_in[..])
   var linked = graph.UnionFind(), first_with = Map<Text, Size>()
@@ -109,7 +109,12 @@ fn linked_names(moves: [Move]) -> List<List<Text>> {
     groups.get_or_insert(linked.find(at), []).push(listing[0].listed_in)
   }
 
-  groups.values()
+  groups.values().sorted_by(names => names.join(" + "))
+}
+
+// Hundreds of redraws may be joined, and the name is on every row of their compensation.
+fn joint_name(names: [Text]) -> Text {
+  if names.size < 4 { names.join(" + ") } else { "{names[0]} + {names.size - 1} more" }
 }
 
 // Returns none if the move has to begin a redraw.
@@ -133,7 +138,7 @@ fn Tally.begin_redraws(edit self, day: Date, remaining: [Move]) {
   of_day = remaining[..remaining.partition_point(move => move.handover.on == day)]
   for names in linked_names(of_day.filter(move => @redraw_for(move) is none)) {
     for name in names { @latest[name] = @redraws.size }
-    @redraws.push(Redraw { name: names.join(" + "), handovers: [] })
+    @redraws.push(Redraw { name: joint_name(names), handovers: [] })
   }
 }
 
