@@ -98,6 +98,8 @@ const handed_on: Str = embed "../test/slips/handed_on.json"
 const handed_on_slips: Str = embed "../test/slips/handed_on.out"
 const covered: Str = embed "../test/slips/covered.json"
 const covered_slips: Str = embed "../test/slips/covered.out"
+const month_end: Str = embed "../test/slips/month_end.json"
+const month_end_slips: Str = embed "../test/slips/month_end.out"
 
 fn expect_slips(book: Str, options: Str, stdout: Str) {
   expect run_command("- --slips {options}", input: book) == CommandResult { stdout }
@@ -119,6 +121,12 @@ test "slips show how prepaid fees are divided again after a handover or a cover"
   with_tool(() => {
     expect_slips(handed_on, "--on 2026-05-31 --since 2026-04-15", handed_on_slips)
     expect_slips(covered, "--on 2026-02-28 --since 2026-02-10 --details", covered_slips)
+  })
+}
+
+test "month-end slips send whoever has the building the next day" with scenarios {
+  with_tool(() => {
+    expect_slips(month_end, "--on 2026-04-30 --since 2026-03-31 --details", month_end_slips)
   })
 }
 

@@ -32,7 +32,6 @@ Round
 Building  Household  Next due  Arrears  Own share  Unpaid for 2026-03
 Palm      Palm 2     2026-03         0       0.00                  70
 Palm      Palm 1     2026-01        90      90.00                  90
-Neem      Neem 1     2026-07         0       0.00                   0
 
 Slip for Bina, after 2026-02-10, to the end of 2026-02-28, in rupees
 
@@ -53,6 +52,10 @@ Balance                   -259.00              0
 Earlier payments, divided again
 Building  Collected by  Earned by  Months               Rupees
 Neem      Bina          Asha       2026-02 to 2026-06  -259.29
+
+Round
+Building  Household  Next due  Arrears  Own share  Unpaid for 2026-03
+Neem      Neem 1     2026-07         0       0.00                   0
 
 Slip for Devi, after 2026-02-10, to the end of 2026-02-28, in rupees
 
