@@ -72,12 +72,21 @@ fn Model.compensation(self) -> List<AwardRow> {
   })
 }
 
+// Whoever has the building on the day after the settlement.
+fn Model.now_with(self, building: Str) -> Text {
+  tomorrow = @now.on.plus_days(1) else @now.on
+  handovers = @book.redraws.flat_map(redraw => redraw.handovers)
+  so_far = handovers.filter(each => each.building == building and each.on <= tomorrow)
+  if so_far.max_by(each => each.on) is some(latest) { return latest.to }
+  @book.buildings.filter(each => each.name == building)[0].first_collector
+}
+
 fn Model.arrears(self) -> List<ArrearsRow> {
   @building_names().filter_map(building => {
     statements = @now.households.filter(statement => statement.building == building)
     paise = paise_of(@name, statements.flat_map(statement => statement.arrears))
     if paise == 0 { return none }
-    ArrearsRow { building, now_with: statements[0].collector, own_share: Money.units(paise) }
+    ArrearsRow { building, now_with: @now_with(building), own_share: Money.units(paise) }
   })
 }
 
@@ -96,7 +105,7 @@ fn Model.round(self, month: YearMonth) -> List<Stop> {
   later = settle(Book { ..@book, payments }, month.last_day()).households
   var stops = List<Stop>()
   for at, statement in @now.households {
-    if statement.collector != @name { continue }
+    if @now_with(statement.building) != @name { continue }
     stops.push(Stop {
       building: statement.building,
       household: statement.household,
@@ -144,7 +153,11 @@ test "each slip agrees with the model" (seed: u64) {
   var dice = Dice(seed)
   var book = dice.book()
   if dice.below(2) == 0 { book.redraws = dice.redraws_in_waves() }
-  days = [dice.day(), if dice.below(3) == 0 { date("2029-09-30") } else { dice.day() }].sorted()
+  last = if dice.below(3) == 0 { date("2029-09-30") } else { dice.day() }
+
+  // Slips are often printed on the eve of a handover.
+  eve = last.plus_days(-1) else panic("that's within the calendar")
+  days = [dice.day(), each(last, eve)].sorted()
   since: Date? = if dice.below(4) == 0 { none } else { days[0] }
   (before, now) = (settle(book, since else date("2000-01-01")), settle(book, days[1]))
 

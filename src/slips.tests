@@ -106,3 +106,21 @@ test "a household can pay all that its round asks, and then owes nothing more" (
     expect slip.round.all(stop => stop.arrears == 0 and stop.unpaid == 0 and open < stop.next_due)
   }
 }
+
+test "a household that will owe is on just one round, which is the next day's collector's" (
+  seed: u64,
+) {
+  (book, days) = generated(seed)
+  eves = book.handovers().filter_map(handover => handover.on.plus_days(-1))
+  for day in Set.of(days + eves.first_items(4)) {
+    slips = slips_for(book, Period(day))
+    next_day = settle(book, day.plus_days(1) else panic("that's within the calendar")).households
+    for at, statement in settle(book, day).households {
+      sent = slips.flat_map(slip => {
+        slip.round.filter(stop => stop.household == statement.household).map(_ => slip.collector)
+      })
+
+      expect sent == if statement.next_due is none { [] } else { [next_day[at].collector] }
+    }
+  }
+}
