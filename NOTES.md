@@ -16,7 +16,7 @@
 10. Every handover counts in exactly one redraw, and which one never changes who earns a fee.
 11. A slip adds up, to the paisa, to the balance and payout in that day's settlement.
 12. Back-to-back slips from one book miss nothing and count nothing twice, and every fee line is on exactly two slips, with opposite signs.
-13. A round never asks a household for money that it has paid.
+13. No household is on two rounds, and none is asked for money that it has paid.
 14. Nobody's floor is ever lower than their percentage alone would make it.
 15. A book without `floor_rupees`, or with 0, prints exactly what its percentages alone give, with no extra field or column.
 

@@ -40,9 +40,11 @@ A month's routine:
 | Earlier payments, divided again | Such lines for how the shares of older payments have changed, as when a prepaid building is handed over or covered |
 | Compensation | Their rows for the months that ended in the period, and their forecasts, which aren't in the account |
 | Past transfers, Past payouts | Theirs that are dated in the period, which make up Handed over |
-| Arrears that aren't collected yet | Their share in each building, and who has it now. This isn't in the account |
+| Arrears that aren't collected yet | Their share in each building, and who has it on the day after `--on`. This isn't in the account |
 | Overpaid | All that they hold, however old |
-| Round, with `--details` | The households now on their route, except those with no next due month. It gives that month, the arrears, their own share of those, and what's unpaid of the first month that hasn't ended. That may be 0 while older months are owed |
+| Round, with `--details` | The households on their route on the day after `--on`, except those with no next due month. It gives that month, the arrears, their own share of those, and what's unpaid of the first month that hasn't ended. That may be 0 while older months are owed |
+
+So a handover on the 1st is already in the rounds and "Now with" of the slips for the day before. The settlement and the rest of a slip ignore it. The calendar's last day goes by its own routes.
 
 ### Slips as JSON
 `--slips --json` prints an array with an object for each slip, even with `--collector`, and always with rounds. Amounts are numbers of rupees, with the signs that the text has. Dates are like `"2026-04-30"`, and months like `"2026-04"`. An empty table is `[]`.

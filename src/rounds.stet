@@ -1,9 +1,9 @@
 // What each collector asks for at each door.
 import time { Date, YearMonth }
-import ./book { Building, Fee, Home, homes_in }
+import ./book { Book, Building, Fee, Home, homes_in }
 import ./dues { fee_for }
 import ./money { Money, Rupees }
-import ./roster { paise_for }
+import ./roster { paise_for, rosters_of, routes_as_the_book_does }
 import ./statements { Statement, paid_for }
 
 // A household on a collector's route.
@@ -26,32 +26,85 @@ pub fn open_month(day: Date) -> YearMonth? {
   if day < month.last_day() { month } else { month.plus_months(1) }
 }
 
-// Each stop is a household on the collector's route, and none is left out if it will ever owe.
+// By a building's name, the collector whose round it's on.
+pub type NowWith = Map<Text, Text>
+
+// A round is walked after the close of `day`, so it goes by the next day's routes, if there is one.
+// The book must have passed its checks.
+pub fn now_with(whole_book: Book, day: Date) -> NowWith {
+  proved require whole_book.is_unambiguous()
+  claim has_next_routes(result, whole_book, day)
+
+  next_day = day.plus_days(1) else day
+  rosters = rosters_of(whole_book)
+  var collectors: NowWith = Map()
+  for at, building in whole_book.buildings {
+    invariant every each in whole_book.buildings[..at] {
+      collectors.get(each.name) is some(name) and is_only_holder(name, each, next_day, whole_book)
+    }
+
+    roster = rosters[building.name]
+    prove every name: Text {
+      (roster.collector_on(next_day) == name)
+        == whole_book.has_route(name, building, next_day, none)
+    } by {
+      routes_as_the_book_does(roster, whole_book, building, none, name, next_day)
+    }
+
+    collectors[building.name] = roster.collector_on(next_day)
+  }
+
+  collectors
+}
+
+pub spec fn has_next_routes(collectors: NowWith, book: Book, day: Date) -> Bool {
+  every building in book.buildings {
+    collectors.get(building.name) is some(name)
+      and is_only_holder(name, building, day.plus_days(1) else day, book)
+  }
+}
+
+spec fn is_only_holder(name: Str, building: Building, day: Date, book: Book) -> Bool {
+  every other: Text {
+    book.has_route(other, building, day, none) == (other == name)
+  }
+}
+
+// Each stop is a household in one of the collector's buildings, and none is left out if it will
+// ever owe.
 pub spec fn is_round_of(
   stops: [Stop],
   name: Str,
   homes: [Home],
   households: [Statement],
+  collectors: NowWith,
   month: YearMonth?,
 ) -> Bool {
-  stops.size == households.count(each => each.collector == name and each.next_due is not none)
+  stops.size == households.count(
+    each => collectors.get(each.building) == name and each.next_due is not none
+  )
     and every stop in stops {
       any at, statement in households {
         at < homes.size
-          and statement.collector == name
-          and stop.asks_of(statement, homes[at].household.fees, month)
+          and collectors.get(statement.building) == name
+          and stop.asks_of(statement, name, homes[at].household.fees, month)
       }
     }
 }
 
 // It asks for the statement's arrears, and for the open month's fee less what its receipts paid.
-spec fn Stop.asks_of(self, statement: Statement, fees: [Fee], month: YearMonth?) -> Bool {
+spec fn Stop.asks_of(
+  self,
+  statement: Statement,
+  name: Str,
+  fees: [Fee],
+  month: YearMonth?,
+) -> Bool {
   @building == statement.building
     and @household == statement.household
     and @next_due == statement.next_due
     and @arrears == statement.arrears.sum(earning => earning.rupees)
-    and @own_share.units
-      == statement.arrears.sum(earning => paise_for(earning.shares, statement.collector))
+    and @own_share.units == statement.arrears.sum(earning => paise_for(earning.shares, name))
     and if month is some(open) {
       @unpaid is some(rupees) and rupees == fee_for(fees, open) - paid_for(statement.receipts, open)
     } else {
@@ -64,10 +117,11 @@ spec fn Stop.asks_of(self, statement: Statement, fees: [Fee], month: YearMonth?)
 pub fn rounds_of(
   buildings: [Building],
   households: [Statement],
+  collectors: NowWith,
   month: YearMonth?,
 ) -> Map<Text, List<Stop>> {
   claim every name: Text {
-    is_round_of(result.get(name) else [], name, homes_in(buildings), households, month)
+    is_round_of(result.get(name) else [], name, homes_in(buildings), households, collectors, month)
   }
 
   listed = buildings.flat_map(building => building.households)
@@ -75,11 +129,19 @@ pub fn rounds_of(
   var rounds = Map<Text, List<Stop>>()
   for at, statement in households {
     invariant every name: Text {
-      is_round_of(rounds.get(name) else [], name, homes_in(buildings), households[..at], month)
+      is_round_of(
+        rounds.get(name) else [],
+        name,
+        homes_in(buildings),
+        households[..at],
+        collectors,
+        month,
+      )
     }
 
-    if stop_at(statement, listed[at].fees, month) is some(stop) {
-      rounds.get_or_insert(statement.collector, []).push(stop)
+    collector = collectors[statement.building]
+    if stop_at(statement, collector, listed[at].fees, month) is some(stop) {
+      rounds.get_or_insert(collector, []).push(stop)
     }
   }
 
@@ -87,15 +149,15 @@ pub fn rounds_of(
 }
 
 // Returns none if nothing will ever be due again.
-fn stop_at(statement: Statement, fees: [Fee], month: YearMonth?) -> Stop? {
+fn stop_at(statement: Statement, collector: Str, fees: [Fee], month: YearMonth?) -> Stop? {
   claim if result is some(stop) {
-    stop.asks_of(statement, fees, month)
+    stop.asks_of(statement, collector, fees, month)
   } else {
     statement.next_due is none
   }
 
   own_paise = statement.arrears.sum(earning => earning.shares.sum(share => {
-    if share.collector == statement.collector { share.rupees.units } else { 0 }
+    if share.collector == collector { share.rupees.units } else { 0 }
   }))
 
   Stop {

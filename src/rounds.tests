@@ -4,7 +4,8 @@ import ./settlement { settle }
 
 fn round_of(name: Str, book: Book, day: Str) -> List<Stop> {
   households = settle(book, date(day)).households
-  rounds_of(book.buildings, households, open_month(date(day))).get(name) else []
+  rounds_of(book.buildings, households, now_with(book, date(day)), open_month(date(day))).get(name)
+    else []
 }
 
 // Asha's building, at 100 rupees a month, is Bina's from March.
@@ -36,6 +37,20 @@ test "the new collector asks for all the arrears, and earned only part of them" 
       unpaid: 100,
     },
   ]
+}
+
+test "on the eve of a handover, the new collector is sent, and the arrears aren't theirs" {
+  expect round_of("bina", handed_over(), "2026-02-27").is_empty()
+  expect round_of("asha", handed_over(), "2026-02-28").is_empty()
+  expect round_of("bina", handed_over(), "2026-02-28")
+      .map(stop => "{stop.arrears} {stop.own_share}")
+    == ["200 0.00"]
+}
+
+test "the calendar's last day goes by its own routes" {
+  book = Book { ..handed_over(), redraws: [redraw("lotus", "bina", "9999-12-31")] }
+  expect now_with(book, date("9999-12-29"))["lotus"] == "asha"
+  expect now_with(book, date(each("9999-12-30", "9999-12-31")))["lotus"] == "bina"
 }
 
 test "what has been paid for the open month isn't asked for, even if older months are owed" {

@@ -6,6 +6,7 @@ import ./compensation { Award }
 import ./fee_lines { FeeLine, Parties, paise_on }
 import ./money { Money, Rupees }
 import ./periods { Period }
+import ./rounds { NowWith }
 import ./statements { Statement, uncollected }
 import ./top_ups { Line }
 import ./transfers { Transfer }
@@ -164,13 +165,14 @@ pub fn past_payout_rows(payouts: [PastPayout], period: Period) -> Rows<PastPayou
 // A collector's share of one building's arrears.
 pub data ArrearsRow { building: Text, now_with: Text, own_share: Money }
 
-pub fn arrears_rows(households: [Statement]) -> Rows<ArrearsRow> {
+pub fn arrears_rows(households: [Statement], collectors: NowWith) -> Rows<ArrearsRow> {
   var buildings = households.chunks_by(statement => statement.building[..])
   buildings.sort_by(statements => statements[0].building[..])
 
   var rows: Rows<ArrearsRow> = Map()
   for statements in buildings {
-    Statement { building, collector: now_with, .. } = statements[0]
+    building = statements[0].building
+    now_with = collectors[building]
     for name, own_share in uncollected(statements) {
       if own_share == 0 { continue }
       rows.get_or_insert(name, []).push(ArrearsRow { building, now_with, own_share })

@@ -9,7 +9,7 @@ import ./fee_lines { FeeLine, Parties, divided_again, new_payments, paise_on, pa
 import ./ledger { Account }
 import ./money { Money, exact }
 import ./periods { Period }
-import ./rounds { Stop, is_round_of, open_month, rounds_of }
+import ./rounds { Stop, has_next_routes, is_round_of, now_with, open_month, rounds_of }
 import ./settlement { Reckoning, reckon, settle }
 import ./slip_rows { ArrearsRow, AwardRow, OverpaidRow, arrears_rows, award_rows, fee_rows }
 import ./slip_rows { overpaid_rows, past_payout_rows, past_transfer_rows, rows_for, transfer_rows }
@@ -104,18 +104,22 @@ pub fn slips_for(whole_book: Book, period: Period) -> List<Slip> {
     }
   }
 
-  // A round asks only for what the settlement's statements show to be unpaid.
+  // A round has the buildings that are on the collector's route the next day, and asks only for
+  // what the settlement's statements show to be unpaid.
   claim if succeeds {
     if settle(whole_book, period.on) returns now {
-      every slip in result {
-        slip.open_month == open_month(period.on)
-          and is_round_of(
-            slip.round,
-            slip.collector,
-            homes_in(whole_book.buildings),
-            now.households,
-            slip.open_month,
-          )
+      if now_with(whole_book, period.on) returns collectors {
+        has_next_routes(collectors, whole_book, period.on) and every slip in result {
+          slip.open_month == open_month(period.on)
+            and is_round_of(
+              slip.round,
+              slip.collector,
+              homes_in(whole_book.buildings),
+              now.households,
+              collectors,
+              slip.open_month,
+            )
+        }
       }
     }
   }
@@ -131,10 +135,11 @@ pub fn slips_for(whole_book: Book, period: Period) -> List<Slip> {
   awards = award_rows(now.compensation, period)
   past_transfers = past_transfer_rows(whole_book.past_transfers, period)
   past_payouts = past_payout_rows(whole_book.past_payouts, period)
-  arrears = arrears_rows(now.households)
+  collectors = now_with(whole_book, period.on)
+  arrears = arrears_rows(now.households, collectors)
   overpaid = overpaid_rows(now.households)
   month = open_month(period.on)
-  rounds = rounds_of(whole_book.buildings, now.households, month)
+  rounds = rounds_of(whole_book.buildings, now.households, collectors, month)
 
   now.accounts.map(account => {
     name = account.collector
