@@ -1,0 +1,83 @@
+#!/usr/bin/env python3
+"""Times the built program, $PROGRAM, on books whose buildings have changed hands for years."""
+import datetime
+import json
+import os
+import random
+import resource
+import subprocess
+
+
+class Book:
+    """Equal routes, each of 20 buildings with ten households, from the start of 2026."""
+
+    def __init__(self, routes, years):
+        self.routes, self.last_year = routes, 2025 + years
+        self.days = 365 * years
+        self.buildings = [(route, f"B{route}-{n}") for route in range(routes) for n in range(20)]
+        self.first = {building: f"Collector {route}" for route, building in self.buildings}
+        self.redraws = {}
+
+    def hand(self, redraw, building, to, day):
+        self.redraws.setdefault(redraw, []).append({"building": building, "to": to, "on": date(day)})
+
+    def save(self, path):
+        names = {each["to"] for handovers in self.redraws.values() for each in handovers}
+        with open(path, "w") as file:
+            file.write(json.dumps({
+                "rules": {"floor_percents": [90, 80, 70]},
+                "collectors": sorted(names | set(self.first.values())),
+                "buildings": [{"name": name, "first_collector": first, "households": [
+                    {"name": f"{name} flat {n}", "fees": [{"from": "2026-01", "rupees": 100}]}
+                    for n in range(10)]} for name, first in self.first.items()],
+                "redraws": [{"name": name, "handovers": each} for name, each in self.redraws.items()],
+            }))
+
+
+def date(day):
+    return str(datetime.date(2026, 1, 1) + datetime.timedelta(day))
+
+
+def rotate(book, every=7):
+    for turn in range(1, book.days // every + 1):
+        for route, building in book.buildings:
+            to = f"Collector {(route + turn) % book.routes}"
+            book.hand(f"Rotation {turn}", building, to, turn * every)
+
+
+def rotate_monthly(book):
+    rotate(book, every=30)
+
+
+def lend_to_reliefs(book):
+    rng = random.Random(1)
+    for week in range(book.days // 7):
+        for relief, route in enumerate(rng.sample(range(book.routes), book.routes // 20)):
+            for _, building in book.buildings[route * 20:route * 20 + 20]:
+                book.hand(f"Loan {week}-{relief}", building, f"Relief {relief}", week * 7)
+                book.hand(f"Loan {week}-{relief}", building, f"Collector {route}", week * 7 + 6)
+
+
+def hand_out(book):
+    for at, (route, building) in enumerate(book.buildings):
+        book.first[building] = "Contractor"
+        book.hand("Handout", building, f"Collector {route}", at * book.days // len(book.buildings))
+
+
+def seconds_for(history, routes, years):
+    """Returns the processor time for the book's slips, which include two settlements."""
+    book = Book(routes, years)
+    history(book)
+    book.save("book.json")
+    command = [os.environ["PROGRAM"], "book.json", "--on", f"{book.last_year}-12-31", "--slips",
+               "--since", f"{book.last_year}-11-30"]
+    before = resource.getrusage(resource.RUSAGE_CHILDREN).ru_utime
+    subprocess.run(command, stdout=subprocess.DEVNULL, check=True, timeout=60)
+    return resource.getrusage(resource.RUSAGE_CHILDREN).ru_utime - before
+
+
+# Each takes a few seconds, and the rest is room for a slow machine.
+for history, routes in [(rotate, 20), (rotate_monthly, 500), (lend_to_reliefs, 500), (hand_out, 500)]:
+    seconds = seconds_for(history, routes, years=3)
+    print(f"{history.__name__}, {routes} routes: {seconds:.1f} s")
+    assert seconds < 20
