@@ -16,7 +16,7 @@ class Book:
         self.days = 365 * years
         self.buildings = [(route, f"B{route}-{n}") for route in range(routes) for n in range(20)]
         self.first = {building: f"Collector {route}" for route, building in self.buildings}
-        self.redraws = {}
+        self.redraws, self.covers = {}, []
 
     def hand(self, redraw, building, to, day):
         self.redraws.setdefault(redraw, []).append({"building": building, "to": to, "on": date(day)})
@@ -31,6 +31,7 @@ class Book:
                     {"name": f"{name} flat {n}", "fees": [{"from": "2026-01", "rupees": 100}]}
                     for n in range(10)]} for name, first in self.first.items()],
                 "redraws": [{"name": name, "handovers": each} for name, each in self.redraws.items()],
+                "covers": self.covers,
             }))
 
 
@@ -38,15 +39,25 @@ def date(day):
     return str(datetime.date(2026, 1, 1) + datetime.timedelta(day))
 
 
-def rotate(book, every=7):
+def rotate(book, every=7, redraw="Rotation {turn}"):
     for turn in range(1, book.days // every + 1):
         for route, building in book.buildings:
             to = f"Collector {(route + turn) % book.routes}"
-            book.hand(f"Rotation {turn}", building, to, turn * every)
+            book.hand(redraw.format(turn=turn), building, to, turn * every)
 
 
 def rotate_monthly(book):
     rotate(book, every=30)
+
+
+def rotate_in_one_redraw(book):
+    rotate(book, redraw="Rotation")
+
+
+def swap_back_and_forth(book):
+    for turn in range(1, book.days // 7 + 1):
+        for route, building in book.buildings:
+            book.hand(f"Swap {turn}", building, f"Collector {route ^ (turn % 2)}", turn * 7)
 
 
 def lend_to_reliefs(book):
@@ -64,17 +75,48 @@ def hand_out(book):
         book.hand("Handout", building, f"Collector {route}", at * book.days // len(book.buildings))
 
 
-def seconds_for(history, routes, years):
-    """Returns the processor time for the book's slips, which include two settlements."""
+def pass_through_a_contractor(book):
+    """Their route grows and shrinks every day, so no day's old route is like another's."""
+    for day in range(book.days):
+        for at in range(day % 20, len(book.buildings), 20):
+            route, building = book.buildings[at]
+            book.hand(f"Intake {day}", building, "Contractor", day)
+            book.hand("Handout", building, f"Collector {(route + day // 20 + 1) % book.routes}", day + 9)
+
+
+def cover_weekly(book):
+    for day in range(0, book.days, 7):
+        book.covers.append({"substitute": "Collector 0", "buildings": list(book.first),
+                            "from": date(day), "through": date(day)})
+
+
+def seconds_used():
+    usage = resource.getrusage(resource.RUSAGE_CHILDREN)
+    return usage.ru_utime + usage.ru_stime
+
+
+def seconds_for(history, routes, years, tries=1):
+    """Returns the least processor time for the book's slips, which include two settlements."""
     book = Book(routes, years)
     history(book)
     book.save("book.json")
     command = [os.environ["PROGRAM"], "book.json", "--on", f"{book.last_year}-12-31", "--slips",
                "--since", f"{book.last_year}-11-30"]
-    before = resource.getrusage(resource.RUSAGE_CHILDREN).ru_utime
-    subprocess.run(command, stdout=subprocess.DEVNULL, check=True, timeout=60)
-    return resource.getrusage(resource.RUSAGE_CHILDREN).ru_utime - before
+    times = []
+    for _ in range(tries):
+        before = seconds_used()
+        subprocess.run(command, stdout=subprocess.DEVNULL, check=True, timeout=60)
+        times.append(seconds_used() - before)
+    return min(times)
 
+
+# However buildings change hands, four times the years take about four times as long. Work that went
+# through a book's past for each of its days would take 16 times as long.
+for history in [cover_weekly, hand_out, lend_to_reliefs, pass_through_a_contractor, rotate,
+                rotate_in_one_redraw, swap_back_and_forth]:
+    ratio = seconds_for(history, 20, years=8, tries=3) / seconds_for(history, 20, years=2, tries=3)
+    print(f"{history.__name__}: {ratio:.1f} times as long")
+    assert ratio < 8
 
 # Each takes a few seconds, and the rest is room for a slow machine.
 for history, routes in [(rotate, 20), (rotate_monthly, 500), (lend_to_reliefs, 500), (hand_out, 500)]:
