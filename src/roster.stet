@@ -153,6 +153,37 @@ pub fn Roster.worker_on(self, day: Date) -> Str {
   @collector_on(day)
 }
 
+// Returns just the part of the roster that bears on one month, so that work on each of its days
+// doesn't go through the building's whole past.
+pub fn Roster.during(self, month: YearMonth) -> Roster {
+  claim if @is_unambiguous() {
+    every day in days_of(month) {
+      result.collector_on(day) == @collector_on(day) and result.worker_on(day) == @worker_on(day)
+    }
+  }
+
+  (first, last) = (month.first_day(), month.last_day())
+  Roster {
+    first_collector: @collector_on(first),
+    handovers: @handovers.filter(handover => first < handover.on <= last),
+    covers: @covers.filter(cover => cover.from <= last and first <= cover.through),
+  }
+}
+
+// The building doesn't have two new collectors or two substitutes on one day.
+pub spec fn Roster.is_unambiguous(self) -> Bool {
+  (every one in @handovers {
+    every another in @handovers { one.on != another.on or one.to == another.to }
+  })
+    and every day: Date {
+      every name: Text {
+        every other: Text {
+          name == other or not @is_covering(name, day) or not @is_covering(other, day)
+        }
+      }
+    }
+}
+
 // Returns whose route the building would be on with no handover on or after `day`. It has no
 // covers.
 pub fn Roster.frozen_before(self, day: Date) -> Roster {

@@ -48,6 +48,7 @@ type Splits {
   roster: read Roster,
   known: Map<YearMonth, Split> = Map(),
 }
+  claim @roster.is_unambiguous()
   claim every name: Text {
     every day: Date {
       @roster.weight_on(day, name, @book.rules.substitute_percent)
@@ -86,7 +87,7 @@ fn Splits.earning(edit self, month: YearMonth, rupees: Rupees) -> Earning {
   claim result.goes_to_workers(@book, @building)
 
   if not @known.has(month) {
-    @known[month] = @roster.split(month, @book.rules.substitute_percent)
+    @known[month] = @roster.during(month).split(month, @book.rules.substitute_percent)
   }
 
   Earning { month, rupees, shares: @known[month].shares(rupees) }
