@@ -6,7 +6,7 @@ import time { Date, YearMonth }
 import ./book { Book, Handover, Percent, Redraw, Rules, gains_by, loses_by }
 import ./money { Rupees }
 import ./redraws { counted_redraws, is_in_term }
-import ./routes { Routes, route_income }
+import ./routes { Incomes, Routes, route_income }
 import ./top_ups { Line, Standing, is_fair, top_up }
 
 // One month's compensation for one redraw. Until the month has ended, it's only a forecast.
@@ -64,6 +64,8 @@ fn awards_in(month: YearMonth, changes: [Change], routes: Routes, day: Date) -> 
 
   claim have_true_incomes(result, routes.book)
 
+  incomes = Incomes(routes, month)
+
   // An older redraw counts what newer ones have awarded as income, so no fall is made up twice.
   var awards = List<Award>(), awarded = Map<Text, Int>()
   for change in changes {
@@ -75,7 +77,7 @@ fn awards_in(month: YearMonth, changes: [Change], routes: Routes, day: Date) -> 
       continue
     }
 
-    award = change.award(month, routes, awarded, day)
+    award = change.award(incomes, awarded, day)
     lines = award.lines
     if lines.is_empty() { continue }
 
@@ -196,74 +198,68 @@ fn Part.is_measured_on(self, day: Date, month: YearMonth) -> Bool {
 
 // Another redraw may have added to a route between this one's start and a loss, so the old route
 // is the best that the collector had.
-fn Change.old_route(self, collector: Str, month: YearMonth, routes: Routes) -> Int {
-  proved require @is_true_of(routes.book)
-  claim is_old_route(result, collector, @redraw, month, routes.book)
+fn Change.old_route(self, collector: Str, incomes: Incomes) -> Int {
+  spec book = incomes.routes.book
+  proved require @is_true_of(book)
+  claim is_old_route(result, collector, @redraw, incomes.month, book)
 
+  month = incomes.month
   part = @parts[collector]
   days =
     Set.of(part.lost_on + part.took_over_on).keys().filter(day => part.is_measured_on(day, month))
   prove every day: Date {
-    is_measured_on(day, collector, @redraw, month, routes.book) == (day == @began or days.has(day))
+    is_measured_on(day, collector, @redraw, month, book) == (day == @began or days.has(day))
   } by {
-    measures_as_the_book_does(self, collector, day, month, routes.book)
+    measures_as_the_book_does(self, collector, day, month, book)
   }
 
-  var best = routes.income(collector, month, frozen_before: @began)
+  var best = incomes.of(collector, frozen_before: @began)
   for at, day in days {
-    invariant best >= route_income(routes.book, collector, month, @began)
-    invariant every each in days[..at] { best >= route_income(routes.book, collector, month, each) }
-    invariant best == route_income(routes.book, collector, month, @began)
-      or any each in days { best == route_income(routes.book, collector, month, each) }
+    invariant best >= route_income(book, collector, month, @began)
+    invariant every each in days[..at] { best >= route_income(book, collector, month, each) }
+    invariant best == route_income(book, collector, month, @began)
+      or any each in days { best == route_income(book, collector, month, each) }
 
-    best = max(best, routes.income(collector, month, frozen_before: day))
+    best = max(best, incomes.of(collector, frozen_before: day))
   }
 
   best
 }
 
-fn Change.award(
-  self,
-  month: YearMonth,
-  routes: Routes,
-  awarded: Map<Text, Int>,
-  day: Date,
-) -> Award {
-  proved require @is_true_of(routes.book)
-  claim result.month == month and result.is_due == (month.last_day() <= day)
-  claim result.is_allowed(@redraw, routes.book)
+fn Change.award(self, incomes: Incomes, awarded: Map<Text, Int>, day: Date) -> Award {
+  spec book = incomes.routes.book
+  proved require @is_true_of(book)
+  claim result.month == incomes.month and result.is_due == (incomes.month.last_day() <= day)
+  claim result.is_allowed(@redraw, book)
   claim every line in result.lines {
     line.standing.income
-      == route_income(routes.book, line.standing.collector, month, none)
+      == route_income(book, line.standing.collector, incomes.month, none)
         + (awarded.get(line.standing.collector) else 0)
   }
 
-  all = top_up(@standings(month, routes, awarded))
+  month = incomes.month
+  all = top_up(@standings(incomes, awarded))
   prove all.all_distinct(line => line.standing.collector)
   lines = all.filter(line => line.from_collectors != 0 or line.from_fund != 0)
   Award { month, redraw: @redraw.name, is_due: month.last_day() <= day, lines }
 }
 
-fn Change.standings(
-  self,
-  month: YearMonth,
-  routes: Routes,
-  awarded: Map<Text, Int>,
-) -> List<Standing> {
-  proved require @is_true_of(routes.book)
-  claim every standing in result { is_party_to(standing, @redraw, month, routes.book) }
+fn Change.standings(self, incomes: Incomes, awarded: Map<Text, Int>) -> List<Standing> {
+  spec book = incomes.routes.book
+  proved require @is_true_of(book)
+  claim every standing in result { is_party_to(standing, @redraw, incomes.month, book) }
   claim result.all_distinct(standing => standing.collector)
   claim every standing in result {
     standing.income
-      == route_income(routes.book, standing.collector, month, none)
+      == route_income(book, standing.collector, incomes.month, none)
         + (awarded.get(standing.collector) else 0)
   }
 
-  rules = routes.book.rules
+  (month, rules) = (incomes.month, incomes.routes.book.rules)
   @parts.keys().sorted().map(collector => Standing {
     collector,
-    old_route: @old_route(collector, month, routes),
-    income: routes.income(collector, month) + (awarded.get(collector) else 0),
+    old_route: @old_route(collector, incomes),
+    income: incomes.of(collector) + (awarded.get(collector) else 0),
     floor_percent: @parts[collector].floor_in(month, rules).percent,
     floor_rupees: @parts[collector].floor_in(month, rules).rupees,
     contributes: @parts[collector].has_taken_over_by(month) and rules.compensation_from == :gainers,

@@ -184,17 +184,6 @@ pub spec fn Roster.is_unambiguous(self) -> Bool {
     }
 }
 
-// Returns whose route the building would be on with no handover on or after `day`. It has no
-// covers.
-pub fn Roster.frozen_before(self, day: Date) -> Roster {
-  handovers = @handovers.filter(handover => handover.on < day)
-  Roster { first_collector: @first_collector, handovers, covers: [] }
-}
-
-pub fn Roster.days_on_route(self, collector: Str, days: [Date]) -> Int {
-  days.count(day => @collector_on(day) == collector)
-}
-
 pub fn days_of(month: YearMonth) -> List<Date> {
   claim every day: Date { result.has(day) == (day.year_month() == month) }
   claim result.size == month.last_day().day and result.all_distinct(day => day)
