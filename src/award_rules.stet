@@ -112,6 +112,12 @@ proof fn months_are_apart(earlier: [Award], added: [Award], month: YearMonth, bo
   prove every name: Text { awarded_in(earlier, month, name) == 0 }
 }
 
+spec fn Part.is_measured_on(self, day: Date, month: YearMonth) -> Bool {
+  (@lost_on.has(day) or @took_over_on.has(day))
+    and (any loss in @lost_on { day <= loss <= month.last_day() })
+    and every takeover in @took_over_on { day <= takeover }
+}
+
 proof fn measures_as_the_book_does(
   change: Change,
   name: Str,
@@ -124,9 +130,7 @@ proof fn measures_as_the_book_does(
   spec redraw = change.redraw
   spec part = change.parts[name]
   claim is_measured_on(day, name, redraw, month, book)
-    == (day == change.began
-      or ((part.lost_on.has(day) or part.took_over_on.has(day))
-        and part.is_measured_on(day, month)))
+    == (day == change.began or part.is_measured_on(day, month))
 
   prove every on: Date {
     part.lost_on.has(on)

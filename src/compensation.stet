@@ -5,7 +5,7 @@ import json { Json }
 import time { Date, YearMonth }
 import ./book { Book, Handover, Percent, Redraw, Rules, gains_by, loses_by }
 import ./money { Rupees }
-import ./redraws { counted_redraws, is_in_term }
+import ./redraws { counted_redraws, is_in_term, term_length }
 import ./routes { Incomes, Routes, route_income }
 import ./top_ups { Line, Standing, is_fair, top_up }
 
@@ -22,7 +22,7 @@ pub Award is Json
 
 // What a redraw did, and the part that each collector had in it.
 data Change { redraw: Redraw, began: Date, parts: Map<Text, Part> }
-data Part { lost_on: List<Date> = [], took_over_on: List<Date> = [] }
+data Part { lost_on: Set<Date> = Set(), took_over_on: Set<Date> = Set() }
 
 // What the rules guarantee a collector in one month. It's all 0 if they aren't protected.
 data Floor { percent: Percent = 0, rupees: Rupees = 0 }
@@ -36,15 +36,16 @@ pub fn awards_of(book: Book, day: Date) -> List<Award> {
   claim have_true_incomes(result, book)
 
   routes = Routes(book)
-  changes = counted_redraws(routes).filter_map(redraw => change_of(redraw, routes))
-  newest_first = changes.sorted_by(change => -change.began.day_number())
+  var changes = counted_redraws(routes).filter_map(redraw => change_of(redraw, routes))
+  changes.sort_by(change => -change.began.day_number())
 
   var awards = List<Award>()
-  months = protected_months(changes, book.rules.floor_percents.size)
+  running = running_by_month(changes, book.rules.floor_percents.size)
+  months = running.keys().sorted()
   for at, month in months {
     invariant every award in awards { months[..at].has(award.month) }
 
-    added = awards_in(month, newest_first, routes, day)
+    added = awards_in(month, changes, running[month], routes, day)
     proof months_are_apart(awards, added, month, book)
     awards.append(added)
   }
@@ -52,7 +53,14 @@ pub fn awards_of(book: Book, day: Date) -> List<Award> {
   awards
 }
 
-fn awards_in(month: YearMonth, changes: [Change], routes: Routes, day: Date) -> List<Award> {
+// `running` has the positions of the changes that protect someone in this month, newest first.
+fn awards_in(
+  month: YearMonth,
+  changes: [Change],
+  running: [Size],
+  routes: Routes,
+  day: Date,
+) -> List<Award> {
   proved require every change in changes { change.is_true_of(routes.book) }
   claim every award in result {
     award.month == month and award.is_due == (month.last_day() <= day)
@@ -68,16 +76,12 @@ fn awards_in(month: YearMonth, changes: [Change], routes: Routes, day: Date) -> 
 
   // An older redraw counts what newer ones have awarded as income, so no fall is made up twice.
   var awards = List<Award>(), awarded = Map<Text, Int>()
-  for change in changes {
+  for position in running {
     invariant every name: Text {
       (awarded.get(name) else 0) == awarded_in(awards, month, name)
     }
 
-    if change.parts.all((_, part) => part.floor_in(month, routes.book.rules) == Floor {}) {
-      continue
-    }
-
-    award = change.award(incomes, awarded, day)
+    award = changes[position].award(incomes, awarded, day)
     lines = award.lines
     if lines.is_empty() { continue }
 
@@ -109,8 +113,8 @@ fn change_of(redraw: Redraw, routes: Routes) -> Change? {
 
     from = routes.collector_before(handover)
     if from == handover.to { continue }
-    parts.get_or_insert(from, Part {}).lost_on.push(handover.on)
-    parts.get_or_insert(handover.to, Part {}).took_over_on.push(handover.on)
+    parts.get_or_insert(from, Part {}).lost_on.add(handover.on)
+    parts.get_or_insert(handover.to, Part {}).took_over_on.add(handover.on)
   }
 
   Change { redraw, began, parts }
@@ -145,22 +149,27 @@ spec fn has_parts_for(parts: Map<Text, Part>, handovers: [Handover], book: Book)
   }
 }
 
-// Lists, in order, each month in which a loss may be protected.
-fn protected_months(changes: [Change], length: Size) -> List<YearMonth> {
-  claim result.all_distinct(month => month)
+// Returns each month that's in the term of a loss, with the positions of the changes that have one.
+fn running_by_month(changes: [Change], floor_count: Size) -> Map<YearMonth, List<Size>> {
+  var running = Map<YearMonth, List<Size>>()
+  for at, change in changes {
+    for month in change.protected_months(floor_count) { running.get_or_insert(month, []).push(at) }
+  }
 
+  running
+}
+
+fn Change.protected_months(self, floor_count: Size) -> Set<YearMonth> {
   var months = Set<YearMonth>()
-  for change in changes {
-    for _, part in change.parts {
-      for lost_on in part.lost_on {
-        for later in 0..=length {
-          months.add(lost_on.year_month().plus_months(later) else break)
-        }
+  for _, part in @parts {
+    for lost_on in part.lost_on {
+      for later in 0..term_length(lost_on, floor_count) {
+        months.add(lost_on.year_month().plus_months(later) else break)
       }
     }
   }
 
-  months.keys().sorted()
+  months
 }
 
 // Protection runs from the collector's latest loss in the redraw. The rest of a month that has
@@ -177,11 +186,15 @@ fn Part.floor_in(self, month: YearMonth, rules: Rules) -> Floor {
   spec has_term = any day in @lost_on { is_in_term(month, day, rules.floor_percents.size) }
   claim result.rupees == if has_term { rules.floor_rupees } else { 0 }
 
-  lost_on = @lost_on.filter(day => day.year_month() <= month).max() else return Floor {}
+  lost_on = @latest_loss_by(month) else return Floor {}
   months_since = lost_on.year_month().months_until(month)
   step = if lost_on.day == 1 or months_since == 0 { months_since } else { months_since - 1 }
   percent = rules.floor_percents.get(step) else return Floor {}
   Floor { percent, rupees: rules.floor_rupees }
+}
+
+fn Part.latest_loss_by(self, month: YearMonth) -> Date? {
+  @lost_on.keys().filter(day => day.year_month() <= month).max()
 }
 
 // A later takeover mustn't count, or it would change a month that has already been settled.
@@ -191,9 +204,12 @@ fn Part.has_taken_over_by(self, month: YearMonth) -> Bool {
 
 // Their route is measured before each of their own handovers, as far as their latest loss. That
 // stops at their first takeover, since what the redraw gives them is the other half of a swap.
-fn Part.is_measured_on(self, day: Date, month: YearMonth) -> Bool {
-  @lost_on.any(loss => day <= loss <= month.last_day())
-    and @took_over_on.all(takeover => day <= takeover)
+fn Part.days_measured(self, month: YearMonth) -> List<Date> {
+  claim every day: Date { result.has(day) == @is_measured_on(day, month) }
+
+  loss = @latest_loss_by(month) else return []
+  last = min(loss, @took_over_on.keys().min() else loss)
+  (@lost_on.keys() + @took_over_on.keys()).filter(day => day <= last)
 }
 
 // Another redraw may have added to a route between this one's start and a loss, so the old route
@@ -203,10 +219,8 @@ fn Change.old_route(self, collector: Str, incomes: Incomes) -> Int {
   proved require @is_true_of(book)
   claim is_old_route(result, collector, @redraw, incomes.month, book)
 
-  month = incomes.month
-  part = @parts[collector]
-  days =
-    Set.of(part.lost_on + part.took_over_on).keys().filter(day => part.is_measured_on(day, month))
+  days = @parts[collector].days_measured(incomes.month)
+  spec month = incomes.month
   prove every day: Date {
     is_measured_on(day, collector, @redraw, month, book) == (day == @began or days.has(day))
   } by {

@@ -168,7 +168,7 @@ fn is_over(redraw: Redraw, day: Date, floor_count: Size) -> Bool {
 }
 
 // The number of calendar months for which a loss on this day is protected, including its own.
-fn term_length(day: Date, floor_count: Size) -> Int {
+pub fn term_length(day: Date, floor_count: Size) -> Int {
   if day.day == 1 or floor_count == 0 { floor_count } else { floor_count + 1 }
 }
 
