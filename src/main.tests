@@ -264,3 +264,22 @@ test "a joint redraw of four has a short name, on slips and in JSON too" with sc
     }
   })
 }
+
+const short_loan: Str = embed "../test/redraws/short_loan.json"
+const short_loan_report: Str = embed "../test/redraws/short_loan.out"
+const long_loan: Str = embed "../test/redraws/long_loan.json"
+const long_loan_report: Str = embed "../test/redraws/long_loan.out"
+const second_loan: Str = embed "../test/redraws/second_loan.json"
+const second_loan_report: Str = embed "../test/redraws/second_loan.out"
+
+test "an old route follows returns, and the returns of those" with scenarios {
+  with_tool(() => {
+    for (book, day, stdout) in [
+      (short_loan, "2026-07-31", short_loan_report),
+      (long_loan, "2026-07-31", long_loan_report),
+      (second_loan, "2026-05-31", second_loan_report),
+    ] {
+      expect run_command("- --on {day}", input: book) == CommandResult { stdout }
+    }
+  })
+}
