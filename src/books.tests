@@ -118,6 +118,33 @@ pub fn Dice.redraws_in_waves(edit self) -> List<Redraw> {
   redraws
 }
 
+// Each building is lent and given back, some several times, within the shortest term that begins in
+// one month. The book must have a floor.
+pub fn Dice.redraws_all_undone(edit self, book: Book) -> List<Redraw> {
+  var redraws = (redraw_names + ["r10 b", "a"]).map(name => Redraw { name, handovers: [] })
+  first = @month()
+  term = all_months().filter(each => first <= each)[..book.rules.floor_percents.size]
+  for building in book.buildings {
+    var days = term.flat_map(days_in)
+    @rng.shuffle(edit days)
+    holders = @round_trip(building.first_collector)
+    for at, on in days[..holders.size].sorted() {
+      handover = Handover { building: building.name, to: holders[at], on }
+      redraws[@below(redraws.size)].handovers.push(handover)
+    }
+  }
+
+  redraws
+}
+
+// Lists who has a building in turn, from when `lender` first gives it up until they have it for good.
+fn Dice.round_trip(edit self, lender: Str) -> List<Text> {
+  var holders = List<Text>()
+  for _ in 0..@below(3) { holders.extend([@person(), lender]) }
+
+  holders
+}
+
 // A cover has any number of buildings, and may repeat one or overlap its substitute's other covers.
 fn Dice.covers(edit self) -> List<Cover> {
   var covers = List<Cover>()

@@ -86,12 +86,29 @@ fn Model.check_household(self, building: Building, household: Household, settlem
   for earning in statement.arrears { @check_shares(building, earning) }
 }
 
-// A route's fees for a month, counting only the handovers before `cutoff`.
+// The handovers before `cutoff`, then their returns, then the returns of those, in order of date.
+fn Model.followed(self, building: Building, cutoff: Date) -> List<Handover> {
+  var followed = List<Handover>()
+  for handover in @book.redraws.flat_map(redraw => redraw.handovers).sorted_by(each => each.on) {
+    if handover.building != building.name or handover.on > @today { continue }
+    if handover.on < cutoff or (@undone_by(handover) is some(given) and followed.has(given)) {
+      followed.push(handover)
+    }
+  }
+
+  followed
+}
+
+// The month's fees for a route that's measured just before `cutoff`.
 fn Model.income(self, person: Str, month: YearMonth, cutoff: Date) -> Int {
   days = days_in(month)
   var total = 0
   for building in @book.buildings {
-    held = days.count(day => @holder(building, on => on <= day and on < cutoff) == person)
+    followed = @followed(building, cutoff)
+    held = days.count(day => {
+      (followed.last_where(each => each.on <= day)?.to else building.first_collector) == person
+    })
+
     total += held * building.households.sum(household => fee_of(household, month))
   }
 
@@ -117,11 +134,27 @@ fn Model.is_in_term(self, handover: Handover, month: YearMonth) -> Bool {
   handover.on <= month.last_day() and max(full_months, 1) <= @book.rules.floor_percents.size
 }
 
+// The latest handover before this one by which its building changed hands, and who lost it then.
+fn Model.move_before(self, handover: Handover) -> (Text, Handover)? {
+  building =
+    @book.buildings.first_where(each => each.name == handover.building) else panic("listed")
+  handovers = @book.redraws.flat_map(redraw => redraw.handovers)
+  var holder = Text(building.first_collector), latest: (Text, Handover)? = none
+  for earlier in handovers
+      .filter(each => each.building == building.name)
+      .sorted_by(each => each.on) {
+    if earlier.on < handover.on and earlier.to != holder {
+      latest = (holder, earlier)
+      holder = earlier.to
+    }
+  }
+
+  latest
+}
+
 // If this handover is a return, the one that it undoes.
 fn Model.undone_by(self, handover: Handover) -> Handover? {
-  moves = @book.redraws.flat_map(redraw => @moves(redraw))
-  earlier = moves.filter(each => each.1.building == handover.building and each.1.on < handover.on)
-  (giver, given) = try earlier.max_by(each => each.1.on)
+  (giver, given) = try @move_before(handover)
   if giver == handover.to and @is_in_term(given, handover.on.year_month()) { given } else { none }
 }
 
@@ -539,6 +572,15 @@ test "a handover that's undone in its term costs nothing once both routes are ba
 
   for award in settle(model.book, model.today).compensation {
     expect days_in(award.month).any(day => given.on <= day < on)
+  }
+}
+
+test "once every handover is undone in its term, no compensation moves" (seed: u64) {
+  var book = generated_busy(seed).book, dice = Dice(~seed)
+  book.redraws = dice.redraws_all_undone(book)
+  last = book.handovers().map(handover => handover.on).max() else return
+  for award in settle(book, date("2030-01-01")).compensation {
+    expect award.month.first_day() < last
   }
 }
 
