@@ -35,7 +35,7 @@
 - Transfers are netted across the cooperative, so a collector may pay someone whose buildings they never had.
 - Someone who gives up a building by choice, or retires, is compensated like anyone else.
 - Route income is the fees that a route's households are charged, whether or not they pay. So poor collecting, a fee cut or a household that moves out earns no compensation. Someone who takes over a building pays compensation in cash even if its households pay nothing, and a fee rise there raises the old collector's floor too.
-- The old route is the one from just before the redraw's first handover, or from just before one of the collector's own losses if that's worth more. Once the redraw has given them a building, it isn't measured again. So a swap's halves are compensated separately unless they count in one redraw.
+- The old route is the one from just before the redraw's first handover, or from just before one of the collector's own handovers in it, as far as their latest loss, if that's worth more. Once the redraw has given them a building, it isn't measured again. So a swap's halves are compensated separately unless they count in one redraw.
 - Route income is rounded to the nearest rupee, and a floor is rounded down. Days that a substitute covered still count toward the route's income.
 - A handover to whoever already has the building is neither a loss nor a gain, so it links no redraws.
 - Redraws don't stay joined once their joint redraw is over. After "East + West", East's next handover begins a redraw called "East", which only joins West's if they're linked again on that day.

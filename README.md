@@ -100,6 +100,7 @@ A settlement covers everything from the start of the book to the end of the give
 - **A month's fee** is divided by calendar days among those who had the building. A substitute gets `substitute_percent` of each day that they covered. Days still to come count for whoever has the building now.
 - **Arrears** are divided in the same way, but are only listed until somebody collects them.
 - **Compensation** tops up a collector who lost a building to a floor. That's a percentage of what their old route would have brought in that month. `floor_percents` has one for each full month after the loss, and the rest of a month that has already begun uses the first. Each month is a forecast until it ends.
+- **An old route follows returns.** If a handover came before the route was measured and is returned afterward, then from the return's day the building counts for whoever got it back. Returns of those returns are followed too. That holds for those who pay as well as for those who are topped up.
 - **`floor_rupees`** is the floor in any of those months whose percentage gives less, even a percentage of 0. With percentages of 80 and 60 and a `floor_rupees` of 3,500, an old route of 5,000 is topped up to 4,000 and then to 3,500. **It stops at the old route,** so one of 3,000 is topped up only to 3,000. In a month that has already begun, it's the whole amount, against that whole month's income. It makes no term longer, so it does nothing without `floor_percents`. In JSON, `floor_percent` is still the month's percentage, and `floor_rupees` isn't repeated.
 - **Those who took over buildings** in that redraw pay for it, in proportion to their gains and never more than those. A gain is how far their whole income is above their old route's. The fund pays the rest, or all of it if the rules say so.
 - **Shares** are kept to the paisa, and each collector's total is rounded once.

@@ -137,7 +137,8 @@ pub fn Dice.redraws_all_undone(edit self, book: Book) -> List<Redraw> {
   redraws
 }
 
-// Lists who has a building in turn, from when `lender` first gives it up until they have it for good.
+// Lists who has a building in turn, from when `lender` first gives it up until they have it for
+// good.
 fn Dice.round_trip(edit self, lender: Str) -> List<Text> {
   var holders = List<Text>()
   for _ in 0..@below(3) { holders.extend([@person(), lender]) }

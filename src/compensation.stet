@@ -4,8 +4,9 @@ part award_rules
 import json { Json }
 import time { Date, YearMonth }
 import ./book { Book, Handover, Percent, Redraw, Rules, gains_by, loses_by }
+import ./histories { is_in_term, term_length }
 import ./money { Rupees }
-import ./redraws { counted_redraws, is_in_term, term_length }
+import ./redraws { counted_redraws }
 import ./routes { Incomes, Routes, route_income }
 import ./top_ups { Line, Standing, is_fair, top_up }
 
@@ -111,7 +112,7 @@ fn change_of(redraw: Redraw, routes: Routes) -> Change? {
     invariant are_parts_in(parts, redraw, routes.book)
     invariant has_parts_for(parts, redraw.handovers[..at], routes.book)
 
-    from = routes.collector_before(handover)
+    from = routes.step_of(handover).from
     if from == handover.to { continue }
     parts.get_or_insert(from, Part {}).lost_on.add(handover.on)
     parts.get_or_insert(handover.to, Part {}).took_over_on.add(handover.on)
@@ -227,14 +228,14 @@ fn Change.old_route(self, collector: Str, incomes: Incomes) -> Int {
     measures_as_the_book_does(self, collector, day, month, book)
   }
 
-  var best = incomes.of(collector, frozen_before: @began)
+  var best = incomes.of(collector, measured_on: @began)
   for at, day in days {
     invariant best >= route_income(book, collector, month, @began)
     invariant every each in days[..at] { best >= route_income(book, collector, month, each) }
     invariant best == route_income(book, collector, month, @began)
       or any each in days { best == route_income(book, collector, month, each) }
 
-    best = max(best, incomes.of(collector, frozen_before: day))
+    best = max(best, incomes.of(collector, measured_on: day))
   }
 
   best

@@ -23,28 +23,12 @@ spec fn times_moved(moves: [Move], handover: Handover) -> Int {
   moves.count(move => move.handover == handover)
 }
 
-// Each building's arrival is the latest of these moves in which it changed hands.
-spec fn Tally.has_arrivals(self, done: [Move]) -> Bool {
-  (every building, arrival in @arrivals {
-    Arrival { move, redraw } = arrival
-    done.has(move)
-      and move.handover.building == building
-      and move.from != move.handover.to
-      and redraw < @redraws.size
-      and @redraws[redraw].handovers.has(move.handover)
-  })
-    and every move in done {
-      move.from == move.handover.to
-        or (@arrivals.get(move.handover.building) is some(arrival)
-          and move.handover.on <= arrival.move.handover.on)
-    }
-}
-
-spec fn have_returns_of(redraws: [Redraw], done: [Move], book: Book) -> Bool {
-  every given in handovers_in(book.redraws) {
-    every back in done {
-      if is_return(back.handover, given, book) { are_together(given, back.handover, redraws) }
-    }
+// Each of these moves is in the redraw that's noted for its building and origin.
+spec fn Tally.has_origins(self, done: [Move]) -> Bool {
+  every move in done {
+    @origins.get(move.key()) is some(at)
+      and at < @redraws.size
+      and @redraws[at].handovers.has(move.handover)
   }
 }
 
@@ -63,19 +47,18 @@ spec fn Tally.has_added_at(self, to: Int, move: Move, before: Tally) -> Bool {
       @redraws[at].handovers
         == if at == to { redraw.handovers + [move.handover] } else { redraw.handovers }
     })
-    and every building: Text {
-      if building == move.handover.building and move.from != move.handover.to {
-        @arrivals.get(building) is some(arrival) and arrival.move == move and arrival.redraw == to
-      } else {
-        @arrivals.get(building) == before.arrivals.get(building)
-      }
+    and every key: (Text, Date) {
+      @origins.get(key) == if key == move.key() { to } else { before.origins.get(key) }
     }
 }
 
-proof fn keeps_arrivals(before: Tally, after: Tally, done: [Move], move: Move, to: Int) {
-  require after.has_added_at(to, move, before), before.has_arrivals(done)
-  require every each in done { each.handover.on <= move.handover.on }
-  claim after.has_arrivals(done + [move])
+proof fn keeps_origins(before: Tally, after: Tally, done: [Move], move: Move, to: Int) {
+  require after.has_added_at(to, move, before), before.has_origins(done)
+  require every each in done {
+    each.key() != move.key() or before.origins.get(move.key()) == to
+  }
+
+  claim after.has_origins(done + [move])
 }
 
 proof fn keeps_unbroken(before: Tally, after: Tally, move: Move, to: Int) {
@@ -89,55 +72,4 @@ proof fn keeps_unbroken(before: Tally, after: Tally, move: Move, to: Int) {
   }
 
   claim are_unbroken_by(after.redraws, move.handover.on, after.floor_count)
-}
-
-proof fn keeps_returns(before: Tally, after: Tally, moves: [Move], at: Int, to: Int, book: Book) {
-  require book.is_unambiguous(), are_moves_of(moves, book), 0 <= at < moves.size
-  require before.has_arrivals(moves[..at]), before.floor_count == book.rules.floor_percents.size
-  require after.has_added_at(to, moves[at], before),
-    have_returns_of(before.redraws, moves[..at], book)
-
-  spec back = moves[at].handover
-
-  require if before.arrivals.get(back.building) is some(arrival) {
-    not arrival.move.is_undone_by(back, before.floor_count) or to == arrival.redraw
-  }
-
-  claim have_returns_of(after.redraws, moves[..at + 1], book)
-
-  prove every given in handovers_in(book.redraws) {
-    if is_return(back, given, book) { are_together(given, back, after.redraws) }
-  } by {
-    if is_return(back, given, book) and moves[..at].all(move => move.handover != back) {
-      finds_the_return(before, moves, at, given, book)
-      prove after.redraws[to].handovers.has(given) and after.redraws[to].handovers.has(back)
-    }
-  }
-}
-
-proof fn finds_the_return(tally: Tally, moves: [Move], at: Int, given: Handover, book: Book) {
-  require book.is_unambiguous(), are_moves_of(moves, book), 0 <= at < moves.size
-  require tally.has_arrivals(moves[..at]), tally.floor_count == book.rules.floor_percents.size
-  require handovers_in(book.redraws).has(given),
-    moves[..at].all(move => move.handover != moves[at].handover)
-
-  spec back = moves[at].handover
-  claim if is_return(back, given, book) {
-    tally.arrivals.get(back.building) is some(arrival)
-      and arrival.move.handover == given
-      and arrival.move.is_undone_by(back, tally.floor_count)
-  }
-
-  if is_return(back, given, book) {
-    prove any move in moves[..at] {
-      move.handover == given and move.from == back.to and move.from != given.to
-    }
-
-    prove tally.arrivals.has(back.building)
-    arrival = tally.arrivals[back.building]
-    prove given.on <= arrival.move.handover.on <= back.on
-    prove arrival.move.is_true_of(book)
-    prove arrival.move.handover.on < back.on
-    prove arrival.move.handover == given
-  }
 }

@@ -17,28 +17,13 @@ spec fn times_in(redraws: [Redraw], handover: Handover) -> Int {
 }
 
 spec fn have_their_returns(redraws: [Redraw], book: Book) -> Bool {
-  every given in handovers_in(book.redraws) {
-    every back in handovers_in(book.redraws) {
-      if is_return(back, given, book) { are_together(given, back, redraws) }
-    }
+  every back in handovers_in(book.redraws) {
+    if undone_by(back, book) is some(given) { are_together(given, back, redraws) }
   }
 }
 
 spec fn are_together(one: Handover, another: Handover, redraws: [Redraw]) -> Bool {
   any redraw in redraws { redraw.handovers.has(one) and redraw.handovers.has(another) }
-}
-
-// `given` is the handover by which the holder got the building, and `back` undoes it in its term.
-spec fn is_return(back: Handover, given: Handover, book: Book) -> Bool {
-  back.building == given.building
-    and given.on < back.on
-    and is_in_term(back.on.year_month(), given.on, book.rules.floor_percents.size)
-    and loses_by(given, back.to, book)
-    and every other in handovers_in(book.redraws) {
-      if other.building == given.building and given.on < other.on < back.on {
-        not gains_by(other, other.to, book)
-      }
-    }
 }
 
 // Each month between two of the handovers is in the term of one of them.
@@ -49,11 +34,4 @@ spec fn is_unbroken(handovers: [Handover], floor_count: Int) -> Bool {
       any one in handovers { is_in_term(month, one.on, floor_count) }
     }
   }
-}
-
-// There's a floor for each full month, and the rest of a month that has begun uses the first.
-pub spec fn is_in_term(month: YearMonth, day: Date, floor_count: Int) -> Bool {
-  months_since = day.year_month().months_until(month)
-  full_months = if day.day == 1 { months_since + 1 } else { months_since }
-  months_since >= 0 and max(full_months, 1) <= floor_count
 }

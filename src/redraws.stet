@@ -3,21 +3,19 @@ part redraw_rules, redraw_proofs
 
 import graph
 import time { Date, YearMonth }
-import ./book { Book, Handover, Redraw, gains_by, handovers_in, loses_by }
+import ./book { Book, Handover, Name, Redraw, gains_by, handovers_in, loses_by }
+import ./histories { is_in_term, months_between, term_length, undone_by }
 import ./routes { Routes }
 
-// A handover, with the redraw that lists it and whoever had the building until then.
-data Move { handover: Handover, listed_in: Text, from: Text }
-
-// The move by which a building's holder got it, and the position of the redraw that it counts in.
-data Arrival { move: Move, redraw: Size }
+// A handover, with the redraw that lists it, and the `from` and `origin` of its step.
+data Move { handover: Handover, listed_in: Text, from: Text, origin: Date }
 
 // The redraws as they count, as far as some day.
 data Tally {
   floor_count: Size,
-  redraws: List<Redraw> = [],            // Each has its handovers in order of date.
-  latest: Map<Text, Size> = Map(),       // By listed name, the position of its latest redraw.
-  arrivals: Map<Text, Arrival> = Map(),  // By building.
+  redraws: List<Redraw> = [],                // Each has its handovers in order of date.
+  latest: Map<Text, Size> = Map(),           // By listed name, the position of its latest redraw.
+  origins: Map<(Text, Date), Size> = Map(),  // By building and origin, the redraw's position.
 }
 
 // Returns the redraws as they count, in order of their first day and then of all their names. No
@@ -38,17 +36,15 @@ pub fn counted_redraws(routes: Routes) -> List<Redraw> {
       are_unbroken_by(tally.redraws, moves[at - 1].handover.on, tally.floor_count)
     }
 
-    invariant tally.has_arrivals(moves[..at])
-    invariant have_returns_of(tally.redraws, moves[..at], routes.book)
+    invariant tally.has_origins(moves[..at])
 
     if tally.redraw_for(move) is none { tally.begin_redraws(move.handover.on, moves[at..]) }
     prove are_unbroken_by(tally.redraws, move.handover.on, tally.floor_count)
     spec before = tally
     tally.add(move)
     spec to = before.redraw_for(move) else 0
-    proof keeps_arrivals(before, tally, moves[..at], move, to)
+    proof keeps_origins(before, tally, moves[..at], move, to)
     proof keeps_unbroken(before, tally, move, to)
-    proof keeps_returns(before, tally, moves, at, to, routes.book)
   }
 
   tally.redraws
@@ -75,7 +71,8 @@ fn moves_of(routes: Routes) -> List<Move> {
           == times_in(earlier, each) + redraw.handovers[..done].count(one => one == each)
       }
 
-      moves.push(Move { handover, listed_in: redraw.name, from: routes.collector_before(handover) })
+      step = routes.step_of(handover)
+      moves.push(Move { handover, listed_in: redraw.name, from: step.from, origin: step.origin })
     }
   }
 
@@ -113,24 +110,20 @@ fn linked_names(moves: [Move]) -> List<List<Text>> {
 }
 
 // Hundreds of redraws may be joined, and the name is on every row of their compensation.
-fn joint_name(names: [Text]) -> Text {
+fn joint_name(names: [Text]) -> Name {
   if names.size < 4 { names.join(" + ") } else { "{names[0]} + {names.size - 1} more" }
 }
 
 // Returns none if the move has to begin a redraw.
 fn Tally.redraw_for(self, move: Move) -> Size? {
-  if @arrivals.get(move.handover.building) is some(arrival)
-      and arrival.move.is_undone_by(move.handover, @floor_count) {
-    return arrival.redraw
-  }
-
+  if move.is_return() { return @origins[move.key()] }
   at = try @latest.get(move.listed_in)
   if is_over(@redraws[at], move.handover.on, @floor_count) { none } else { at }
 }
 
 // Begins all the redraws that this day's moves need. `remaining` starts with those moves.
 fn Tally.begin_redraws(edit self, day: Date, remaining: [Move]) {
-  claim @floor_count == old @floor_count and identical(@arrivals, old @arrivals)
+  claim @floor_count == old @floor_count and identical(@origins, old @origins)
   claim (old @redraws).is_prefix_of(@redraws)
   claim every at in (old @redraws).size..@redraws.size { @redraws[at].handovers.is_empty() }
   claim every each: Handover { times_in(@redraws, each) == times_in(old @redraws, each) }
@@ -151,27 +144,17 @@ fn Tally.add(edit self, move: Move) {
 
   redraw = @redraw_for(move) else panic("its redraw has begun")
   @redraws[redraw].handovers.push(move.handover)
-  if move.from != move.handover.to { @arrivals[move.handover.building] = Arrival { move, redraw } }
+  @origins[move.key()] = redraw
 }
 
-// Whether the building's next handover is a return.
-fn Move.is_undone_by(self, next: Handover, floor_count: Size) -> Bool {
-  next.to == @from
-    and months_between(@handover.on, next.on) < term_length(@handover.on, floor_count)
-}
+fn Move.is_return(self) -> Bool { @origin < @handover.on }
+
+// A return has the same key as the handover that it undoes.
+fn Move.key(self) -> (Text, Date) { (@handover.building, @origin) }
 
 // Whether a whole month before `day` is in none of the redraw's terms. No term ends later than its
 // last handover's.
 fn is_over(redraw: Redraw, day: Date, floor_count: Size) -> Bool {
   redraw.handovers.last() is some(last)
     and months_between(last.on, day) > term_length(last.on, floor_count)
-}
-
-// The number of calendar months for which a loss on this day is protected, including its own.
-pub fn term_length(day: Date, floor_count: Size) -> Int {
-  if day.day == 1 or floor_count == 0 { floor_count } else { floor_count + 1 }
-}
-
-fn months_between(first: Date, last: Date) -> Int {
-  first.year_month().months_until(last.year_month())
 }

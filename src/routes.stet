@@ -2,7 +2,7 @@
 import time { Date, YearMonth }
 import ./book { Book, Building, Handover }
 import ./dues { fee_for }
-import ./histories { Step, history_of }
+import ./histories { Step, history_of, is_on_route }
 import ./roster { days_of }
 
 pub type Routes {
@@ -13,11 +13,12 @@ pub type Routes {
   claim @book.is_unambiguous()
 
 // The buildings that a collector began with, by their position in the book, and all that have come
-// and gone since, in order of date.
+// and gone since, in order of origin.
 data Route { first: List<Size> = [], shifts: List<Shift> = [] }
 
-// From this day on, the building is added to the route, or else taken off it.
-data Shift { building: Size, on: Date, is_gain: Bool }
+// From this day on, the building is added to the route, or else taken off it. An old route has the
+// shifts whose origin is before it's measured, so it has a handover's returns along with it.
+data Shift { building: Size, on: Date, origin: Date, is_gain: Bool }
 
 pub fn Routes.new(book: Book) -> Routes {
   proved require book.is_unambiguous()
@@ -27,35 +28,27 @@ pub fn Routes.new(book: Book) -> Routes {
   var histories = Map<Text, List<Step>>(), by_collector = Map<Text, Route>()
   for at, building in book.buildings {
     its_handovers: [Handover] = handovers.get(building.name) else []
-    steps = history_of(building, its_handovers)
+    steps = history_of(building, its_handovers, book.rules.floor_percents.size)
     by_collector.get_or_insert(building.first_collector, Route {}).first.push(at)
     for step in steps { add_shifts(edit by_collector, at, step) }
     histories[building.name] = steps
   }
 
-  for _, edit route in by_collector { route.shifts.sort_by(shift => shift.on) }
+  for _, edit route in by_collector { route.shifts.sort_by(shift => shift.origin) }
 
   Routes { book, histories, by_collector }
 }
 
 fn add_shifts(edit by_collector: Map<Text, Route>, building: Size, step: Step) {
-  gain = Shift { building, on: step.handover.on, is_gain: true }
+  gain = Shift { building, on: step.handover.on, origin: step.origin, is_gain: true }
   by_collector.get_or_insert(step.handover.to, Route {}).shifts.push(gain)
   by_collector.get_or_insert(step.from, Route {}).shifts.push(Shift { ..gain, is_gain: false })
 }
 
-// Returns whoever had the building until this handover.
-pub fn Routes.collector_before(self, handover: Handover) -> Text {
-  claim any building in @book.buildings { building.name == handover.building }
-  claim every building in @book.buildings {
-    every name: Text {
-      building.name != handover.building
-        or (result == name) == @book.has_route(name, building, handover.on, handover.on)
-    }
-  }
-
+// The handover must be one of the book's.
+pub fn Routes.step_of(self, handover: Handover) -> read Step {
   steps = @histories[handover.building]
-  steps[steps.partition_point(step => step.handover.on < handover.on)].from
+  steps[steps.partition_point(step => step.handover.on < handover.on)]
 }
 
 // What the routes are worth in one month. For each collector, `totals` has the rupee-days of their
@@ -101,19 +94,19 @@ fn days_from(day: Date, last: Date) -> Int {
 
 // Returns the month's fees on a collector's route, paid or not, to the nearest rupee. A building
 // counts for the days that it's on the route, whoever works them.
-pub fn Incomes.of(self, collector: Str, frozen_before: Date? = none) -> Int {
-  claim result == route_income(@routes.book, collector, @month, frozen_before)
+pub fn Incomes.of(self, collector: Str, measured_on: Date? = none) -> Int {
+  claim result == route_income(@routes.book, collector, @month, measured_on)
 
   shifts = @routes.by_collector[collector].shifts
-  counted = shifts.partition_point(shift => frozen_before is not some(day) or shift.on < day)
+  counted = shifts.partition_point(shift => measured_on is not some(day) or shift.origin < day)
   @totals[collector][counted].mul_div(1, @month.last_day().day, :half_up)
     else panic("a month has days")
 }
 
 // The month's fees for the days that each building is on the route, to the nearest rupee.
-pub spec fn route_income(book: Book, name: Str, month: YearMonth, frozen_before: Date?) -> Int {
+pub spec fn route_income(book: Book, name: Str, month: YearMonth, measured_on: Date?) -> Int {
   opaque
-  total = book.buildings.sum(building => rupee_days_of(book, name, building, month, frozen_before))
+  total = book.buildings.sum(building => rupee_days_of(book, name, building, month, measured_on))
   days = month.last_day().day
   (2 * total + days) / (2 * days)
 }
@@ -123,8 +116,8 @@ spec fn rupee_days_of(
   name: Str,
   building: Building,
   month: YearMonth,
-  frozen_before: Date?,
+  measured_on: Date?,
 ) -> Int {
-  days_of(month).count(day => book.has_route(name, building, day, frozen_before))
+  days_of(month).count(day => is_on_route(name, building, day, measured_on, book))
     * building.households.sum(household => fee_for(household.fees, month))
 }

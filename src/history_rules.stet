@@ -1,0 +1,53 @@
+// What a return is, and what an old route has, in terms of the book. These are only for claims, and
+// mustn't use the steps, which are what they judge.
+part of histories
+
+// There's a floor for each full month, and the rest of a month that has begun uses the first.
+pub spec fn is_in_term(month: YearMonth, day: Date, floor_count: Int) -> Bool {
+  months_since = day.year_month().months_until(month)
+  full_months = if day.day == 1 { months_since + 1 } else { months_since }
+  months_since >= 0 and max(full_months, 1) <= floor_count
+}
+
+// The handover by which the building's holder just before `day` had got it.
+spec fn arrival_before(building: Str, day: Date, book: Book) -> Handover? {
+  handovers_in(book.redraws)
+    .filter(each => each.building == building and each.on < day and gains_by(each, each.to, book))
+    .max_by(each => each.on)
+}
+
+// If `back` is a return, this is the handover that it undoes.
+pub spec fn undone_by(back: Handover, book: Book) -> Handover? {
+  given = try arrival_before(back.building, back.on, book)
+  fits = loses_by(given, back.to, book)
+    and is_in_term(back.on.year_month(), given.on, book.rules.floor_percents.size)
+  if fits { given } else { none }
+}
+
+// An old route has the handovers from before it's measured, their returns, and the returns of
+// those.
+spec fn is_followed(handover: Handover, measured_on: Date, book: Book) -> Bool {
+  decreases handover.on.day_number() + 1_000_000
+
+  handover.on < measured_on
+    or (undone_by(handover, book) is some(given) and is_followed(given, measured_on, book))
+}
+
+// The building counts for whoever the latest of those gave it to, or else for its first collector.
+// With no `measured_on`, this is the route as it really is.
+pub spec fn is_on_route(
+  name: Str,
+  building: Building,
+  day: Date,
+  measured_on: Date?,
+  book: Book,
+) -> Bool {
+  first = measured_on else return book.has_route(name, building, day, none)
+  so_far = handovers_in(book.redraws).filter(
+    each => each.building == building.name and each.on <= day and is_followed(each, first, book)
+  )
+  if so_far.size == 0 { return name == building.first_collector }
+  any latest in so_far {
+    latest.to == name and every other in so_far { other.on <= latest.on }
+  }
+}
