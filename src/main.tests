@@ -283,3 +283,17 @@ test "an old route follows returns, and the returns of those" with scenarios {
     }
   })
 }
+
+const undone_in_turn: Str = embed "../test/redraws/undone_in_turn.json"
+const undone_in_turn_report: Str = embed "../test/redraws/undone_in_turn.out"
+const undone_too_late: Str = embed "../test/redraws/undone_too_late.json"
+const undone_too_late_report: Str = embed "../test/redraws/undone_too_late.out"
+
+test "handovers may be undone in turn, while their terms are running" with scenarios {
+  with_tool(() => {
+    expect run_command("- --on 2026-07-31", input: undone_in_turn)
+      == CommandResult { stdout: undone_in_turn_report }
+    expect run_command("- --on 2026-06-30", input: undone_too_late)
+      == CommandResult { stdout: undone_too_late_report }
+  })
+}
