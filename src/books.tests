@@ -118,7 +118,7 @@ pub fn Dice.redraws_in_waves(edit self) -> List<Redraw> {
   redraws
 }
 
-// Each building is lent and given back, some several times, within the shortest term that begins in
+// Each building is lent, lent on and given back, some several times, within the shortest term that begins in
 // one month. The book must have a floor.
 pub fn Dice.redraws_all_undone(edit self, book: Book) -> List<Redraw> {
   var redraws = (redraw_names + ["r10 b", "a"]).map(name => Redraw { name, handovers: [] })
@@ -127,7 +127,7 @@ pub fn Dice.redraws_all_undone(edit self, book: Book) -> List<Redraw> {
   for building in book.buildings {
     var days = term.flat_map(days_in)
     @rng.shuffle(edit days)
-    holders = @round_trip(building.first_collector)
+    holders = @round_trip(building.first_collector, depth: 3)
     for at, on in days[..holders.size].sorted() {
       handover = Handover { building: building.name, to: holders[at], on }
       redraws[@below(redraws.size)].handovers.push(handover)
@@ -139,9 +139,12 @@ pub fn Dice.redraws_all_undone(edit self, book: Book) -> List<Redraw> {
 
 // Lists who has a building in turn, from when `lender` first gives it up until they have it for
 // good.
-fn Dice.round_trip(edit self, lender: Str) -> List<Text> {
+fn Dice.round_trip(edit self, lender: Str, depth: Size) -> List<Text> {
   var holders = List<Text>()
-  for _ in 0..@below(3) { holders.extend([@person(), lender]) }
+  for _ in 0..@below(min(depth + 1, 3)) {
+    borrower = @person()
+    holders.append([borrower] + @round_trip(borrower, depth - 1) + [Text(lender)])
+  }
 
   holders
 }

@@ -152,10 +152,20 @@ fn Model.move_before(self, handover: Handover) -> (Text, Handover)? {
   latest
 }
 
+// All that the building's holder might undo just before this handover, whatever their terms, each
+// with whoever lost the building by it.
+fn Model.undoable_before(self, handover: Handover) -> List<(Text, Handover)> {
+  (giver, given) = @move_before(handover) else return []
+  regained = if @undone_by(given) is some(undone) { @undoable_before(undone) } else { [] }
+  regained + [(giver, given)]
+}
+
 // If this handover is a return, the one that it undoes.
 fn Model.undone_by(self, handover: Handover) -> Handover? {
-  (giver, given) = try @move_before(handover)
-  if giver == handover.to and @is_in_term(given, handover.on.year_month()) { given } else { none }
+  @undoable_before(handover)
+    .filter(each => each.0 == handover.to and @is_in_term(each.1, handover.on.year_month()))
+    .map(each => each.1)
+    .max_by(given => given.on)
 }
 
 fn Model.is_over(self, redraw: Redraw, day: Date) -> Bool {
@@ -582,6 +592,15 @@ test "once every handover is undone in its term, no compensation moves" (seed: u
   for award in settle(book, date("2030-01-01")).compensation {
     expect award.month.first_day() < last
   }
+}
+
+test "a settlement agrees with the model when handovers are undone in turn, or too late" (
+  seed: u64,
+) {
+  var model = generated_busy(seed), dice = Dice(~seed)
+  model.book.redraws = dice.redraws_all_undone(model.book)
+  if dice.below(2) == 0 { model.book.rules.floor_percents.truncate(1) }
+  model.check(settle(model.book, model.today))
 }
 
 test "after a month with no protection, only the routes matter, and not their past" (seed: u64) {
