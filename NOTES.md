@@ -12,7 +12,7 @@
 6. Compensation is temporary, and never lifts anyone above what their old route would bring in.
 7. Nobody pays so much toward a redraw that their income falls below their old route's.
 8. Once a month has ended, later handovers don't change its compensation.
-9. If a handover is undone within its term, and nothing else changes hands, no compensation moves for a month in which both routes are as they were.
+9. If each building's handovers are all undone, latest first and within their terms, no compensation moves for the months that follow. If just one is made and undone, none moves for any month in which both routes are as they were.
 10. Every handover counts in exactly one redraw, and which one never changes who earns a fee.
 11. A slip adds up, to the paisa, to the balance and payout in that day's settlement.
 12. Back-to-back slips from one book miss nothing and count nothing twice, and every fee line is on exactly two slips, with opposite signs.

@@ -108,7 +108,7 @@ A settlement covers everything from the start of the book to the end of the give
 ## What counts as one redraw
 For compensation, a handover counts in the redraw that lists it, except as follows. Its *term* is the months for which a loss on its day is protected. With three floors, that's April to June for 1 April, and April to July for 2 April.
 
-- **A return** gives a building back to whoever its holder got it from, within the term of the handover by which they got it. It counts in the same redraw as that handover, and can itself be returned.
+- **A return** gives a building back to whoever its holder got it from, within the term of the handover by which they got it. It counts in the same redraw as that handover, and can itself be returned. Someone who gets a building back by a return may also make any return that they could have made just before the handover that it undid, if the earlier handover's term is still running. If several fit, the latest is undone. So a building that went from Asha to Bina to Chand may go back the same way.
 - **A redraw is over** once a whole calendar month passes that's in the term of none of the handovers counted in it so far. Its next listed handover that isn't a return begins a new redraw of the same name, with its own first day, old routes, losers and gainers. So a swap whose halves are that far apart is compensated.
 - **Redraws that begin on the same day** count as one if some collector loses or takes over a building in both on that day. So do those linked through others, and it makes no difference if one is a new stage. Their later handovers count in the joint redraw until it's over, and they don't stay joined after that. Its name is theirs, in order of name, as in "East + West". Four or more are named by the first and a count of the others, as in "East + 3 more", in JSON too.
 

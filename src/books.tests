@@ -118,8 +118,8 @@ pub fn Dice.redraws_in_waves(edit self) -> List<Redraw> {
   redraws
 }
 
-// Each building is lent, lent on and given back, some several times, within the shortest term that begins in
-// one month. The book must have a floor.
+// Each building is lent, lent on and given back, some several times, within the shortest term that
+// begins in one month. The book must have a floor.
 pub fn Dice.redraws_all_undone(edit self, book: Book) -> List<Redraw> {
   var redraws = (redraw_names + ["r10 b", "a"]).map(name => Redraw { name, handovers: [] })
   first = @month()

@@ -203,6 +203,13 @@ test "a return doesn't begin the redraw that lists it, or link it to another" {
     == [("lotus 2026-04-01", 2), ("listing", 1), ("rose 2026-04-10", 1)]
 }
 
+test "a return goes by the term of the latest handover that it fits" {
+  days = ["04-01", "04-03", "04-04", "05-02", "05-03", "05-04", "06-01"]
+  holders = ["bina", "asha", "bina", "chand", "bina", "asha", "bina"]
+  redraws = List.filled_by(days.size, at => redraw("lotus", holders[at], "2026-{days[at]}"))
+  expect names_and_sizes(redraws) == [("lotus 2026-04-01", 5), ("lotus 2026-05-02", 2)]
+}
+
 test "a listed redraw may have the same name as a joint one, and stays apart from it" {
   redraws = [
     Redraw { ..redraw("lotus", "bina", "2026-04-01"), name: "a" },

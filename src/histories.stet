@@ -6,9 +6,10 @@ import ./book { Book, Building, Handover, gains_by, handovers_in, loses_by }
 
 pub data Step {
   handover: Handover,
-  from: Text,  // Who had the building until then, which may be the collector who it's to.
-  // Its own day, unless it's a return. Then it's the origin of the one that it undoes.
-  origin: Date,
+  from: Text,      // Who had the building until then, which may be the collector who it's to.
+  arrival: Size?,  // The position of the step by which they had got it.
+  undoes: Size?,   // For a return, the position of the step that it undoes.
+  origin: Date,    // For a return, that step's origin, and otherwise its own day.
 }
 
 // `handovers` are all of the building's own, in any order.
@@ -18,20 +19,25 @@ pub fn history_of(building: Building, handovers: [Handover], floor_count: Size) 
     from = if steps.last() is some(last) { last.handover.to } else { building.first_collector }
     undoes = find_undone(handover, steps, arrival, floor_count)
     origin = if undoes is some(given) { steps[given].origin } else { handover.on }
-    steps.push(Step { handover, from, origin })
+    steps.push(Step { handover, from, arrival, undoes, origin })
     if from != handover.to { arrival = at }
   }
 
   steps
 }
 
-// If `back` is a return, gives the position of the step that it undoes. `arrival` is that of the
-// step by which the building's holder got it.
+// If `back` is a return, gives the position of the step that it undoes. The holder may undo their
+// `arrival`. If that was a return, they may also undo whatever they could have before they lost the
+// building. That's always earlier, so once one term has run out, so have the rest.
 fn find_undone(back: Handover, steps: [Step], arrival: Size?, floor_count: Size) -> Size? {
-  at = try arrival
-  given = steps[at].handover
-  if months_between(given.on, back.on) >= term_length(given.on, floor_count) { return none }
-  if back.to == steps[at].from { at } else { none }
+  var at = try arrival
+  loop {
+    given = steps[at].handover
+    if months_between(given.on, back.on) >= term_length(given.on, floor_count) { return none }
+    if back.to == steps[at].from { return at }
+    loss = try steps[at].undoes
+    at = try steps[loss].arrival
+  }
 }
 
 // The number of calendar months for which a loss on this day is protected, including its own.

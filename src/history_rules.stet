@@ -17,11 +17,21 @@ spec fn arrival_before(building: Str, day: Date, book: Book) -> Handover? {
 }
 
 // If `back` is a return, this is the handover that it undoes.
-pub spec fn undone_by(back: Handover, book: Book) -> Handover? {
-  given = try arrival_before(back.building, back.on, book)
-  fits = loses_by(given, back.to, book)
-    and is_in_term(back.on.year_month(), given.on, book.rules.floor_percents.size)
-  if fits { given } else { none }
+pub spec fn undone_by(back: Handover, book: Book) -> Handover? { undoable(back, back.on, book) }
+
+// The latest handover that `back` fits, of those that the building's holder could undo just before
+// `day`. Those are the one by which they got it and, if that was a return, any that they could undo
+// just before the handover that it undid.
+spec fn undoable(back: Handover, day: Date, book: Book) -> Handover? {
+  decreases day.day_number() + 1_000_000
+  claim result is not some(given) or given.on < day
+
+  arrival = try arrival_before(back.building, day, book)
+  fits = loses_by(arrival, back.to, book)
+    and is_in_term(back.on.year_month(), arrival.on, book.rules.floor_percents.size)
+  if fits { return arrival }
+  loss = try undoable(arrival, arrival.on, book)
+  undoable(back, loss.on, book)
 }
 
 // An old route has the handovers from before it's measured, their returns, and the returns of
