@@ -132,6 +132,7 @@ pub spec fn Book.percent_earned(self, name: Str, building: Building, day: Date) 
 pub spec fn Book.is_unambiguous(self) -> Bool {
   @buildings.all_distinct(building => building.name)
     and have_one_collector(handovers_in(@redraws))
+    and handovers_in(@redraws).all_distinct(handover => handover)
     and have_one_substitute(@covers)
 }
 
@@ -163,6 +164,16 @@ pub spec fn homes_in(buildings: [Building]) -> [Home] {
   buildings.flat_map(building => building.households.map(household => Home { building, household }))
 }
 
+pub proof fn homes_have_the_households(buildings: [Building]) {
+  claim homes_in(buildings).map(home => home.household)
+    == buildings.flat_map(building => building.households)
+
+  if buildings.last() is some(last) {
+    homes_have_the_households(buildings[..buildings.size - 1])
+    prove homes_in([last]).map(home => home.household) == last.households
+  }
+}
+
 // Returns the book as it stood at the close of `day`. Fees are kept, since a payment may be for
 // later months.
 pub fn Book.as_of(self, day: Date) -> Book {
@@ -190,11 +201,16 @@ pub fn Book.as_of(self, day: Date) -> Book {
 
   claim if @is_unambiguous() { result.is_unambiguous() }
 
+  redraws = redraws_as_of(@redraws, day)
+  prove if handovers_in(@redraws).all_distinct(each => each) {
+    handovers_in(redraws).all_distinct(each => each)
+  }
+
   Book {
     rules: @rules,
     collectors: @collectors,
     buildings: @buildings,
-    redraws: @redraws.filter_map(redraw => redraw.as_of(day)),
+    redraws,
     covers: @covers.filter_map(cover => cover.as_of(day)),
     payments: @payments.filter(payment => payment.on <= day),
     past_transfers: @past_transfers.filter(transfer => transfer.on <= day),
@@ -202,9 +218,25 @@ pub fn Book.as_of(self, day: Date) -> Book {
   }
 }
 
-fn Redraw.as_of(self, day: Date) -> Redraw? {
-  handovers = @handovers.filter(handover => handover.on <= day)
-  if handovers.is_empty() { none } else { Redraw { name: @name, handovers } }
+// A redraw that has no handovers yet is left out.
+fn redraws_as_of(redraws: [Redraw], day: Date) -> List<Redraw> {
+  claim handovers_in(result) == handovers_in(redraws).filter(each => each.on <= day)
+  claim every kept in result {
+    any redraw in redraws {
+      kept.name == redraw.name and kept.handovers == redraw.handovers.filter(each => each.on <= day)
+    }
+  }
+
+  var so_far = List<Redraw>()
+  for at, redraw in redraws {
+    invariant handovers_in(so_far) == handovers_in(redraws[..at]).filter(each => each.on <= day)
+
+    handovers = redraw.handovers.filter(handover => handover.on <= day)
+    prove handovers_in(redraws[..at + 1]) == handovers_in(redraws[..at]) + redraw.handovers
+    if not handovers.is_empty() { so_far.push(Redraw { name: redraw.name, handovers }) }
+  }
+
+  so_far
 }
 
 fn Cover.as_of(self, day: Date) -> Cover? {

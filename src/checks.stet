@@ -82,6 +82,9 @@ pub fn check_book(book: Book) {
 
 fn check_redraws(book: Book, collectors: Names, buildings: Names) {
   claim if succeeds { have_one_collector(handovers_in(book.redraws)) }
+  claim if succeeds {
+    handovers_in(book.redraws).all_distinct(handover => handover)
+  }
 
   _ = Names(:redraw, book.redraws.map(redraw => Text(redraw.name)))
   var seen = Set<(Text, Date)>()
@@ -103,7 +106,9 @@ fn check_redraws(book: Book, collectors: Names, buildings: Names) {
 }
 
 spec fn are_seen_once(handovers: [Handover], seen: Set<(Text, Date)>) -> Bool {
-  have_one_collector(handovers) and every each in handovers { seen.has((each.building, each.on)) }
+  have_one_collector(handovers)
+    and handovers.all_distinct(each => each)
+    and every each in handovers { seen.has((each.building, each.on)) }
 }
 
 // Who works a cover, and until when. It's kept for each building, so it leaves out their list.

@@ -3,7 +3,7 @@ part award_rules
 
 import json { Json }
 import time { Date, YearMonth }
-import ./book { Book, Handover, Percent, Redraw, Rules, gains_by, loses_by }
+import ./book { Book, Handover, Percent, Redraw, Rules, gains_by, handovers_in, loses_by }
 import ./histories { is_in_term, term_length }
 import ./money { Rupees }
 import ./redraws { counted_redraws }
@@ -37,14 +37,18 @@ pub fn awards_of(book: Book, day: Date) -> List<Award> {
   claim have_true_incomes(result, book)
 
   routes = Routes(book)
-  var changes = counted_redraws(routes).filter_map(redraw => change_of(redraw, routes))
-  changes.sort_by(change => -change.began.day_number())
+  redraws = counted_redraws(routes)
+  changes = redraws
+    .filter_map(redraw => change_of(redraw, routes))
+    .sorted_by(change => -change.began.day_number())
+  prove every change in changes { redraws.has(change.redraw) }
 
   var awards = List<Award>()
   running = running_by_month(changes, book.rules.floor_percents.size)
   months = running.keys().sorted()
   for at, month in months {
     invariant every award in awards { months[..at].has(award.month) }
+    invariant are_allowed(awards, redraws, book)
 
     added = awards_in(month, changes, running[month], routes, day)
     proof months_are_apart(awards, added, month, book)
@@ -104,6 +108,10 @@ fn awards_in(
 
 // Returns none if the redraw has no handovers.
 fn change_of(redraw: Redraw, routes: Routes) -> Change? {
+  proved require every handover in redraw.handovers {
+    handovers_in(routes.book.redraws).has(handover)
+  }
+
   claim if result is some(change) { change.redraw == redraw and change.is_true_of(routes.book) }
 
   began = try redraw.handovers.map(handover => handover.on).min()
@@ -195,6 +203,11 @@ fn Part.floor_in(self, month: YearMonth, rules: Rules) -> Floor {
 }
 
 fn Part.latest_loss_by(self, month: YearMonth) -> Date? {
+  claim result is not some(day) or (@lost_on.has(day) and day <= month.last_day())
+  claim every day in @lost_on {
+    month.last_day() < day or (result is some(latest) and day <= latest)
+  }
+
   @lost_on.keys().filter(day => day.year_month() <= month).max()
 }
 
@@ -210,6 +223,15 @@ fn Part.days_measured(self, month: YearMonth) -> List<Date> {
 
   loss = @latest_loss_by(month) else return []
   last = min(loss, @took_over_on.keys().min() else loss)
+  prove every day: Date {
+    (day <= last) == (day <= loss and every takeover in @took_over_on { day <= takeover })
+  }
+
+  prove every day: Date {
+    (@lost_on.keys() + @took_over_on.keys()).has(day)
+      == (@lost_on.has(day) or @took_over_on.has(day))
+  }
+
   (@lost_on.keys() + @took_over_on.keys()).filter(day => day <= last)
 }
 
@@ -271,12 +293,23 @@ fn Change.standings(self, incomes: Incomes, awarded: Map<Text, Int>) -> List<Sta
   }
 
   (month, rules) = (incomes.month, incomes.routes.book.rules)
-  @parts.keys().sorted().map(collector => Standing {
-    collector,
-    old_route: @old_route(collector, incomes),
-    income: incomes.of(collector) + (awarded.get(collector) else 0),
-    floor_percent: @parts[collector].floor_in(month, rules).percent,
-    floor_rupees: @parts[collector].floor_in(month, rules).rupees,
-    contributes: @parts[collector].has_taken_over_by(month) and rules.compensation_from == :gainers,
-  })
+  collectors = @parts.keys().sorted()
+  var standings = List<Standing>()
+  for at, collector in collectors {
+    invariant standings.size == at
+      and every i, standing in standings { standing.collector == collectors[i] }
+
+    part = @parts[collector]
+    floor = part.floor_in(month, rules)
+    standings.push(Standing {
+      collector,
+      old_route: @old_route(collector, incomes),
+      income: incomes.of(collector) + (awarded.get(collector) else 0),
+      floor_percent: floor.percent,
+      floor_rupees: floor.rupees,
+      contributes: part.has_taken_over_by(month) and rules.compensation_from == :gainers,
+    })
+  }
+
+  standings
 }

@@ -6,6 +6,7 @@ spec fn are_moves_of(moves: [Move], book: Book) -> Bool {
     and (every handover in handovers_in(book.redraws) {
       any move in moves { move.handover == handover }
     })
+    and moves.all_distinct(move => move.handover)
     and every i in 0..moves.size {
       every j in i..moves.size { moves[i].handover.on <= moves[j].handover.on }
     }
@@ -13,10 +14,8 @@ spec fn are_moves_of(moves: [Move], book: Book) -> Bool {
 
 spec fn Move.is_true_of(self, book: Book) -> Bool {
   handovers_in(book.redraws).has(@handover)
-    and gains_by(@handover, @handover.to, book) == (@from != @handover.to)
-    and every name: Text {
-      loses_by(@handover, name, book) == (name == @from and @from != @handover.to)
-    }
+    and is_given_by(@handover, @from, book)
+    and @origin == origin_of(@handover, book)
 }
 
 spec fn times_moved(moves: [Move], handover: Handover) -> Int {
@@ -72,4 +71,55 @@ proof fn keeps_unbroken(before: Tally, after: Tally, move: Move, to: Int) {
   }
 
   claim are_unbroken_by(after.redraws, move.handover.on, after.floor_count)
+}
+
+// A return is in the term of a handover with its key, and any other move is the first with its own.
+proof fn goes_with_its_origin(tally: Tally, moves: [Move], at: Int, book: Book) {
+  require book.is_unambiguous(), are_moves_of(moves, book), 0 <= at < moves.size
+  require tally.has_origins(moves[..at]), tally.floor_count == book.rules.floor_percents.size
+
+  spec move = moves[at]
+  claim if move.is_return() {
+    tally.origins.get(move.key()) is some(to)
+      and to < tally.redraws.size
+      and any near in tally.redraws[to].handovers {
+        months_between(near.on, move.handover.on) <= term_length(near.on, tally.floor_count)
+      }
+  } else {
+    every each in moves[..at] { each.key() != move.key() }
+  }
+
+  prove move.is_true_of(book)
+  if undone_by(move.handover, book) is some(given) {
+    prove move.origin == origin_of(given, book) and move.is_return()
+    prove any each in moves[..at] { each.handover == given and each.key() == move.key() }
+    prove months_between(given.on, move.handover.on) <= term_length(given.on, tally.floor_count)
+  } else {
+    prove move.origin == move.handover.on
+  }
+}
+
+proof fn keeps_returns(tally: Tally, moves: [Move], book: Book) {
+  require are_moves_of(moves, book), tally.has_origins(moves)
+  claim have_their_returns(tally.redraws, book)
+
+  prove every back in moves {
+    every given in moves {
+      if undone_by(back.handover, book) == given.handover { back.key() == given.key() }
+    }
+  }
+}
+
+proof fn has_only_the_books(redraws: [Redraw], book: Book) {
+  require every handover: Handover {
+    times_in(redraws, handover) == times_in(book.redraws, handover)
+  }
+
+  claim every redraw in redraws {
+    every handover in redraw.handovers { handovers_in(book.redraws).has(handover) }
+  }
+
+  prove every redraw in redraws {
+    every handover in redraw.handovers { times_in(redraws, handover) > 0 }
+  }
 }

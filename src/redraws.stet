@@ -3,8 +3,8 @@ part redraw_rules, redraw_proofs
 
 import graph
 import time { Date, YearMonth }
-import ./book { Book, Handover, Name, Redraw, gains_by, handovers_in, loses_by }
-import ./histories { is_in_term, months_between, term_length, undone_by }
+import ./book { Book, Handover, Name, Redraw, handovers_in }
+import ./histories { is_given_by, is_in_term, months_between, origin_of, term_length, undone_by }
 import ./routes { Routes }
 
 // A handover, with the redraw that lists it, and the `from` and `origin` of its step.
@@ -22,6 +22,9 @@ data Tally {
 // day depends on the ones after it, so a later handover can't change a month that has ended.
 pub fn counted_redraws(routes: Routes) -> List<Redraw> {
   claim are_counted_from(result, routes.book)
+  claim every redraw in result {
+    every handover in redraw.handovers { handovers_in(routes.book.redraws).has(handover) }
+  }
 
   var tally = Tally { floor_count: routes.book.rules.floor_percents.size }
   moves = moves_of(routes)
@@ -43,10 +46,13 @@ pub fn counted_redraws(routes: Routes) -> List<Redraw> {
     spec before = tally
     tally.add(move)
     spec to = before.redraw_for(move) else 0
+    proof goes_with_its_origin(before, moves, at, routes.book)
     proof keeps_origins(before, tally, moves[..at], move, to)
     proof keeps_unbroken(before, tally, move, to)
   }
 
+  proof keeps_returns(tally, moves, routes.book)
+  proof has_only_the_books(tally.redraws, routes.book)
   tally.redraws
 }
 
@@ -63,9 +69,11 @@ fn moves_of(routes: Routes) -> List<Move> {
 
     invariant every move in moves { move.is_true_of(routes.book) }
     invariant every each: Handover { times_moved(moves, each) == times_in(earlier, each) }
+    invariant moves.map(move => move.handover) == handovers_in(earlier)
 
     for done, handover in redraw.handovers {
       invariant every move in moves { move.is_true_of(routes.book) }
+      invariant moves.map(move => move.handover) == handovers_in(earlier) + redraw.handovers[..done]
       invariant every each: Handover {
         times_moved(moves, each)
           == times_in(earlier, each) + redraw.handovers[..done].count(one => one == each)
@@ -84,6 +92,8 @@ fn moves_of(routes: Routes) -> List<Move> {
     any move in moves { move.handover == handover }
   }
 
+  prove moves.map(move => move.handover) == handovers_in(routes.book.redraws)
+  prove moves.all_distinct(move => move.handover)
   moves.sorted_by(move => (move.handover.on, move.listed_in[..]))
 }
 

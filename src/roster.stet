@@ -213,17 +213,16 @@ pub proof fn routes_as_the_book_does(
   roster: Roster,
   book: Book,
   building: Building,
-  frozen_before: Date?,
   name: Str,
   day: Date,
 ) {
   require book.is_unambiguous(), roster.first_collector == building.first_collector
   require every handover: Handover {
     roster.handovers.has(handover)
-      == (handovers_in(book.redraws).has(handover) and handover.counts_for(building, frozen_before))
+      == (handovers_in(book.redraws).has(handover) and handover.building == building.name)
   }
 
-  claim (roster.collector_on(day) == name) == book.has_route(name, building, day, frozen_before)
+  claim (roster.collector_on(day) == name) == book.has_route(name, building, day, none)
 }
 
 pub proof fn weighs_as_the_book_does(
@@ -238,7 +237,7 @@ pub proof fn weighs_as_the_book_does(
   claim roster.weight_on(day, name, book.rules.substitute_percent)
     == book.percent_earned(name, building, day)
 
-  routes_as_the_book_does(roster, book, building, none, name, day)
+  routes_as_the_book_does(roster, book, building, name, day)
   prove roster.is_covering(roster.worker_on(day), day)
     == is_covering(book.covers, roster.worker_on(day), building.name, day)
   prove every cover in book.covers {

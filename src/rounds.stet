@@ -1,6 +1,6 @@
 // What each collector asks for at each door.
 import time { Date, YearMonth }
-import ./book { Book, Building, Fee, Home, homes_in }
+import ./book { Book, Building, Fee, Home, homes_have_the_households, homes_in }
 import ./dues { fee_for }
 import ./money { Money, Rupees }
 import ./roster { paise_for, rosters_of, routes_as_the_book_does }
@@ -48,7 +48,7 @@ pub fn now_with(whole_book: Book, day: Date) -> NowWith {
       (roster.collector_on(next_day) == name)
         == whole_book.has_route(name, building, next_day, none)
     } by {
-      routes_as_the_book_does(roster, whole_book, building, none, name, next_day)
+      routes_as_the_book_does(roster, whole_book, building, name, next_day)
     }
 
     collectors[building.name] = roster.collector_on(next_day)
@@ -92,6 +92,12 @@ pub spec fn is_round_of(
     }
 }
 
+pub spec fn share_a_household(one: [Stop], another: [Stop]) -> Bool {
+  any stop in one {
+    any other in another { stop.household == other.household }
+  }
+}
+
 // It asks for the statement's arrears, and for the open month's fee less what its receipts paid.
 spec fn Stop.asks_of(
   self,
@@ -124,8 +130,16 @@ pub fn rounds_of(
     is_round_of(result.get(name) else [], name, homes_in(buildings), households, collectors, month)
   }
 
+  claim if households.all_distinct(statement => statement.household) {
+    every name: Text {
+      every other: Text {
+        name == other or not share_a_household(result.get(name) else [], result.get(other) else [])
+      }
+    }
+  }
+
   listed = buildings.flat_map(building => building.households)
-  prove listed == homes_in(buildings).map(home => home.household)
+  proof homes_have_the_households(buildings)
   var rounds = Map<Text, List<Stop>>()
   for at, statement in households {
     invariant every name: Text {

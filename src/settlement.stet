@@ -7,7 +7,9 @@ import ./compensation { Award, are_allowed, awards_of, have_true_incomes }
 import ./ledger { Account, Cell, Ledger, paise_in }
 import ./redraws { are_counted_from, counted_redraws }
 import ./routes { Routes }
-import ./statements { Statement, are_statements_for, in_order, statements_of }
+import ./statements {
+  Statement, are_statements_for, have_distinct_households, in_order, statements_of,
+}
 import ./transfers { Balance, Transfer, net, owed, received }
 
 pub data Settlement is Json {
@@ -27,6 +29,10 @@ pub fn settle(whole_book: Book, day: Date) -> Settlement {
     whole_book.buildings
       .flat_map(building => building.households)
       .all_distinct(household => household.name)
+  }
+
+  claim if succeeds {
+    result.households.all_distinct(statement => statement.household)
   }
 
   claim if succeeds { whole_book.payments.all_distinct(payment => payment.receipt) }
@@ -127,6 +133,13 @@ pub fn settle(whole_book: Book, day: Date) -> Settlement {
 
   check_book(whole_book)
   Reckoning { payouts, accounts, compensation, households } = take reckon(whole_book, day)
+  proof have_distinct_households(
+    households,
+    whole_book.as_of(day),
+    whole_book.buildings,
+    payments,
+    day,
+  )
   balances =
     accounts.map(account => Balance { collector: account.collector, rupees: account.balance })
   Settlement { on: day, transfers: net(balances), payouts, accounts, compensation, households }

@@ -10,6 +10,7 @@ import ./ledger { Account }
 import ./money { Money, exact }
 import ./periods { Period }
 import ./rounds { Stop, has_next_routes, is_round_of, now_with, open_month, rounds_of }
+import ./rounds { share_a_household }
 import ./settlement { Reckoning, reckon, settle }
 import ./slip_rows { ArrearsRow, AwardRow, OverpaidRow, arrears_rows, award_rows, fee_rows }
 import ./slip_rows { overpaid_rows, past_payout_rows, past_transfer_rows, rows_for, transfer_rows }
@@ -120,6 +121,15 @@ pub fn slips_for(whole_book: Book, period: Period) -> List<Slip> {
               slip.open_month,
             )
         }
+      }
+    }
+  }
+
+  // No household is on two rounds.
+  claim if succeeds {
+    every one in result {
+      every another in result {
+        one.collector == another.collector or not share_a_household(one.round, another.round)
       }
     }
   }

@@ -3,6 +3,7 @@ part statement_rules
 
 import time { Date, YearMonth }
 import ./book { Book, Building, Fee, Home, Household, Payment, handovers_in, homes_in }
+import ./book { homes_have_the_households }
 import ./dues { Dues, Portion, comes_before, fee_for }
 import ./money { Money, Rupees }
 import ./roster { Roster, Share, Split, days_of, paise_for, rosters_of, weighs_as_the_book_does }
@@ -87,7 +88,14 @@ fn Splits.earning(edit self, month: YearMonth, rupees: Rupees) -> Earning {
   claim result.goes_to_workers(@book, @building)
 
   if not @known.has(month) {
-    @known[month] = @roster.during(month).split(month, @book.rules.substitute_percent)
+    (roster, percent) = (@roster.during(month), @book.rules.substitute_percent)
+    prove every name: Text {
+      every day in days_of(month) {
+        roster.weight_on(day, name, percent) == @book.percent_earned(name, @building, day)
+      }
+    }
+
+    @known[month] = roster.split(month, percent)
   }
 
   Earning { month, rupees, shares: @known[month].shares(rupees) }
