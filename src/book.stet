@@ -168,10 +168,7 @@ pub proof fn homes_have_the_households(buildings: [Building]) {
   claim homes_in(buildings).map(home => home.household)
     == buildings.flat_map(building => building.households)
 
-  if buildings.last() is some(last) {
-    homes_have_the_households(buildings[..buildings.size - 1])
-    prove homes_in([last]).map(home => home.household) == last.households
-  }
+  if buildings.last() is some(last) { homes_have_the_households(buildings[..buildings.size - 1]) }
 }
 
 // Returns the book as it stood at the close of `day`. Fees are kept, since a payment may be for
@@ -201,16 +198,11 @@ pub fn Book.as_of(self, day: Date) -> Book {
 
   claim if @is_unambiguous() { result.is_unambiguous() }
 
-  redraws = redraws_as_of(@redraws, day)
-  prove if handovers_in(@redraws).all_distinct(each => each) {
-    handovers_in(redraws).all_distinct(each => each)
-  }
-
   Book {
     rules: @rules,
     collectors: @collectors,
     buildings: @buildings,
-    redraws,
+    redraws: redraws_as_of(@redraws, day),
     covers: @covers.filter_map(cover => cover.as_of(day)),
     payments: @payments.filter(payment => payment.on <= day),
     past_transfers: @past_transfers.filter(transfer => transfer.on <= day),
@@ -232,7 +224,6 @@ fn redraws_as_of(redraws: [Redraw], day: Date) -> List<Redraw> {
     invariant handovers_in(so_far) == handovers_in(redraws[..at]).filter(each => each.on <= day)
 
     handovers = redraw.handovers.filter(handover => handover.on <= day)
-    prove handovers_in(redraws[..at + 1]) == handovers_in(redraws[..at]) + redraw.handovers
     if not handovers.is_empty() { so_far.push(Redraw { name: redraw.name, handovers }) }
   }
 

@@ -48,7 +48,6 @@ pub fn awards_of(book: Book, day: Date) -> List<Award> {
   months = running.keys().sorted()
   for at, month in months {
     invariant every award in awards { months[..at].has(award.month) }
-    invariant are_allowed(awards, redraws, book)
 
     added = awards_in(month, changes, running[month], routes, day)
     proof months_are_apart(awards, added, month, book)

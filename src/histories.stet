@@ -20,10 +20,11 @@ pub fn history_of(building: Building, own: [Handover], book: Book) -> List<Step>
   claim add_up_to_routes(result, building, book)
 
   handovers = own.sorted_by(each => each.on)
-  prove are_handovers_of(handovers, building, book)
   var steps = List<Step>(), arrival: Size? = none
   for at, handover in handovers {
     invariant steps.size == at and are_in_place(steps, handovers, building, book)
+
+    // `arrival` is the step by which the building's holder got it.
     invariant is_arrival(arrival, handovers, at, building)
 
     proof holds_as_the_book_does(handovers, at, building, book)
@@ -72,7 +73,6 @@ fn find_undone(back: Handover, steps: [Step], arrival: Size?, book: Book) -> Siz
     invariant undone_by(back, book) == undoable(back, day, book)
 
     given = steps[at].handover
-    prove undoable(back, day, book) is not some(found) or found.on <= given.on
     if months_between(given.on, back.on) >= term_length(given.on, floor_count) { return none }
     if back.to == steps[at].from { return at }
     loss = try steps[at].undoes

@@ -177,12 +177,9 @@ proof fn arrives_as_the_book_does(
   if arrival is some(last) {
     prove handovers.has(handovers[last])
     prove moves.has(handovers[last])
-    prove every move in moves { move.on < handovers[last].on or move == handovers[last] }
     prove arrival_before(building.name, day, book) == handovers[last] by {
       unfold arrival_before(building.name, day, book) 1
     }
-  } else {
-    prove moves.size == 0
   }
 }
 
@@ -240,18 +237,13 @@ proof fn undoes_from_here(
   claim old_holder(steps, at, building, measured_on)
     == old_holder(steps, given + 1, building, measured_on)
 
-  prove steps[at].arrival is not none
-
   if steps[at].arrival is some(arrival) {
     stays_put(steps, arrival + 1, at, building, measured_on)
-    if not fits(back, handovers[arrival], book) {
-      prove steps[arrival].undoes is not none
-      if steps[arrival].undoes is some(loss) {
-        prove is_in_step(steps, arrival, building, measured_on)
-        undoes_from_here(back, given, steps, loss, handovers, building, book, measured_on)
-      }
-    } else {
+    if fits(back, handovers[arrival], book) {
       prove arrival == given
+    } else if steps[arrival].undoes is some(loss) {
+      prove is_in_step(steps, arrival, building, measured_on)
+      undoes_from_here(back, given, steps, loss, handovers, building, book, measured_on)
     }
   }
 }
@@ -274,15 +266,8 @@ proof fn keeps_in_step(
     keeps_in_step(steps, at, handovers, building, book, measured_on)
     prove steps[at].is_in_place(at, handovers, building, book)
     if steps[at].undoes is some(given) {
-      prove handovers.has(handovers[at])
       undoes_from_here(handovers[at], given, steps, at, handovers, building, book, measured_on)
       prove steps[at].origin == steps[given].origin
-      prove is_in_step(steps, given, building, measured_on)
-      prove is_in_step(steps, at, building, measured_on)
-    } else {
-      prove steps[at].origin == handovers[at].on
-      prove at == 0 or steps[at - 1].origin < steps[at].origin
-      prove is_in_step(steps, at, building, measured_on)
     }
   }
 }
@@ -388,18 +373,10 @@ proof fn routes_by_old_holder(
 
     prove every i in 0..count { not steps[i].counts(measured_on) or so_far.has(handovers[i]) }
     if steps[..count].find_last_where(step => step.counts(measured_on)) is some(at) {
-      prove old_holder(steps, count, building, measured_on) == handovers[at].to
       prove so_far.has(handovers[at])
       prove every each in so_far { each.on < handovers[at].on or each == handovers[at] }
-      prove is_on_route(name, building, day, measured_on, book) == (name == handovers[at].to) by {
-        unfold is_on_route(name, building, day, measured_on, book) 1
-      }
-    } else {
-      prove so_far.size == 0
     }
   } else {
-    prove old_holder(steps, count, building, measured_on)
-      == holder_before(handovers, count, building)
     holds_on_a_day(handovers, count, building, book, name, day)
   }
 }

@@ -89,25 +89,15 @@ proof fn goes_with_its_origin(tally: Tally, moves: [Move], at: Int, book: Book) 
     every each in moves[..at] { each.key() != move.key() }
   }
 
-  prove move.is_true_of(book)
   if undone_by(move.handover, book) is some(given) {
-    prove move.origin == origin_of(given, book) and move.is_return()
     prove any each in moves[..at] { each.handover == given and each.key() == move.key() }
     prove months_between(given.on, move.handover.on) <= term_length(given.on, tally.floor_count)
-  } else {
-    prove move.origin == move.handover.on
   }
 }
 
 proof fn keeps_returns(tally: Tally, moves: [Move], book: Book) {
   require are_moves_of(moves, book), tally.has_origins(moves)
   claim have_their_returns(tally.redraws, book)
-
-  prove every back in moves {
-    every given in moves {
-      if undone_by(back.handover, book) == given.handover { back.key() == given.key() }
-    }
-  }
 }
 
 proof fn has_only_the_books(redraws: [Redraw], book: Book) {
@@ -117,9 +107,5 @@ proof fn has_only_the_books(redraws: [Redraw], book: Book) {
 
   claim every redraw in redraws {
     every handover in redraw.handovers { handovers_in(book.redraws).has(handover) }
-  }
-
-  prove every redraw in redraws {
-    every handover in redraw.handovers { times_in(redraws, handover) > 0 }
   }
 }

@@ -39,10 +39,10 @@ pub fn counted_redraws(routes: Routes) -> List<Redraw> {
       are_unbroken_by(tally.redraws, moves[at - 1].handover.on, tally.floor_count)
     }
 
+    // So a return is in the same redraw as the handover that it undoes.
     invariant tally.has_origins(moves[..at])
 
     if tally.redraw_for(move) is none { tally.begin_redraws(move.handover.on, moves[at..]) }
-    prove are_unbroken_by(tally.redraws, move.handover.on, tally.floor_count)
     spec before = tally
     tally.add(move)
     spec to = before.redraw_for(move) else 0

@@ -169,8 +169,6 @@ proof fn is_worth_its_days(
   prove days.count(day => is_on_route(name, building, day, measured_on, book))
     == (if name == building.first_collector { days.size } else { 0 }) + shifted
   steps_are_worth_their_days(name, at, steps, month, measured_on, book)
-  prove fees_of(at, month, book)
-    == building.households.sum(household => fee_for(household.fees, month))
 }
 
 proof fn steps_are_worth_their_days(
@@ -199,12 +197,7 @@ proof fn steps_are_worth_their_days(
       Int(name == last.handover.to) - Int(name == last.from)
     }
 
-    prove effect == sign * days.count(day => last.handover.on <= day) by {
-      cases sign == 0
-      cases sign == 1
-    }
-
-    prove step_worth(last, name, at, month, measured_on, book) == fees_of(at, month, book) * effect
+    prove effect == sign * days.count(day => last.handover.on <= day)
   }
 }
 
@@ -224,8 +217,6 @@ proof fn counts_a_prefix(
     == route.shifts[..count].sum(shift => shift.worth(month, book))
 
   prove route.shifts[count..].sum(shift => shift.counted_worth(month, measured_on, book)) == 0
-  prove route.shifts[..count].sum(shift => shift.counted_worth(month, measured_on, book))
-    == route.shifts[..count].sum(shift => shift.worth(month, book))
 }
 
 proof fn counts_days(first: Date, month: YearMonth) {
@@ -240,6 +231,5 @@ proof fn counts_days(first: Date, month: YearMonth) {
   if first.year_month() == month {
     prove every at, day in days { (first <= day) == (first.day - 1 <= at) }
     prove days[..first.day - 1].count(day => first <= day) == 0
-    prove days[first.day - 1..].count(day => first <= day) == last.day - first.day + 1
   }
 }

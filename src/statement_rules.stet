@@ -114,5 +114,4 @@ pub proof fn have_distinct_households(
   claim statements.all_distinct(statement => statement.household)
 
   homes_have_the_households(buildings)
-  prove every at, statement in statements { statement.household == listed[at].name }
 }
