@@ -1,7 +1,7 @@
 # Notes
 
 ## Open questions
-- **Should `floor_rupees` lift someone above what their old route would bring in?** Its ticket makes the floor the larger of that amount and the percentage, but rule 6 forbids such a lift, and the ticket doesn't name that rule. So for now the floor stops at the old route: with a `floor_rupees` of 3,500, a collector whose route brought in 3,000 is topped up to 3,000. Paying the whole 3,500 would mean giving up rule 6, and rule 9 too, since a handover that was undone would still cost 500 a month.
+None.
 
 ## Rules that must always hold
 1. A household never pays again for a month because its collector changed.

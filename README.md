@@ -114,12 +114,17 @@ For compensation, a handover counts in the redraw that lists it, except as follo
 
 A handover to whoever already has the building is never a return, nor the one by which they got it. It still begins or prolongs its redraw.
 
-Two limits remain:
-- A building that's passed on to a third collector is protected, however briefly it was held.
+## Limits
+- A building that's passed on to a third collector is protected, however briefly it was held, unless those handovers are undone in turn.
 - Protection runs from a collector's latest loss until the redraw is over. So while the redraw lasts, even a small loss starts the floors again for all that they've lost in it.
+- A loss in one redraw can renew the protection for a loss in another. If the first redraw began before both, its old route still has the building that the other took.
+- A small takeover can hide a later loss. Once a redraw has given someone a building, their old route isn't measured again in it, so what they get from other redraws after that isn't protected there.
+- A newly built building counts in its first collector's old route, even if its fees begin after the loss. So they may be topped up though their income never fell.
+- A past transfer that's entered twice counts twice, and a receipt with a mistyped month pays for that month. Neither is noticed.
+- A month that's paid in parts can be a few paise out, since each payment is divided and rounded by itself. A third of a fee of 100 that's paid in ten parts comes to 33.30.
 
 ## What's proved
-These hold for every settlement that `settle` returns, judged against the book that it was given. Its claims are at the top of the function in src/settlement.stet, and src/statement_rules.stet, src/redraw_rules.stet and src/award_rules.stet define their terms.
+These hold for every settlement that `settle` returns, judged against the book that it was given. Its claims are at the top of the function in src/settlement.stet, and src/statement_rules.stet, src/history_rules.stet, src/redraw_rules.stet and src/award_rules.stet define their terms.
 
 **Households**
 - Each household has one statement, with one receipt for each of its payments so far. A book that lists a household or a receipt twice is refused.
@@ -128,7 +133,7 @@ These hold for every settlement that `settle` returns, judged against the book t
 
 **Fees**
 - Every paisa of a payment is somebody's share, or is listed as overpaid.
-- Each collector's share of a month's fee, paid or in arrears, is less than a paisa from what their days are worth by the book's handovers and covers so far, whichever redraws the handovers count in. Someone who neither worked the building nor had it on their route that month gets nothing.
+- Each collector's share of what one payment puts toward a month, or of a month's arrears, is less than a paisa from what their days are worth by the book's handovers and covers so far, whichever redraws the handovers count in. Someone who neither worked the building nor had it on their route that month gets nothing.
 
 **Accounts and transfers**
 - An account holds exactly the shares of collected payments (each under prepaid, same month or arrears), the compensation that's due and the past transfers. So uncollected arrears move no money.
@@ -137,12 +142,12 @@ These hold for every settlement that `settle` returns, judged against the book t
 
 **Redraws,** as they count
 - Every handover so far counts in exactly one.
-- A return counts in the same one as the handover that it undoes.
+- A return counts in the same one as the handover that it undoes, including when several are undone in turn.
 - None goes on across a whole month that's in none of its handovers' terms.
 
 **Compensation,** for each collector who gets or pays something in an *award*, which is one month's compensation for one of those redraws
 - Their income is what the book's fees and handovers make it. It includes that month's earlier awards, so no fall is made up twice in one month.
-- Their old route is the one from just before the redraw began. Once they've lost a building in it, it's also measured just before each of their own handovers as far as that loss, and the best counts. It isn't measured again after the redraw has given them a building.
+- Their old route is the one from just before the redraw began. Once they've lost a building in it, it's also measured just before each of their own handovers as far as that loss, and the best counts. It isn't measured again after the redraw has given them a building. It follows the returns of earlier handovers, and the returns of those, and nothing else that came after the measuring.
 - Only someone who lost a building in that redraw is topped up. That's never before the month of the loss, or more months after it than there are `floor_percents`.
 - In the term of their loss, they're brought up to `floor_rupees`, or to their old route's income if that's less. `floor_rupees` does nothing outside that term.
 - They're brought up to the percentage that the award gives them, to within a rupee. That's one of `floor_percents`, or 0.
@@ -160,7 +165,8 @@ The fund pays nothing until those who contribute have given up their whole gain.
 - For each building, taker and earner, New payments totals the shares of the period's payments, and Earlier payments the change in the shares of older ones between those two settlements. That amount is on the earner's slip, is reversed on the taker's, and is 0 on every other.
 - The compensation that's due on it totals their awards for the months that ended in the period. It has each of their past transfers and payouts in the period as often as the book does, and no others. The account's rows total these tables.
 - Periods that are back to back share no day, and leave none out.
-- Each household on a round is one that the settlement puts on that collector's route. It's asked for its statement's arrears, and for the open month's fee less what it has paid toward that. So it's never asked for what it had paid by that day.
+- Each household on a round is in a building that the book puts on that collector's route on the day after `--on`, or on that day if it's the calendar's last. No household is on two rounds.
+- It's asked for its statement's arrears, of which Own share is that of the slip's collector, and for the open month's fee less what it has paid toward that. So it's never asked for what it had paid by that day.
 
 That a slip's two columns add up is checked on every call, and isn't proved, since it relies on an ended month's compensation being final. If one didn't, the call would panic and no slip would be printed.
 
@@ -169,15 +175,15 @@ Whole settlements and slips are compared with a slow model on generated books, a
 - the gaps in compensation that are named above, the order in which overlapping redraws are worked out, and that gainers pay in proportion
 - the rest of what counts as one redraw: that one isn't ended early, which ones are joined and which stay apart, and their names
 - that `floor_rupees` never lowers anyone's floor, and that 0 changes nothing that's printed
-- that an undone handover costs nothing once both routes are as they were
+- that no compensation moves once every handover has been undone, latest first and within its term
 - that later handovers don't change the compensation for a month that has ended
 - that a sound book is accepted, and that most kinds of mistake are refused
 - who gets a spare paisa or rupee, how few transfers there are, the order of most lists, and the current collector on a statement
 - that back-to-back slips, taken together, have just what one slip for the whole time has
-- on a slip: its transfers, arrears and overpayments, each row of compensation, a fee line's months, that no fee line is repeated or totals 0, the order of each table, and that a round has each household once
+- on a slip: its transfers, arrears (with "Now with") and overpayments, each row of compensation, a fee line's months, that no fee line is repeated or totals 0, the order of each table, and that a round has each household once
 - reading the book, what the command prints, and that another project can call the library
-- that a long list in the book doesn't need much memory, and that slips for many collectors don't take long
+- that a long list in the book doesn't need much memory, that slips for many collectors don't take long, and that the time grows in step with a book's years
 
 The proofs are about calls that return. That the arithmetic doesn't overflow is checked at run time.
 
-A book of 100,000 households and 1.3 million payments took about 4 seconds and 1.7 GB to settle, and 8 seconds and 2 GB for all its slips with `--since`.
+A book of 100,000 households and 1.3 million payments took about 4 seconds and 1.7 GB to settle, and 8 seconds and 2 GB for all its slips with `--since`. With 500 routes of 200 households that rotate every 30 days for three years, and no payments, that was about 3 seconds and 6. Twice the years take about twice as long.
