@@ -112,6 +112,7 @@ fn Route.running_totals(self, fees: [Int], month: YearMonth, book: Book) -> List
   last = month.last_day()
   var total = @first.sum(building => fees[building]) * last.day
   var totals: List<Int> = [total]
+  totals.reserve(@shifts.size)
   for at, shift in @shifts {
     invariant totals.size == at + 1 and total == totals[at]
     invariant every i in 0..=at { totals[i] == @worth_after(i, month, book) }

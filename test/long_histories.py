@@ -95,27 +95,28 @@ def seconds_used():
     return usage.ru_utime + usage.ru_stime
 
 
-def seconds_for(history, routes, years, tries=1):
-    """Returns the least processor time for the book's slips, which include two settlements."""
+def seconds_for(history, routes, years):
+    """Returns the processor time for the book's slips, which include two settlements."""
     book = Book(routes, years)
     history(book)
     book.save("book.json")
     command = [os.environ["PROGRAM"], "book.json", "--on", f"{book.last_year}-12-31", "--slips",
                "--since", f"{book.last_year}-11-30"]
-    times = []
-    for _ in range(tries):
-        before = seconds_used()
-        subprocess.run(command, stdout=subprocess.DEVNULL, check=True, timeout=60)
-        times.append(seconds_used() - before)
-    return min(times)
+    before = seconds_used()
+    subprocess.run(command, stdout=subprocess.DEVNULL, check=True, timeout=60)
+    return seconds_used() - before
 
 
 # However buildings change hands, four times the years take about four times as long. Work that went
-# through a book's past for each of its days would take 16 times as long.
+# through a book's past for each of its days would take 16 times as long. A busy machine can spoil
+# a pair of timings, so there are up to three.
 for history in [cover_weekly, hand_out, lend_to_reliefs, pass_through_a_contractor, rotate,
                 rotate_in_one_redraw, swap_back_and_forth]:
-    ratio = seconds_for(history, 20, years=8, tries=3) / seconds_for(history, 20, years=2, tries=3)
-    print(f"{history.__name__}: {ratio:.1f} times as long")
+    for _ in range(3):
+        ratio = seconds_for(history, 20, years=8) / seconds_for(history, 20, years=2)
+        print(f"{history.__name__}: {ratio:.1f} times as long")
+        if ratio < 8:
+            break
     assert ratio < 8
 
 # Each takes a few seconds, and the rest is room for a slow machine.
