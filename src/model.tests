@@ -88,10 +88,11 @@ fn Model.check_household(self, building: Building, household: Household, settlem
 
 // The handovers before `cutoff`, then their returns, then the returns of those, in order of date.
 fn Model.followed(self, building: Building, cutoff: Date) -> List<Handover> {
+  returns = @returns(building)
   var followed = List<Handover>()
   for handover in @book.redraws.flat_map(redraw => redraw.handovers).sorted_by(each => each.on) {
     if handover.building != building.name or handover.on > @today { continue }
-    if handover.on < cutoff or (@undone_by(handover) is some(given) and followed.has(given)) {
+    if handover.on < cutoff or (returns.get(handover.on) is some(given) and followed.has(given)) {
       followed.push(handover)
     }
   }
@@ -134,38 +135,36 @@ fn Model.is_in_term(self, handover: Handover, month: YearMonth) -> Bool {
   handover.on <= month.last_day() and max(full_months, 1) <= @book.rules.floor_percents.size
 }
 
-// The latest handover before this one by which its building changed hands, and who lost it then.
-fn Model.move_before(self, handover: Handover) -> (Text, Handover)? {
-  building =
-    @book.buildings.first_where(each => each.name == handover.building) else panic("listed")
-  handovers = @book.redraws.flat_map(redraw => redraw.handovers)
-  var holder = Text(building.first_collector), latest: (Text, Handover)? = none
-  for earlier in handovers
-      .filter(each => each.building == building.name)
-      .sorted_by(each => each.on) {
-    if earlier.on < handover.on and earlier.to != holder {
-      latest = (holder, earlier)
-      holder = earlier.to
+// By the day of each of the building's returns, the handover that it undoes.
+fn Model.returns(self, building: Building) -> Map<Date, Handover> {
+  var returns = Map<Date, Handover>(), holder = Text(building.first_collector)
+
+  // What the holder might undo, whatever its term, each with whoever lost the building by it.
+  var undoable = List<(Text, Handover)>(), undoable_before = Map<Date, List<(Text, Handover)>>()
+  for handover in @book.redraws.flat_map(redraw => redraw.handovers).sorted_by(each => each.on) {
+    if handover.building != building.name or handover.to == holder { continue }
+    undoable_before[handover.on] = undoable
+    fitting = undoable.filter(
+      each => each.0 == handover.to and @is_in_term(each.1, handover.on.year_month())
+    )
+    undoable = [(holder, handover)]
+    if fitting.max_by(each => each.1.on) is some((_, given)) {
+      returns[handover.on] = given
+      undoable.extend(undoable_before[given.on])
     }
+
+    holder = handover.to
   }
 
-  latest
-}
-
-// All that the building's holder might undo just before this handover, whatever their terms, each
-// with whoever lost the building by it.
-fn Model.undoable_before(self, handover: Handover) -> List<(Text, Handover)> {
-  (giver, given) = @move_before(handover) else return []
-  regained = if @undone_by(given) is some(undone) { @undoable_before(undone) } else { [] }
-  regained + [(giver, given)]
+  returns
 }
 
 // If this handover is a return, the one that it undoes.
 fn Model.undone_by(self, handover: Handover) -> Handover? {
-  @undoable_before(handover)
-    .filter(each => each.0 == handover.to and @is_in_term(each.1, handover.on.year_month()))
-    .map(each => each.1)
-    .max_by(given => given.on)
+  building =
+    @book.buildings.first_where(each => each.name == handover.building) else panic("listed")
+  returns = @returns(building)
+  returns.get(handover.on)
 }
 
 fn Model.is_over(self, redraw: Redraw, day: Date) -> Bool {
