@@ -30,7 +30,7 @@ A month's routine:
 
 **A record that's entered late, with an older date, shows only in Brought forward,** which then differs from where the last slip ended. That's any record dated on or before `--since`, so it includes a transfer that was made on that very day, after the slips were printed.
 
-[test/slips/ward_april.out](test/slips/ward_april.out) has the example's slips for April. Empty tables are left out.
+[test/examples/slips/ward_april.out](test/examples/slips/ward_april.out) has the example's slips for April. Empty tables are left out.
 
 | Table | What it has |
 |-|-|

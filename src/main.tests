@@ -1,10 +1,9 @@
-// These tests run the real main on a simulated machine.
+// These tests run the real main on a simulated machine. The first runs the worked examples of every
+// rule, and the rest are about the command itself: what it reads, prints and refuses.
 import tasks
 import server/scenarios { CommandResult, run_command, start_command }
+import ./examples { Example, example, example_file, example_names, ward }
 import ./helpers { date }
-
-const ward: Str = embed "../examples/ward.json"
-const ward_report: Str = embed "../test/ward.out"
 
 fn with_tool(scene: fn()) {
   scenarios.run(main, autostart: false, files: [("ward", ward)], scene)
@@ -19,10 +18,19 @@ fn refusal(message: Str) -> CommandResult {
   CommandResult { exit_code: 1, stderr: "redrawn: {message}\n" }
 }
 
-test "the example is reported, with or without its details" with scenarios {
+test "each worked example prints just what its file has" with scenarios {
+  Example { book, options, output } = example(each(example_names()))
   with_tool(() => {
-    expect run_command("ward --on 2026-04-30 --details") == CommandResult { stdout: ward_report }
-    (summary, _) = ward_report.cut_text("\nPayments\n")
+    expect run_command("- {options}", input: book) == CommandResult { stdout: output }
+  })
+}
+
+test "a book is read from a file or standard input, and details have to be asked for"
+    with scenarios {
+  with_tool(() => {
+    stdout = example("settlements/ward.out").output
+    expect run_command("ward --on 2026-04-30 --details") == CommandResult { stdout }
+    (summary, _) = stdout.cut_text("\nPayments\n")
     expect run_command("- --on 2026-04-30", input: ward) == CommandResult { stdout: summary }
   })
 }
@@ -91,45 +99,6 @@ test "a reader that goes away ends the tool with 141" with scenarios {
   })
 }
 
-const ward_april: Str = embed "../test/slips/ward_april.out"
-const ward_bina: Str = embed "../test/slips/ward_bina.out"
-const ward_no_days: Str = embed "../test/slips/ward_no_days.out"
-const handed_on: Str = embed "../test/slips/handed_on.json"
-const handed_on_slips: Str = embed "../test/slips/handed_on.out"
-const covered: Str = embed "../test/slips/covered.json"
-const covered_slips: Str = embed "../test/slips/covered.out"
-const month_end: Str = embed "../test/slips/month_end.json"
-const month_end_slips: Str = embed "../test/slips/month_end.out"
-
-fn expect_slips(book: Str, options: Str, stdout: Str) {
-  expect run_command("- --slips {options}", input: book) == CommandResult { stdout }
-}
-
-test "the example's slips are printed for a month, the whole book or no days" with scenarios {
-  with_tool(() => {
-    expect_slips(ward, "--on 2026-04-30 --since 2026-03-31", ward_april)
-    expect_slips(ward, "--on 2026-04-25 --collector Bina --details", ward_bina)
-    expect_slips(
-      ward,
-      "--on 2026-04-30 --since 2026-04-30 --collector Asha --details",
-      ward_no_days,
-    )
-  })
-}
-
-test "slips show how prepaid fees are divided again after a handover or a cover" with scenarios {
-  with_tool(() => {
-    expect_slips(handed_on, "--on 2026-05-31 --since 2026-04-15", handed_on_slips)
-    expect_slips(covered, "--on 2026-02-28 --since 2026-02-10 --details", covered_slips)
-  })
-}
-
-test "month-end slips send whoever has the building the next day" with scenarios {
-  with_tool(() => {
-    expect_slips(month_end, "--on 2026-04-30 --since 2026-03-31 --details", month_end_slips)
-  })
-}
-
 test "the JSON is the library's slips, with their rounds" with scenarios {
   with_tool(() => {
     slips = slips_for(json.decode<Book>(ward), Period(date("2026-04-30"), date("2026-03-31")))
@@ -159,7 +128,8 @@ test "a mistaken book gets no slips, and one with no collectors has none" with s
   with_tool(() => {
     expect run_command("- --on 2026-04-30 --slips", input: ward.replace("A-2", "A-1"))
       == refusal("receipt 'A-1' is listed twice")
-    expect_slips(`{"collectors": [], "buildings": []}`, "--on 2026-04-30", "")
+    expect run_command("- --on 2026-04-30 --slips", input: `{"collectors": [], "buildings": []}`)
+      == CommandResult {}
   })
 }
 
@@ -186,36 +156,9 @@ test "on the calendar's last day, a round has no month that's still open" with s
   })
 }
 
-const two_months: Str = embed "../test/floors/two_months.json"
-const two_months_report: Str = embed "../test/floors/two_months.out"
-const mid_month: Str = embed "../test/floors/mid_month.json"
-const mid_month_report: Str = embed "../test/floors/mid_month.out"
-const two_losers: Str = embed "../test/floors/two_losers.json"
-const two_losers_report: Str = embed "../test/floors/two_losers.out"
-const overlapping: Str = embed "../test/floors/overlapping.json"
-const overlapping_report: Str = embed "../test/floors/overlapping.out"
-const from_fund: Str = embed "../test/floors/from_fund.json"
-const from_fund_report: Str = embed "../test/floors/from_fund.out"
-const no_percents: Str = embed "../test/floors/no_percents.json"
-const no_percents_report: Str = embed "../test/floors/no_percents.out"
-
-test "settlements, forecasts and slips follow a floor in rupees" with scenarios {
-  with_tool(() => {
-    for (book, options, stdout) in [
-      (two_months, "--on 2026-06-30", two_months_report),
-      (mid_month, "--on 2026-05-15", mid_month_report),
-      (two_losers, "--on 2026-04-30", two_losers_report),
-      (overlapping, "--on 2026-06-30", overlapping_report),
-      (from_fund, "--on 2026-05-31 --slips --since 2026-04-30 --collector Asha", from_fund_report),
-      (no_percents, "--on 2026-04-30", no_percents_report),
-    ] {
-      expect run_command("- {options}", input: book) == CommandResult { stdout }
-    }
-  })
-}
-
 test "a floor in rupees is whole, and from 0 to ten crore" with scenarios {
   with_tool(() => {
+    book = example_file("floors/two_months.json")
     for (floor, reason) in [
       ("-1", "must be 0 to 100000000"),
       ("100000001", "must be 0 to 100000000"),
@@ -223,11 +166,11 @@ test "a floor in rupees is whole, and from 0 to ten crore" with scenarios {
       (`"3500"`, "must be a whole number"),
       ("null", "is null"),
     ] {
-      expect run_command("- --on 2026-04-30", input: two_months.replace("3500", floor))
+      expect run_command("- --on 2026-04-30", input: book.replace("3500", floor))
         == refusal(`"rules.floor_rupees": ` + reason)
     }
 
-    expect run_command("- --on 2026-04-30", input: two_months.replace("3500", "100000000")).stdout
+    expect run_command("- --on 2026-04-30", input: book.replace("3500", "100000000")).stdout
       .contains("\nBina  Asha    3000\n")
   })
 }
@@ -244,56 +187,19 @@ test "a floor of 0 rupees changes nothing that's printed" with scenarios {
 test "JSON has the month's percentage, and no field for the floor in rupees" with scenarios {
   with_tool(() => {
     command = each("- --on 2026-05-31 --json", "- --on 2026-05-31 --json --slips")
-    expect run_command(command, input: two_months).stdout.contains(
+    expect run_command(command, input: example_file("floors/two_months.json")).stdout.contains(
       `{"collector":"Asha","old_route":5000,"income":2000,"floor_percent":60,"contributes":false},`
         + `"from_collectors":1500,`
     )
   })
 }
 
-const joint_names: Str = embed "../test/redraws/joint_names.json"
-const joint_names_report: Str = embed "../test/redraws/joint_names.out"
-
-test "a joint redraw of four has a short name, on slips and in JSON too" with scenarios {
+test "a joint redraw's short name is on slips and in JSON too" with scenarios {
   with_tool(() => {
-    expect run_command("- --on 2026-04-30", input: joint_names)
-      == CommandResult { stdout: joint_names_report }
+    input = example_file("joint_redraws/joint_names.json")
     for form in ["--json", "--slips", "--slips --json"] {
-      output = run_command("- --on 2026-04-30 {form}", input: joint_names).stdout
+      output = run_command("- --on 2026-04-30 {form}", input: input).stdout
       expect output.contains("East + 3 more") and not output.contains("North")
     }
-  })
-}
-
-const short_loan: Str = embed "../test/redraws/short_loan.json"
-const short_loan_report: Str = embed "../test/redraws/short_loan.out"
-const long_loan: Str = embed "../test/redraws/long_loan.json"
-const long_loan_report: Str = embed "../test/redraws/long_loan.out"
-const second_loan: Str = embed "../test/redraws/second_loan.json"
-const second_loan_report: Str = embed "../test/redraws/second_loan.out"
-
-test "an old route follows returns, and the returns of those" with scenarios {
-  with_tool(() => {
-    for (book, day, stdout) in [
-      (short_loan, "2026-07-31", short_loan_report),
-      (long_loan, "2026-07-31", long_loan_report),
-      (second_loan, "2026-05-31", second_loan_report),
-    ] {
-      expect run_command("- --on {day}", input: book) == CommandResult { stdout }
-    }
-  })
-}
-
-const undone_in_turn: Str = embed "../test/redraws/undone_in_turn.json"
-const undone_in_turn_report: Str = embed "../test/redraws/undone_in_turn.out"
-const undone_too_late: Str = embed "../test/redraws/undone_too_late.json"
-const undone_too_late_report: Str = embed "../test/redraws/undone_too_late.out"
-
-test "handovers may be undone in turn, while their terms are running" with scenarios {
-  with_tool(() => {
-    expect run_command("- --on 2026-07-31", input: undone_in_turn)
-      == CommandResult { stdout: undone_in_turn_report }
-    expect run_command("- --on 2026-06-30", input: undone_too_late)
-      == CommandResult { stdout: undone_too_late_report }
   })
 }

@@ -1,3 +1,5 @@
+# A slip may cover no days at all.
+$ tmp/main examples/ward.json --on 2026-04-30 --since 2026-04-30 --slips --collector Asha --details
 Slip for Asha, after 2026-04-30, to the end of 2026-04-30, in rupees
 
 Transfers

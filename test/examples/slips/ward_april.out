@@ -1,3 +1,5 @@
+# These are the slips for one month of README.md's example.
+$ tmp/main examples/ward.json --on 2026-04-30 --since 2026-03-31 --slips
 Slip for Asha, after 2026-03-31, to the end of 2026-04-30, in rupees
 
 Transfers

@@ -1,3 +1,5 @@
+# A handover can't be undone in turn once its term has run out.
+$ tmp/main test/examples/returns/undone_too_late.json --on 2026-06-30
 Settlement to the end of 2026-06-30, in rupees
 
 No transfers are needed.

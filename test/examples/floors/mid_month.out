@@ -1,3 +1,5 @@
+# The floor in rupees holds in a month that has begun, and in forecasts.
+$ tmp/main test/examples/floors/mid_month.json --on 2026-05-15
 Settlement to the end of 2026-05-15, in rupees
 
 Transfers

@@ -1,3 +1,5 @@
+# Slips show how prepaid fees are divided again after a handover.
+$ tmp/main test/examples/slips/handed_on.json --on 2026-05-31 --since 2026-04-15 --slips
 Slip for Asha, after 2026-04-15, to the end of 2026-05-31, in rupees
 
 Transfers

@@ -1,3 +1,5 @@
+# An old route follows the returns of returns.
+$ tmp/main test/examples/old_routes/second_loan.json --on 2026-05-31
 Settlement to the end of 2026-05-31, in rupees
 
 Transfers

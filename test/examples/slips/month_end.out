@@ -1,3 +1,5 @@
+# Month-end slips send whoever has the building the next day.
+$ tmp/main test/examples/slips/month_end.json --on 2026-04-30 --since 2026-03-31 --slips --details
 Slip for Asha, after 2026-03-31, to the end of 2026-04-30, in rupees
 
 No transfers are needed.

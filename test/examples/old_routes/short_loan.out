@@ -1,3 +1,5 @@
+# An old route follows returns, so a building that was borrowed for two days isn't protected.
+$ tmp/main test/examples/old_routes/short_loan.json --on 2026-07-31
 Settlement to the end of 2026-07-31, in rupees
 
 No transfers are needed.

@@ -1,3 +1,5 @@
+# This is README.md's example, with its details.
+$ tmp/main examples/ward.json --on 2026-04-30 --details
 Settlement to the end of 2026-04-30, in rupees
 
 Transfers

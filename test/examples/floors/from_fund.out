@@ -1,3 +1,5 @@
+# A slip shows what the fund pays toward a floor in rupees.
+$ tmp/main test/examples/floors/from_fund.json --on 2026-05-31 --since 2026-04-30 --slips --collector Asha
 Slip for Asha, after 2026-04-30, to the end of 2026-05-31, in rupees
 
 No transfers are needed.

@@ -1,3 +1,5 @@
+# A borrowed building counts in an old route only until it's returned.
+$ tmp/main test/examples/old_routes/long_loan.json --on 2026-07-31
 Settlement to the end of 2026-07-31, in rupees
 
 Transfers

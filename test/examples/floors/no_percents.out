@@ -1,3 +1,5 @@
+# A floor in rupees does nothing without floor_percents.
+$ tmp/main test/examples/floors/no_percents.json --on 2026-04-30
 Settlement to the end of 2026-04-30, in rupees
 
 No transfers are needed.

@@ -1,3 +1,5 @@
+# Where redraws overlap, a fall to the floor in rupees is made up only once.
+$ tmp/main test/examples/floors/overlapping.json --on 2026-06-30
 Settlement to the end of 2026-06-30, in rupees
 
 Transfers

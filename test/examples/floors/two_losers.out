@@ -1,3 +1,5 @@
+# In one redraw, the floor in rupees may be the larger for one collector, and the percentage for another.
+$ tmp/main test/examples/floors/two_losers.json --on 2026-04-30
 Settlement to the end of 2026-04-30, in rupees
 
 Transfers

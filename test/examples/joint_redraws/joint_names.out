@@ -1,3 +1,5 @@
+# A joint redraw of four has a short name.
+$ tmp/main test/examples/joint_redraws/joint_names.json --on 2026-04-30
 Settlement to the end of 2026-04-30, in rupees
 
 Transfers

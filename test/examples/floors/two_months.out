@@ -1,3 +1,5 @@
+# Each month's floor is the larger of its percentage and the floor in rupees.
+$ tmp/main test/examples/floors/two_months.json --on 2026-06-30
 Settlement to the end of 2026-06-30, in rupees
 
 Transfers

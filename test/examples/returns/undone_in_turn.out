@@ -1,3 +1,5 @@
+# Handovers may be undone in turn.
+$ tmp/main test/examples/returns/undone_in_turn.json --on 2026-07-31
 Settlement to the end of 2026-07-31, in rupees
 
 Transfers

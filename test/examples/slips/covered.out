@@ -1,3 +1,5 @@
+# Slips show how prepaid fees are divided again after a cover.
+$ tmp/main test/examples/slips/covered.json --on 2026-02-28 --since 2026-02-10 --slips --details
 Slip for Asha, after 2026-02-10, to the end of 2026-02-28, in rupees
 
 Transfers

@@ -1,3 +1,5 @@
+# Without --since, a slip covers the whole book.
+$ tmp/main examples/ward.json --on 2026-04-25 --slips --collector Bina --details
 Slip for Bina, to the end of 2026-04-25, in rupees
 
 Transfers
