@@ -7,6 +7,7 @@ Each `.out` file says what it shows, gives a command, and then has exactly what 
 | floors | How far a collector is topped up, and who pays |
 | old_routes | How an old route is measured |
 | returns | Which handovers undo an earlier one |
+| stages | When a redraw is over, and a new one of its name begins |
 | joint_redraws | Which redraws count as one, and their names |
 | slips | What's on a slip |
 
