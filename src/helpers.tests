@@ -1,6 +1,6 @@
 // Short ways to write the values that tests need.
 import time { Date, YearMonth }
-import ./book { Book, Building, Cover, Fee, Handover, Household, Payment, Redraw }
+import ./book { Book, Building, Cover, Fee, Handover, Household, Payment, Percent, Redraw, Rules }
 import ./money { Rupees }
 
 pub fn date(text: Str) -> Date { Date.parse(text) else panic("that isn't a date") }
@@ -37,4 +37,17 @@ pub fn building(name: Str, first_collector: Str, rupees: Rupees) -> Building {
 
 pub fn book_of(buildings: [Building]) -> Book {
   Book { collectors: ["asha", "bina", "chand", "devi"], buildings }
+}
+
+// Asha's route brings in 1,000 rupees a month, and Bina's and Chand's 500 each.
+pub fn three_routes(floor_percents: [Percent], redraws: [Redraw]) -> Book {
+  buildings = [
+    building("lotus", "asha", 600),
+    building("neem", "asha", 250),
+    building("palm", "asha", 150),
+    building("rose", "bina", 500),
+    building("teak", "chand", 500),
+  ]
+
+  Book { ..book_of(buildings), rules: Rules { floor_percents }, redraws }
 }

@@ -1,55 +1,79 @@
 // Which redraw each handover counts in. The examples with a whole report are in test/examples.
-import ./book { Book, Percent, Rules }
-import ./helpers { building, date, handover }
-import ./money { Rupees }
+import ./book { Rules }
+import ./helpers { building, date, handover, redraw, three_routes }
 import ./periods { Period }
 import ./report
 import ./settlement { settle }
 import ./slip_report
 import ./slips { slips_for }
 
-// Each building has a name, a first collector and a monthly fee.
-fn ward(floor_percents: [Percent], buildings: [(Str, Str, Rupees)]) -> Book {
-  var book = Book { rules: Rules { floor_percents }, collectors: [], buildings: [] }
-  for (name, collector, rupees) in buildings {
-    book.collectors.push_unique(collector)
-    book.buildings.push(building(name, collector, rupees))
-  }
-
-  book
+fn names_and_sizes(redraws: [Redraw]) -> List<(Name, Size)> {
+  counted_redraws(Routes(three_routes([90], redraws))).map(each => (each.name, each.handovers.size))
 }
 
-fn list(edit book: Book, name: Str, listed: Handover) {
-  book.collectors.push_unique(listed.to)
-  if edit book.redraws.first_where(redraw => redraw.name == name) is some(redraw) {
-    redraw.handovers.push(listed)
-  } else {
-    book.redraws.push(Redraw { name, handovers: [listed] })
-  }
+test "a return prolongs the redraw that it counts in, and not the one that lists it" {
+  given = [handover("lotus", "bina", "2026-02-02"), handover("palm", "chand", "2026-05-01")]
+  listing = [handover("teak", "devi", "2026-02-01"), handover("neem", "devi", "2026-04-01")]
+  redraws = [
+    Redraw { name: "given", handovers: given },
+    Redraw { name: "listing", handovers: listing + [handover("lotus", "asha", "2026-03-31")] },
+  ]
+
+  expect names_and_sizes(redraws) == [("listing", 1), ("given", 3), ("listing", 1)]
 }
 
-test "redraws don't stay joined once their joint redraw is over" {
-  var book = ward(
-    [100],
-    [("Lotus", "Asha", 600), ("Neem", "Asha", 250), ("Palm", "Devi", 150), ("Teak", "Esha", 100)],
-  )
-  list(edit book, "East", handover("Lotus", "Bina", "2026-04-01"))
-  list(edit book, "West", handover("Neem", "Chand", "2026-04-01"))
-  list(edit book, "East", handover("Palm", "Bina", "2026-08-01"))
-  list(edit book, "West", handover("Teak", "Chand", "2026-08-01"))
-  awards = settle(book, date("2026-08-31")).compensation
-  expect awards.map(award => "{award.month} {award.redraw}").join(", ")
-    == "2026-04 East + West, 2026-08 East, 2026-08 West"
+test "a return doesn't begin the redraw that lists it, or link it to another" {
+  listing = [handover("lotus", "asha", "2026-04-10"), handover("teak", "devi", "2026-04-10")]
+  redraws = [
+    Redraw { name: "listing", handovers: listing },
+    redraw("lotus", "bina", "2026-04-01"),
+    redraw("rose", "asha", "2026-04-10"),
+  ]
+
+  expect names_and_sizes(redraws)
+    == [("lotus 2026-04-01", 2), ("listing", 1), ("rose 2026-04-10", 1)]
+}
+
+test "a return goes by the term of the latest handover that it fits" {
+  days = ["04-01", "04-03", "04-04", "05-02", "05-03", "05-04", "06-01"]
+  holders = ["bina", "asha", "bina", "chand", "bina", "asha", "bina"]
+  redraws = List.filled_by(days.size, at => redraw("lotus", holders[at], "2026-{days[at]}"))
+  expect names_and_sizes(redraws) == [("lotus 2026-04-01", 5), ("lotus 2026-05-02", 2)]
+}
+
+test "redraws stay joined until the joint one is over, and may then join again" {
+  east = [
+    handover("lotus", "bina", "2026-02-01"),
+    handover("lotus", "devi", "2026-03-01"),
+    handover("rose", "chand", "2026-06-01"),
+    handover("lotus", "bina", "2026-10-01"),
+  ]
+
+  // Without East's handover in March, the joint redraw would be over by April.
+  west = [
+    handover("neem", "chand", "2026-02-01"),
+    handover("neem", "devi", "2026-04-01"),
+    handover("neem", "asha", "2026-06-01"),
+    handover("neem", "bina", "2026-10-01"),
+  ]
+
+  redraws = [Redraw { name: "west", handovers: west }, Redraw { name: "east", handovers: east }]
+  expect names_and_sizes(redraws)
+    == [("east + west", 4), ("east", 1), ("west", 1), ("east + west", 2)]
 }
 
 type JoinedCount = Int where 1 <= it <= 500
 
 test "however many redraws are joined, every line fits on a page" (count: JoinedCount) {
-  var book = ward([90], [])
-  book.collectors.push("Asha")
+  var book = Book {
+    rules: Rules { floor_percents: [90] },
+    collectors: ["asha", "bina"],
+    buildings: [],
+  }
+
   for at in 0..count {
-    book.buildings.push(building("Block {at}", "Asha", 100))
-    list(edit book, "Route {at}", handover("Block {at}", "Bina", "2026-04-01"))
+    book.buildings.push(building("Block {at}", "asha", 100))
+    book.redraws.push(Redraw { ..redraw("Block {at}", "bina", "2026-04-01"), name: "Route {at}" })
   }
 
   slips = slips_for(book, Period(date("2026-04-30")))
