@@ -64,10 +64,28 @@ test "a mistake in the book ends with 1, and says where it is" with scenarios {
   })
 }
 
+test "a mistake is refused even if it's dated after the settlement" with scenarios {
+  with_tool(() => {
+    input = `{"rules": {"floor_percents": []}, "collectors": ["Asha", "Bina", "Devi"],`
+      + `"buildings": [{"name": "Lotus Court", "first_collector": "Asha", "households": [`
+      + `{"name": "Lotus society", "fees": [{"from": "2026-01", "rupees": 300}]}]}],`
+      + `"redraws": [], "covers": [`
+      + `{"substitute": "Bina", "buildings": ["Lotus Court"],`
+      + `"from": "2026-06-01", "through": "2026-06-10"},`
+      + `{"substitute": "Devi", "buildings": ["Lotus Court"],`
+      + `"from": "2026-06-10", "through": "2026-06-12"}]}`
+    expect run_command("- --on 2026-04-30", input: input)
+      == refusal("building 'Lotus Court' has two substitutes on 2026-06-10")
+  })
+}
+
 test "a wrong command line or a missing file ends with 2" with scenarios {
   with_tool(() => {
-    expect run_command("x --on 2026-04-30")
-      == CommandResult { exit_code: 2, stderr: "redrawn: \"x\": no such file or folder\n" }
+    expect run_command("missing.json --on 2026-04-30") == CommandResult {
+      exit_code: 2,
+      stderr: "redrawn: \"missing.json\": no such file or folder\n",
+    }
+
     expect run_command(each("ward", "ward --on 2026-02-30")).exit_code == 2
   })
 }
