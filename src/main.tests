@@ -25,6 +25,8 @@ test "each worked example prints just what its file has" with scenarios {
   })
 }
 
+// What it prints as text.
+
 test "a book is read from a file or standard input, and details have to be asked for"
     with scenarios {
   with_tool(() => {
@@ -34,6 +36,63 @@ test "a book is read from a file or standard input, and details have to be asked
     expect run_command("- --on 2026-04-30", input: ward) == CommandResult { stdout: summary }
   })
 }
+
+test "the report says when there's nothing to hand over, and what the fund owes" with scenarios {
+  with_tool(() => {
+    expect run_command("ward --on 2026-01-31").stdout.contains("\nNo transfers are needed.\n")
+    expect run_changed(`"gainers"`, `"fund"`).stdout
+      .contains("\nOwed by the cooperative's fund\nTo    Rupees\nAsha     142\n")
+  })
+}
+
+test "on the calendar's last day, a round has no month that's still open" with scenarios {
+  with_tool(() => {
+    input = ward.replace("2026", "9999").replace("1200", "1100")
+    expect run_command("- --on 9999-12-31 --slips --collector Bina --details", input: input).stdout
+      .ends_with("""
+        Building     Household  Next due  Arrears  Own share
+        Lotus Court  Lotus 1    9999-12       100     100.00
+        Lotus Court  Lotus 2    9999-03       900     800.00
+
+        """)
+  })
+}
+
+test "a floor of 0 rupees changes nothing that's printed" with scenarios {
+  with_tool(() => {
+    form = each("--details", "--json", "--slips", "--slips --json")
+    options = "--on 2026-04-30 {form}"
+    input = ward.replace(`"floor_percents"`, `"floor_rupees": 0, "floor_percents"`)
+    expect run_command("- {options}", input: input) == run_command("ward {options}")
+  })
+}
+
+test "a name can't send control codes to the terminal" with scenarios {
+  with_tool(() => {
+    output = run_changed("Devi", `De\u001bvi`).stdout
+    expect output.contains("De\u{fffd}vi") and not output.has('\u{1b}')
+  })
+}
+
+test "no name on a slip can send control codes to the terminal" with scenarios {
+  with_tool(() => {
+    name = each("Devi", "Lotus", "Neem", "April", "A-2")
+    input = ward.replace(name, name + `\u001b\u202e`)
+    output = run_command("- --on 2026-04-30 --slips --details", input: input).stdout
+    expect output.contains("{name}\u{fffd}\u{fffd}")
+    expect not output.has('\u{1b}') and not output.contains("\u{202e}")
+  })
+}
+
+test "a reader that goes away ends the tool with 141" with scenarios {
+  with_tool(() => {
+    process = start_command("ward --on 2026-04-30")
+    process.close_output()
+    expect process.wait_for_exit(1m) == 141
+  })
+}
+
+// What it prints as JSON.
 
 test "the JSON is the library's whole settlement" with scenarios {
   with_tool(() => {
@@ -45,13 +104,37 @@ test "the JSON is the library's whole settlement" with scenarios {
   })
 }
 
-test "the report says when there's nothing to hand over, and what the fund owes" with scenarios {
+test "the JSON is the library's slips, with their rounds" with scenarios {
   with_tool(() => {
-    expect run_command("ward --on 2026-01-31").stdout.contains("\nNo transfers are needed.\n")
-    expect run_changed(`"gainers"`, `"fund"`).stdout
-      .contains("\nOwed by the cooperative's fund\nTo    Rupees\nAsha     142\n")
+    slips = slips_for(json.decode<Book>(ward), Period(date("2026-04-30"), date("2026-03-31")))
+    command = "ward --on 2026-04-30 --since 2026-03-31 --slips --json"
+    expect json.decode<List<Slip>>(run_command(command).stdout) == slips
+    expect json.decode<List<Slip>>(run_command("{command} --collector Bina").stdout) == [slips[1]]
+    expect slips[1].round.size == 2
   })
 }
+
+test "JSON has the month's percentage, and no field for the floor in rupees" with scenarios {
+  with_tool(() => {
+    command = each("- --on 2026-05-31 --json", "- --on 2026-05-31 --json --slips")
+    expect run_command(command, input: example_file("floors/two_months.json")).stdout.contains(
+      `{"collector":"Asha","old_route":5000,"income":2000,"floor_percent":60,"contributes":false},`
+        + `"from_collectors":1500,`
+    )
+  })
+}
+
+test "a joint redraw's short name is on slips and in JSON too" with scenarios {
+  with_tool(() => {
+    input = example_file("joint_redraws/joint_names.json")
+    for form in ["--json", "--slips", "--slips --json"] {
+      output = run_command("- --on 2026-04-30 {form}", input: input).stdout
+      expect output.contains("East + 3 more") and not output.contains("North")
+    }
+  })
+}
+
+// What it refuses.
 
 test "a mistake in the book ends with 1, and says where it is" with scenarios {
   with_tool(() => {
@@ -79,101 +162,6 @@ test "a mistake is refused even if it's dated after the settlement" with scenari
   })
 }
 
-test "a wrong command line or a missing file ends with 2" with scenarios {
-  with_tool(() => {
-    expect run_command("missing.json --on 2026-04-30") == CommandResult {
-      exit_code: 2,
-      stderr: "redrawn: \"missing.json\": no such file or folder\n",
-    }
-
-    expect run_command(each("ward", "ward --on 2026-02-30")).exit_code == 2
-  })
-}
-
-test "a name can't send control codes to the terminal" with scenarios {
-  with_tool(() => {
-    output = run_changed("Devi", `De\u001bvi`).stdout
-    expect output.contains("De\u{fffd}vi") and not output.has('\u{1b}')
-  })
-}
-
-// Changes one byte of the example, or truncates it there.
-test "damaged input doesn't hang or crash the program" (position: u16, new_byte: u8?) {
-  var input = copy ward.bytes
-  index = Int(position) % input.size
-  if new_byte is some(byte) { input[index] = byte } else { input.truncate(index) }
-  _ = tasks.isolated(limits: tasks.Limits { cpu: :total(20s), memory: 1 << 28 }, () => {
-    book = json.decode_strict<Book>(input) catch _ { return 0 }
-    settlement = settle(book, date("2026-04-30")) catch _ { return 0 }
-    report.summary(settlement).size + report.details(settlement).size
-  })
-}
-
-test "a reader that goes away ends the tool with 141" with scenarios {
-  with_tool(() => {
-    process = start_command("ward --on 2026-04-30")
-    process.close_output()
-    expect process.wait_for_exit(1m) == 141
-  })
-}
-
-test "the JSON is the library's slips, with their rounds" with scenarios {
-  with_tool(() => {
-    slips = slips_for(json.decode<Book>(ward), Period(date("2026-04-30"), date("2026-03-31")))
-    command = "ward --on 2026-04-30 --since 2026-03-31 --slips --json"
-    expect json.decode<List<Slip>>(run_command(command).stdout) == slips
-    expect json.decode<List<Slip>>(run_command("{command} --collector Bina").stdout) == [slips[1]]
-    expect slips[1].round.size == 2
-  })
-}
-
-test "a wrong request for slips ends with 2, and names what's wrong" with scenarios {
-  with_tool(() => {
-    for (options, message) in [
-      ("--slips --collector Zoya", "--collector: 'Zoya' isn't listed"),
-      ("--slips --collector asha --json", "--collector: 'asha' isn't listed"),
-      ("--slips --since 2026-05-01", "--since: the last settlement, on 2026-05-01, is later"),
-      ("--collector Asha", "--collector needs --slips"),
-      ("--since 2026-03-31", "--since needs --slips"),
-    ] {
-      outcome = run_command("ward --on 2026-04-30 {options}")
-      expect outcome.exit_code == 2 and outcome.stdout == "" and outcome.stderr.contains(message)
-    }
-  })
-}
-
-test "a mistaken book gets no slips, and one with no collectors has none" with scenarios {
-  with_tool(() => {
-    expect run_command("- --on 2026-04-30 --slips", input: ward.replace("A-2", "A-1"))
-      == refusal("receipt 'A-1' is listed twice")
-    expect run_command("- --on 2026-04-30 --slips", input: `{"collectors": [], "buildings": []}`)
-      == CommandResult {}
-  })
-}
-
-test "no name on a slip can send control codes to the terminal" with scenarios {
-  with_tool(() => {
-    name = each("Devi", "Lotus", "Neem", "April", "A-2")
-    input = ward.replace(name, name + `\u001b\u202e`)
-    output = run_command("- --on 2026-04-30 --slips --details", input: input).stdout
-    expect output.contains("{name}\u{fffd}\u{fffd}")
-    expect not output.has('\u{1b}') and not output.contains("\u{202e}")
-  })
-}
-
-test "on the calendar's last day, a round has no month that's still open" with scenarios {
-  with_tool(() => {
-    input = ward.replace("2026", "9999").replace("1200", "1100")
-    expect run_command("- --on 9999-12-31 --slips --collector Bina --details", input: input).stdout
-      .ends_with("""
-        Building     Household  Next due  Arrears  Own share
-        Lotus Court  Lotus 1    9999-12       100     100.00
-        Lotus Court  Lotus 2    9999-03       900     800.00
-
-        """)
-  })
-}
-
 test "a floor in rupees is whole, and from 0 to ten crore" with scenarios {
   with_tool(() => {
     book = example_file("floors/two_months.json")
@@ -193,31 +181,49 @@ test "a floor in rupees is whole, and from 0 to ten crore" with scenarios {
   })
 }
 
-test "a floor of 0 rupees changes nothing that's printed" with scenarios {
+test "a mistaken book gets no slips, and one with no collectors has none" with scenarios {
   with_tool(() => {
-    form = each("--details", "--json", "--slips", "--slips --json")
-    options = "--on 2026-04-30 {form}"
-    input = ward.replace(`"floor_percents"`, `"floor_rupees": 0, "floor_percents"`)
-    expect run_command("- {options}", input: input) == run_command("ward {options}")
+    expect run_command("- --on 2026-04-30 --slips", input: ward.replace("A-2", "A-1"))
+      == refusal("receipt 'A-1' is listed twice")
+    expect run_command("- --on 2026-04-30 --slips", input: `{"collectors": [], "buildings": []}`)
+      == CommandResult {}
   })
 }
 
-test "JSON has the month's percentage, and no field for the floor in rupees" with scenarios {
-  with_tool(() => {
-    command = each("- --on 2026-05-31 --json", "- --on 2026-05-31 --json --slips")
-    expect run_command(command, input: example_file("floors/two_months.json")).stdout.contains(
-      `{"collector":"Asha","old_route":5000,"income":2000,"floor_percent":60,"contributes":false},`
-        + `"from_collectors":1500,`
-    )
+// Changes one byte of the example, or truncates it there.
+test "damaged input doesn't hang or crash the program" (position: u16, new_byte: u8?) {
+  var input = copy ward.bytes
+  index = Int(position) % input.size
+  if new_byte is some(byte) { input[index] = byte } else { input.truncate(index) }
+  _ = tasks.isolated(limits: tasks.Limits { cpu: :total(20s), memory: 1 << 28 }, () => {
+    book = json.decode_strict<Book>(input) catch _ { return 0 }
+    settlement = settle(book, date("2026-04-30")) catch _ { return 0 }
+    report.summary(settlement).size + report.details(settlement).size
   })
 }
 
-test "a joint redraw's short name is on slips and in JSON too" with scenarios {
+test "a wrong command line or a missing file ends with 2" with scenarios {
   with_tool(() => {
-    input = example_file("joint_redraws/joint_names.json")
-    for form in ["--json", "--slips", "--slips --json"] {
-      output = run_command("- --on 2026-04-30 {form}", input: input).stdout
-      expect output.contains("East + 3 more") and not output.contains("North")
+    expect run_command("missing.json --on 2026-04-30") == CommandResult {
+      exit_code: 2,
+      stderr: "redrawn: \"missing.json\": no such file or folder\n",
+    }
+
+    expect run_command(each("ward", "ward --on 2026-02-30")).exit_code == 2
+  })
+}
+
+test "a wrong request for slips ends with 2, and names what's wrong" with scenarios {
+  with_tool(() => {
+    for (options, message) in [
+      ("--slips --collector Zoya", "--collector: 'Zoya' isn't listed"),
+      ("--slips --collector asha --json", "--collector: 'asha' isn't listed"),
+      ("--slips --since 2026-05-01", "--since: the last settlement, on 2026-05-01, is later"),
+      ("--collector Asha", "--collector needs --slips"),
+      ("--since 2026-03-31", "--since needs --slips"),
+    ] {
+      outcome = run_command("ward --on 2026-04-30 {options}")
+      expect outcome.exit_code == 2 and outcome.stdout == "" and outcome.stderr.contains(message)
     }
   })
 }
