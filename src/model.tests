@@ -18,16 +18,18 @@ fn fee_of(household: Household, month: YearMonth) -> Int {
   household.fees.filter(fee => fee.from <= month).max_by(fee => fee.from)?.rupees else 0
 }
 
-// Replays the handovers that `counts` accepts, and that have happened.
-fn Model.holder(self, building: Building, counts: fn(Date) -> Bool) -> Text {
-  var holder = Text(building.first_collector)
-  for handover in @book.redraws.flat_map(redraw => redraw.handovers).sorted_by(each => each.on) {
-    if handover.building == building.name and handover.on <= @today and counts(handover.on) {
-      holder = handover.to
-    }
-  }
+// The building's handovers so far, in order of date.
+fn Model.history(self, building: Building) -> List<Handover> {
+  @book.redraws
+    .flat_map(redraw => redraw.handovers)
+    .filter(handover => handover.building == building.name and handover.on <= @today)
+    .sorted_by(handover => handover.on)
+}
 
-  holder
+// Who has the building after the handovers whose day `counts` accepts.
+fn Model.holder(self, building: Building, counts: fn(Date) -> Bool) -> Text {
+  history = @history(building)
+  history.last_where(handover => counts(handover.on))?.to else building.first_collector
 }
 
 // Each share has to be within a paisa of the exact one.
@@ -90,8 +92,7 @@ fn Model.check_household(self, building: Building, household: Household, settlem
 fn Model.followed(self, building: Building, cutoff: Date) -> List<Handover> {
   returns = @returns(building)
   var followed = List<Handover>()
-  for handover in @book.redraws.flat_map(redraw => redraw.handovers).sorted_by(each => each.on) {
-    if handover.building != building.name or handover.on > @today { continue }
+  for handover in @history(building) {
     if handover.on < cutoff or (returns.get(handover.on) is some(given) and followed.has(given)) {
       followed.push(handover)
     }
@@ -100,12 +101,12 @@ fn Model.followed(self, building: Building, cutoff: Date) -> List<Handover> {
   followed
 }
 
-// The month's fees for a route that's measured just before `cutoff`.
-fn Model.income(self, person: Str, month: YearMonth, cutoff: Date) -> Int {
+// The month's fees for a route as it really is, or for one that's measured just before `cutoff`.
+fn Model.income(self, person: Str, month: YearMonth, cutoff: Date? = none) -> Int {
   days = days_in(month)
   var total = 0
   for building in @book.buildings {
-    followed = @followed(building, cutoff)
+    followed = if cutoff is some(day) { @followed(building, day) } else { @history(building) }
     held = days.count(day => {
       (followed.last_where(each => each.on <= day)?.to else building.first_collector) == person
     })
@@ -141,8 +142,8 @@ fn Model.returns(self, building: Building) -> Map<Date, Handover> {
 
   // What the holder might undo, whatever its term, each with whoever lost the building by it.
   var undoable = List<(Text, Handover)>(), undoable_before = Map<Date, List<(Text, Handover)>>()
-  for handover in @book.redraws.flat_map(redraw => redraw.handovers).sorted_by(each => each.on) {
-    if handover.building != building.name or handover.to == holder { continue }
+  for handover in @history(building) {
+    if handover.to == holder { continue }
     undoable_before[handover.on] = undoable
     fitting = undoable.filter(
       each => each.0 == handover.to and @is_in_term(each.1, handover.on.year_month())
@@ -240,7 +241,7 @@ fn Model.floor(self, person: Str, redraw: Redraw, month: YearMonth) -> Int? {
 }
 
 fn began(redraw: Redraw) -> Date {
-  redraw.handovers.map(each => each.on).min() else date("9999-01-01")
+  redraw.handovers.map(each => each.on).min() else panic("a redraw that counts has a handover")
 }
 
 fn Model.old_route(self, person: Str, redraw: Redraw, month: YearMonth) -> Int {
@@ -317,7 +318,7 @@ fn Model.checked_awards(
   redraws: [Redraw],
   settlement: Settlement,
 ) -> List<Award> {
-  var incomes = Map.of(people, person => (person, @income(person, month, date("9999-01-01"))))
+  var incomes = Map.of(people, person => (person, @income(person, month)))
   var checked = List<Award>()
   for redraw in redraws {
     // Two stages of a redraw have the same name, but never a month in common.
@@ -518,8 +519,7 @@ test "whoever loses a building is made up to the route that they had" (seed: u64
       had = model.income(loser, month, min(loss.on, takeovers.min() else loss.on))
       lines = awards.filter(award => award.month == month).flat_map(award => award.lines)
       top_ups = lines.filter(line => line.standing.collector == loser and line.total() > 0)
-      expect model.income(loser, month, date("9999-01-01")) + top_ups.sum(line => line.total())
-        >= had
+      expect model.income(loser, month) + top_ups.sum(line => line.total()) >= had
     }
   }
 }
