@@ -1,18 +1,17 @@
 // Compares whole settlements with a slow model, on generated books. The model follows README.md,
-// and calls nothing of the library's but `settle`.
+// and calls nothing of the library's but `settle`. must_hold.tests borrows its readings of a book.
 import time { Date, YearMonth }
-import ./book { Book, Building, Handover, Household, PastPayout, PastTransfer, Payment, Redraw }
-import ./book { Percent, Rules }
+import ./book { Book, Building, Handover, Household, Redraw }
 import ./books { Dice, all_months, days_in, people }
 import ./compensation { Award }
 import ./helpers { date }
 import ./ledger { Entries }
-import ./money { Money, max_rupees }
+import ./money { Money }
 import ./settlement { Settlement, settle }
 import ./statements { Earning }
 import ./top_ups { Line, Standing }
 
-data Model { book: Book, today: Date }
+pub data Model { book: Book, today: Date }
 
 fn fee_of(household: Household, month: YearMonth) -> Int {
   household.fees.filter(fee => fee.from <= month).max_by(fee => fee.from)?.rupees else 0
@@ -27,7 +26,7 @@ fn Model.history(self, building: Building) -> List<Handover> {
 }
 
 // Who has the building after the handovers whose day `counts` accepts.
-fn Model.holder(self, building: Building, counts: fn(Date) -> Bool) -> Text {
+pub fn Model.holder(self, building: Building, counts: fn(Date) -> Bool) -> Text {
   history = @history(building)
   history.last_where(handover => counts(handover.on))?.to else building.first_collector
 }
@@ -53,7 +52,7 @@ fn Model.check_shares(self, building: Building, earning: Earning) {
   }
 }
 
-fn pairs(earnings: [Earning]) -> List<(YearMonth, Int)> {
+pub fn pairs(earnings: [Earning]) -> List<(YearMonth, Int)> {
   earnings.map(earning => (earning.month, Int(earning.rupees)))
 }
 
@@ -102,7 +101,7 @@ fn Model.followed(self, building: Building, cutoff: Date) -> List<Handover> {
 }
 
 // The month's fees for a route as it really is, or for one that's measured just before `cutoff`.
-fn Model.income(self, person: Str, month: YearMonth, cutoff: Date? = none) -> Int {
+pub fn Model.income(self, person: Str, month: YearMonth, cutoff: Date? = none) -> Int {
   days = days_in(month)
   var total = 0
   for building in @book.buildings {
@@ -118,7 +117,7 @@ fn Model.income(self, person: Str, month: YearMonth, cutoff: Date? = none) -> In
 }
 
 // The handovers of a redraw that moved a building, each with the collector who lost it.
-fn Model.moves(self, redraw: Redraw) -> List<(Text, Handover)> {
+pub fn Model.moves(self, redraw: Redraw) -> List<(Text, Handover)> {
   var moves = List<(Text, Handover)>()
   for building in @book.buildings {
     for handover in redraw.handovers {
@@ -131,7 +130,7 @@ fn Model.moves(self, redraw: Redraw) -> List<(Text, Handover)> {
   moves
 }
 
-fn Model.is_in_term(self, handover: Handover, month: YearMonth) -> Bool {
+pub fn Model.is_in_term(self, handover: Handover, month: YearMonth) -> Bool {
   full_months = all_months().count(each => handover.on <= each.first_day() and each <= month)
   handover.on <= month.last_day() and max(full_months, 1) <= @book.rules.floor_percents.size
 }
@@ -209,7 +208,7 @@ fn Model.join_linked(self, edit joints: List<Joint>, day: Date) {
 }
 
 // The redraws as they count, with the handovers so far, in the order that they're worked out in.
-fn Model.redraws(self) -> List<Redraw> {
+pub fn Model.redraws(self) -> List<Redraw> {
   var joints = List<Joint>()
   listed = @book.redraws.flat_map(redraw => redraw.handovers.map(each => (redraw.name, each)))
   for (name, handover) in listed.filter(each => each.1.on <= @today).sorted_by(each => each.1.on) {
@@ -404,7 +403,7 @@ fn Model.check_account(self, person: Str, settlement: Settlement) {
     == from_fund
 }
 
-fn generated(seed: u64) -> Model {
+pub fn generated(seed: u64) -> Model {
   var dice = Dice(seed)
   Model {
     book: dice.book(),
@@ -413,7 +412,7 @@ fn generated(seed: u64) -> Model {
 }
 
 // Its buildings change hands often, and its protection is short.
-fn generated_busy(seed: u64) -> Model {
+pub fn generated_busy(seed: u64) -> Model {
   var dice = Dice(seed)
   var book = dice.book()
   book.redraws = if dice.below(2) == 0 {
@@ -456,143 +455,6 @@ test "so does one whose buildings change hands often" (seed: u64) {
   model.check(settle(model.book, model.today))
 }
 
-fn months_paid_and_owed(settlement: Settlement) -> List<List<(YearMonth, Int)>> {
-  settlement.households.flat_map(statement => {
-    statement.receipts.map(receipt => pairs(receipt.months)) + [pairs(statement.arrears)]
-  })
-}
-
-test "households pay just what they would if their collector had never changed" (seed: u64) {
-  Model { book, today } = generated(seed)
-  payments = book.payments.map(payment => Payment { ..payment, collected_by: "asha" })
-  unchanged = Book { ..book, redraws: [], covers: [], payments }
-  expect months_paid_and_owed(settle(book, today)) == months_paid_and_owed(settle(unchanged, today))
-}
-
-test "which redraw a handover is in never changes who earns a fee" (seed: u64) {
-  Model { book, today } = generated_busy(seed)
-  handovers = book.redraws.flat_map(redraw => redraw.handovers)
-  together = [Redraw { name: "all", handovers }]
-  apart = handovers.map(one => Redraw { name: "{one.building} {one.on}", handovers: [one] })
-  relisted = Book { ..book, redraws: each(copy together[..], apart) }
-  expect settle(relisted, today).households == settle(book, today).households
-}
-
-test "however much is owed, no fees move if nothing is collected" (seed: u64) {
-  Model { book, today } = generated(seed)
-  rules = Rules { ..book.rules, floor_percents: [] }
-  expect settle(Book { ..book, rules, payments: [], past_transfers: [] }, today).transfers
-    .is_empty()
-}
-
-test "once a settlement is carried out, nothing is left to settle" (seed: u64) {
-  model = generated(seed)
-  settlement = settle(model.book, model.today)
-  var book = copy model.book
-  for each in settlement.transfers {
-    past = PastTransfer { from: each.from, to: each.to, on: model.today, rupees: each.rupees }
-    book.past_transfers.push(past)
-  }
-
-  for each in settlement.payouts {
-    book.past_payouts.push(PastPayout {
-      collector: each.collector,
-      on: model.today,
-      rupees: each.rupees,
-    })
-  }
-
-  again = settle(book, model.today)
-  expect again.transfers.is_empty() and again.payouts.is_empty()
-}
-
-test "whoever loses a building is made up to the route that they had" (seed: u64) {
-  var model = each(generated(seed), generated_busy(seed))
-  model.book.rules.floor_percents = [100]
-  awards = settle(model.book, model.today).compensation
-  for redraw in model.redraws() {
-    moves = model.moves(redraw)
-    for (loser, loss) in moves {
-      // What this redraw gave them earlier is the other half of a swap, and isn't protected.
-      takeovers = moves.filter(each => each.1.to == loser).map(each => each.1.on)
-      month = loss.on.year_month()
-      had = model.income(loser, month, min(loss.on, takeovers.min() else loss.on))
-      lines = awards.filter(award => award.month == month).flat_map(award => award.lines)
-      top_ups = lines.filter(line => line.standing.collector == loser and line.total() > 0)
-      expect model.income(loser, month) + top_ups.sum(line => line.total()) >= had
-    }
-  }
-}
-
-// What a collector is topped up by in a month, over all redraws.
-fn topped_up(person: Str, month: YearMonth, awards: [Award]) -> Int {
-  lines = awards.filter(award => award.month == month).flat_map(award => award.lines)
-  lines.filter(line => line.standing.collector == person).sum(line => line.total())
-}
-
-test "a floor in rupees never leaves anyone with less from the fund" (seed: u64) {
-  var model = each(generated(seed), generated_busy(seed))
-  model.book.rules.compensation_from = :fund
-  with_floor = settle(model.book, model.today).compensation
-  model.book.rules.floor_rupees = 0
-  without = settle(model.book, model.today).compensation
-  for month in all_months() {
-    for person in people {
-      expect topped_up(person, month, with_floor) >= topped_up(person, month, without)
-    }
-  }
-}
-
-test "the largest floor in rupees costs just what protecting whole routes does" (seed: u64) {
-  Model { book, today } = each(generated(seed), generated_busy(seed))
-  largest = Rules { ..book.rules, floor_rupees: max_rupees }
-  floor_percents = List.filled<Percent>(book.rules.floor_percents.size, 100)
-  whole = Rules { ..book.rules, floor_percents, floor_rupees: 0 }
-
-  first = settle(Book { ..book, rules: largest }, today)
-  second = settle(Book { ..book, rules: whole }, today)
-  expect first.accounts == second.accounts and first.payouts == second.payouts
-}
-
-test "a handover that's undone in its term costs nothing once both routes are back" (seed: u64) {
-  var model = generated_busy(seed), dice = Dice(~seed)
-  building = copy model.book.buildings[dice.below(model.book.buildings.size)]
-  given = Handover { building: building.name, to: dice.person(), on: dice.day() }
-  term = all_months().filter(month => model.is_in_term(given, month)).flat_map(days_in)
-  later = term.filter(day => given.on < day)
-  on = later[[0, later.size - 1, dice.below(later.size)][dice.below(3)]]
-  pair = [given, Handover { building: building.name, to: building.first_collector, on }]
-
-  // The book's other handovers stay, but each is now to whoever already has the building.
-  listed = copy model.book.redraws
-  for edit redraw in model.book.redraws { redraw.handovers.clear() }
-  for each in pair {
-    model.book.redraws[dice.below(listed.size)].handovers.push(each)
-  }
-
-  for at, redraw in listed {
-    for each in redraw.handovers {
-      if pair.any(own => own.building == each.building and own.on == each.on) { continue }
-      held = model.book.buildings.first_where(one => one.name == each.building) else panic("listed")
-      to = model.holder(held, day => day < each.on)
-      model.book.redraws[at].handovers.push(Handover { ..each, to })
-    }
-  }
-
-  for award in settle(model.book, model.today).compensation {
-    expect days_in(award.month).any(day => given.on <= day < on)
-  }
-}
-
-test "once every handover is undone in its term, no compensation moves" (seed: u64) {
-  var book = generated_busy(seed).book, dice = Dice(~seed)
-  book.redraws = dice.redraws_all_undone(book)
-  last = book.handovers().map(handover => handover.on).max() else return
-  for award in settle(book, date("2030-01-01")).compensation {
-    expect award.month.first_day() < last
-  }
-}
-
 test "a settlement agrees with the model when handovers are undone in turn, or too late" (
   seed: u64,
 ) {
@@ -600,69 +462,4 @@ test "a settlement agrees with the model when handovers are undone in turn, or t
   model.book.redraws = dice.redraws_all_undone(model.book)
   if dice.below(2) == 0 { model.book.rules.floor_percents.truncate(1) }
   model.check(settle(model.book, model.today))
-}
-
-test "after a month with no protection, only the routes matter, and not their past" (seed: u64) {
-  var model = generated_busy(seed), dice = Dice(~seed)
-  quiet = dice.month()
-  model.book.redraws = model.book.redraws.map(redraw => {
-    Redraw {
-      ..redraw,
-      handovers: redraw.handovers.filter(each => not model.is_in_term(each, quiet)),
-    }
-  })
-
-  // This book begins with the routes as they were in that month.
-  var fresh = copy model.book
-  for edit building in fresh.buildings {
-    building.first_collector = model.holder(building, on => on < quiet.first_day())
-  }
-
-  for edit redraw in fresh.redraws { redraw.handovers.retain(each => quiet.last_day() < each.on) }
-
-  expect settle(model.book, model.today).compensation.filter(award => quiet <= award.month)
-    == settle(fresh, model.today).compensation
-}
-
-test "who pays for one day's handovers doesn't depend on what their redraws are called" (
-  seed: u64,
-) {
-  var book = generated_busy(seed).book, dice = Dice(~seed)
-  on = dice.day()
-  book.redraws = book.buildings.map(building => Redraw { name: building.name, handovers: [] })
-  for building in book.buildings {
-    handover = Handover { building: building.name, to: dice.person(), on }
-    book.redraws[dice.below(book.buildings.size)].handovers.push(handover)
-  }
-
-  var renamed = copy book
-  for at, redraw in book.redraws.reversed() { renamed.redraws[at].name = redraw.name }
-
-  (first, second) = (settle(book, date("2030-01-01")), settle(renamed, date("2030-01-01")))
-  expect first.accounts == second.accounts and first.payouts == second.payouts
-}
-
-test "a month's compensation is final once it has ended" (seed: u64) {
-  book = each(generated(seed), generated_busy(seed)).book
-  in_the_end = settle(book, date("2030-01-01")).compensation
-  for month in all_months()[..18] {
-    at_its_end = settle(book, month.last_day()).compensation
-    expect at_its_end.filter(award => award.is_due)
-      == in_the_end.filter(award => award.month <= month)
-  }
-}
-
-test "the order of the book's lists doesn't change what anyone gets" (seed: u64) {
-  model = each(generated(seed), generated_busy(seed))
-  var book = copy model.book
-  book.collectors.reverse()
-  book.buildings.reverse()
-  book.redraws.reverse()
-  for edit redraw in book.redraws { redraw.handovers.reverse() }
-  book.covers.reverse()
-  book.payments.reverse()
-
-  (first, second) = (settle(model.book, model.today), settle(book, model.today))
-  expect first.accounts == second.accounts and first.compensation == second.compensation
-  expect first.transfers == second.transfers and first.payouts == second.payouts
 }
