@@ -59,6 +59,13 @@ pub fn Dice.book(edit self) -> Book {
   book
 }
 
+// Its buildings change hands often, either on days of their own or in waves.
+pub fn Dice.busy_book(edit self) -> Book {
+  var book = @book()
+  book.redraws = if @below(2) == 0 { @redraws(most_per_building: 8) } else { @redraws_in_waves() }
+  book
+}
+
 fn Dice.rules(edit self) -> Rules {
   Rules {
     substitute_percent: [100, 70, 0][@below(3)],
@@ -91,7 +98,7 @@ fn Dice.payment(edit self, household: Household, receipt: Str) -> Payment {
   }
 }
 
-pub fn Dice.redraws(edit self, most_per_building: Size) -> List<Redraw> {
+fn Dice.redraws(edit self, most_per_building: Size) -> List<Redraw> {
   var redraws = redraw_names.map(name => Redraw { name, handovers: [] })
   usual_days = List.filled_by(2, _ => @day())
   for building in building_names {
@@ -106,7 +113,7 @@ pub fn Dice.redraws(edit self, most_per_building: Size) -> List<Redraw> {
 }
 
 // The handovers are on just a few days, so redraws often begin together.
-pub fn Dice.redraws_in_waves(edit self) -> List<Redraw> {
+fn Dice.redraws_in_waves(edit self) -> List<Redraw> {
   var redraws = (redraw_names + ["r10 b", "a"]).map(name => Redraw { name, handovers: [] })
   for on in Set.of(List.filled_by(2 + @below(6), _ => @day())) {
     for building in building_names {

@@ -414,13 +414,7 @@ pub fn generated(seed: u64) -> Model {
 // Its buildings change hands often, and its protection is short.
 pub fn generated_busy(seed: u64) -> Model {
   var dice = Dice(seed)
-  var book = dice.book()
-  book.redraws = if dice.below(2) == 0 {
-    dice.redraws(most_per_building: 8)
-  } else {
-    dice.redraws_in_waves()
-  }
-
+  var book = dice.busy_book()
   book.rules.floor_percents = List.filled_by(1 + dice.below(3), _ => [100, 85][dice.below(2)])
   Model { book, today: date("2029-09-30") }
 }

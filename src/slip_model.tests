@@ -151,8 +151,7 @@ fn Model.check(self, slip: Slip) {
 
 test "each slip agrees with the model" (seed: u64) {
   var dice = Dice(seed)
-  var book = dice.book()
-  if dice.below(2) == 0 { book.redraws = dice.redraws_in_waves() }
+  book = each(dice.book(), dice.busy_book())
   last = if dice.below(3) == 0 { date("2029-09-30") } else { dice.day() }
 
   // Slips are often printed on the eve of a handover.

@@ -3,11 +3,11 @@ import ./book { Payment }
 import ./books { Dice, people }
 import ./helpers { date }
 
-// Half of the books change hands often. The days are in order, and some may be the same.
+// Each seed is tried with a plain book and a busy one. The days are in order, and some may be the
+// same.
 fn generated(seed: u64) -> (Book, List<Date>) {
   var dice = Dice(seed)
-  var book = dice.book()
-  if dice.below(2) == 0 { book.redraws = dice.redraws_in_waves() }
+  book = each(dice.book(), dice.busy_book())
   (book, List.filled_by(3, _ => dice.day()).sorted() + [date("2029-09-30")])
 }
 
