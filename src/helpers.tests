@@ -51,3 +51,11 @@ pub fn three_routes(floor_percents: [Percent], redraws: [Redraw]) -> Book {
 
   Book { ..book_of(buildings), rules: Rules { floor_percents }, redraws }
 }
+
+// Asha's one building, "lotus", is Bina's from this day.
+pub fn handed_over(on: Str, monthly_fee: Rupees = 100) -> Book {
+  Book {
+    ..book_of([building("lotus", "asha", monthly_fee)]),
+    redraws: [redraw("lotus", "bina", on)],
+  }
+}

@@ -1,19 +1,11 @@
 import ./book { Book, Payment }
-import ./helpers { book_of, building, cover, date, fee, month, payment, redraw }
+import ./helpers { cover, date, fee, handed_over, month, payment }
 import ./settlement { settle }
 
 fn round_of(name: Str, book: Book, day: Str) -> List<Stop> {
   households = settle(book, date(day)).households
   rounds_of(book.buildings, households, now_with(book, date(day)), open_month(date(day))).get(name)
     else []
-}
-
-// Asha's building, at 100 rupees a month, is Bina's from March.
-fn handed_over() -> Book {
-  Book {
-    ..book_of([building("lotus", "asha", 100)]),
-    redraws: [redraw("lotus", "bina", "2026-03-01")],
-  }
 }
 
 test "a month is open until the close of its last day" {
@@ -23,7 +15,7 @@ test "a month is open until the close of its last day" {
 }
 
 test "the new collector asks for all the arrears, and earned only part of them" {
-  var book = handed_over()
+  var book = handed_over("2026-03-01")
   book.covers.push(cover("lotus", "bina", "2026-02-01", "2026-02-07"))
   book.payments.push(payment("lotus", 30, "asha", "2026-01-02"))
   expect round_of("asha", book, "2026-03-31").is_empty()
@@ -40,21 +32,21 @@ test "the new collector asks for all the arrears, and earned only part of them" 
 }
 
 test "on the eve of a handover, the new collector is sent, and the arrears aren't theirs" {
-  expect round_of("bina", handed_over(), "2026-02-27").is_empty()
-  expect round_of("asha", handed_over(), "2026-02-28").is_empty()
-  expect round_of("bina", handed_over(), "2026-02-28")
-      .map(stop => "{stop.arrears} {stop.own_share}")
+  book = handed_over("2026-03-01")
+  expect round_of("bina", book, "2026-02-27").is_empty()
+  expect round_of("asha", book, "2026-02-28").is_empty()
+  expect round_of("bina", book, "2026-02-28").map(stop => "{stop.arrears} {stop.own_share}")
     == ["200 0.00"]
 }
 
 test "the calendar's last day goes by its own routes" {
-  book = Book { ..handed_over(), redraws: [redraw("lotus", "bina", "9999-12-31")] }
+  book = handed_over("9999-12-31")
   expect now_with(book, date("9999-12-29"))["lotus"] == "asha"
   expect now_with(book, date(each("9999-12-30", "9999-12-31")))["lotus"] == "bina"
 }
 
 test "what has been paid for the open month isn't asked for, even if older months are owed" {
-  var book = handed_over()
+  var book = handed_over("2026-03-01")
   for (day, rupees, unpaid) in [("2026-03-02", 30, 70), ("2026-03-03", 170, 0)] {
     book.payments.push(Payment {
       ..payment("lotus", rupees, "bina", day),
@@ -67,7 +59,7 @@ test "what has been paid for the open month isn't asked for, even if older month
 }
 
 test "a household that has moved out is on the round only until it has paid" {
-  var book = handed_over()
+  var book = handed_over("2026-03-01")
   book.buildings[0].households[0].fees.push(fee("2026-02", 0))
   book.payments.push(payment("lotus", 100, "bina", "2026-03-10"))
   expect round_of("bina", book, "2026-03-09").map(stop => (stop.arrears, stop.unpaid == 0))

@@ -1,5 +1,5 @@
 import ./book { Household, PastTransfer }
-import ./helpers { book_of, building, cover, date, fee, payment, redraw }
+import ./helpers { book_of, building, cover, date, fee, handed_over, payment, redraw }
 import ./ledger { Entries }
 import ./money { max_rupees }
 
@@ -8,30 +8,25 @@ fn transfers_on(book: Book, day: Str) -> Text {
   transfers.map(transfer => "{transfer.from}>{transfer.to} {transfer.rupees}").join(", ")
 }
 
-// Asha's building, at 100 rupees a month, is Bina's from April.
-fn handed_over() -> Book {
-  Book {
-    ..book_of([building("lotus", "asha", 100)]),
-    redraws: [redraw("lotus", "bina", "2026-04-01")],
-  }
-}
-
 test "a year paid ahead follows the building once it's handed over" {
-  book = Book { ..handed_over(), payments: [payment("lotus", 1200, "asha", "2026-01-02")] }
+  var book = handed_over("2026-04-01")
+  book.payments.push(payment("lotus", 1200, "asha", "2026-01-02"))
   expect transfers_on(book, "2026-03-31") == ""
   expect transfers_on(book, "2026-04-01") == "asha>bina 900"
   expect settle(book, date("2026-04-01")).accounts[1].entries == Entries { prepaid: 900 }
 }
 
 test "arrears move only once they're collected" {
-  book = Book { ..handed_over(), payments: [payment("lotus", 400, "bina", "2026-04-20")] }
+  var book = handed_over("2026-04-01")
+  book.payments.push(payment("lotus", 400, "bina", "2026-04-20"))
   expect transfers_on(book, "2026-04-19") == ""
   expect transfers_on(book, "2026-04-20") == "bina>asha 300"
   expect settle(book, date("2026-04-20")).accounts[0].entries == Entries { arrears: 300 }
 }
 
 test "what has been handed over isn't asked for again, and a later redraw passes it on" {
-  var book = Book { ..handed_over(), payments: [payment("lotus", 1200, "asha", "2026-01-02")] }
+  var book = handed_over("2026-04-01")
+  book.payments.push(payment("lotus", 1200, "asha", "2026-01-02"))
   book.past_transfers.push(PastTransfer {
     from: "asha",
     to: "bina",
@@ -46,7 +41,8 @@ test "what has been handed over isn't asked for again, and a later redraw passes
 }
 
 test "a substitute is paid only for the days that they've worked so far" {
-  var book = Book { ..handed_over(), payments: [payment("lotus", 400, "bina", "2026-04-01")] }
+  var book = handed_over("2026-04-01")
+  book.payments.push(payment("lotus", 400, "bina", "2026-04-01"))
   book.covers.push(cover("lotus", "devi", "2026-04-01", "2026-04-15"))
   expect transfers_on(book, "2026-04-03") == "bina>asha 300, bina>devi 10"
   expect transfers_on(book, "2026-04-30") == "bina>asha 300, bina>devi 50"
@@ -68,7 +64,8 @@ test "a substitute who covers a whole route is paid for each of its buildings" {
 }
 
 test "a fee is prepaid or arrears however many years apart its month and its payment are" {
-  var book = Book { ..handed_over(), payments: [payment("lotus", 3600, "asha", "2026-01-02")] }
+  var book = handed_over("2026-04-01")
+  book.payments.push(payment("lotus", 3600, "asha", "2026-01-02"))
   expect settle(book, date("2026-04-01")).accounts[1].entries == Entries { prepaid: 3300 }
 
   book.payments = [payment("lotus", 3600, "chand", "2028-06-30")]
@@ -77,14 +74,15 @@ test "a fee is prepaid or arrears however many years apart its month and its pay
 }
 
 test "an overpayment stays with whoever took it" {
-  var book = Book { ..handed_over(), payments: [payment("lotus", 1200, "asha", "2026-01-02")] }
+  var book = handed_over("2026-04-01")
+  book.payments.push(payment("lotus", 1200, "asha", "2026-01-02"))
   book.buildings[0].households[0].fees.push(fee("2026-06", 0))
   expect transfers_on(book, "2026-06-30") == "asha>bina 200"
   expect settle(book, date("2026-06-30")).households[0].receipts[0].overpaid == 700
 }
 
 test "half rupees don't pile up over many households" {
-  var book = Book { ..handed_over(), redraws: [redraw("lotus", "bina", "2026-04-16")] }
+  var book = handed_over("2026-04-16")
   for flat in 0..200 {
     book.buildings[0].households.push(Household { name: "{flat}", fees: [fee("2026-04", 75)] })
     book.payments.push(payment("{flat}", 75, "asha", "2026-04-02"))
@@ -94,7 +92,8 @@ test "half rupees don't pile up over many households" {
 }
 
 test "compensation is netted with fees once its month has ended" {
-  var book = Book { ..handed_over(), payments: [payment("lotus", 1200, "asha", "2026-01-02")] }
+  var book = handed_over("2026-04-01")
+  book.payments.push(payment("lotus", 1200, "asha", "2026-01-02"))
   book.rules.floor_percents = [80, 50]
   expect transfers_on(book, "2026-04-29") == "asha>bina 900"
   expect transfers_on(book, "2026-04-30") == "asha>bina 820"
@@ -102,7 +101,7 @@ test "compensation is netted with fees once its month has ended" {
 }
 
 test "what the fund owes is kept apart from the transfers, and is paid once" {
-  var book = handed_over()
+  var book = handed_over("2026-04-01")
   book.rules.floor_percents = [80, 50]
   book.rules.compensation_from = :fund
   book.past_payouts.push(PastPayout { collector: "asha", on: date("2026-05-02"), rupees: 80 })
@@ -113,11 +112,8 @@ test "what the fund owes is kept apart from the transfers, and is paid once" {
 }
 
 test "the largest payment, at the smallest fee, lasts to the end of the calendar" {
-  var book = Book {
-    ..handed_over(),
-    payments: [payment("lotus", max_rupees, "asha", "2026-01-02")],
-  }
-
+  var book = handed_over("2026-04-01")
+  book.payments.push(payment("lotus", max_rupees, "asha", "2026-01-02"))
   book.buildings[0].households[0].fees = [fee("9900-01", 1)]
   expect transfers_on(book, "2026-04-01") == "asha>bina 1200"
   expect settle(book, date("2026-04-01")).households[0].receipts[0].overpaid == max_rupees - 1200
@@ -125,9 +121,8 @@ test "the largest payment, at the smallest fee, lasts to the end of the calendar
 
 test "an empty book has nothing to settle, and a mistaken one is refused" {
   expect transfers_on(Book { collectors: [], buildings: [] }, "2026-01-01") == ""
-  expect transfers_on(Book { ..handed_over(), collectors: ["asha"] }, "2026-01-01") fails :unknown(
-    :collector,
-    "bina",
-    _,
-  )
+  expect transfers_on(
+    Book { ..handed_over("2026-04-01"), collectors: ["asha"] },
+    "2026-01-01",
+  ) fails :unknown(:collector, "bina", _)
 }

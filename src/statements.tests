@@ -1,4 +1,4 @@
-import ./helpers { book_of, building, cover, date, month, payment, redraw }
+import ./helpers { cover, date, handed_over, month, payment }
 
 fn described(earnings: [Earning]) -> Text {
   lines = earnings.flat_map(earning => {
@@ -8,15 +8,8 @@ fn described(earnings: [Earning]) -> Text {
   lines.join(", ")
 }
 
-fn handed_over_in_march() -> Book {
-  Book {
-    ..book_of([building("lotus", "asha", 62)]),
-    redraws: [redraw("lotus", "bina", "2026-03-11")],
-  }
-}
-
 test "a payment made ahead is earned by whoever works those months" {
-  var book = handed_over_in_march()
+  var book = handed_over("2026-03-11", monthly_fee: 62)
   book.payments.push(payment("lotus", 248, "asha", "2026-01-03"))
   [statement] = statements_of(book, date("2026-03-31")) else panic("there's one household")
   expect described(statement.receipts[0].months)
@@ -27,7 +20,7 @@ test "a payment made ahead is earned by whoever works those months" {
 }
 
 test "arrears are earned by those who did the work, before and after they're collected" {
-  var book = handed_over_in_march()
+  var book = handed_over("2026-03-11", monthly_fee: 62)
   book.covers.push(cover("lotus", "devi", "2026-02-01", "2026-02-14"))
   book.payments.push(payment("lotus", 93, "bina", "2026-03-20"))
   [statement] = statements_of(book, date("2026-04-15")) else panic("there's one household")
@@ -38,7 +31,7 @@ test "arrears are earned by those who did the work, before and after they're col
 }
 
 test "payments are applied by date, and then by receipt" {
-  var book = handed_over_in_march()
+  var book = handed_over("2026-03-11", monthly_fee: 62)
   first = payment("lotus", 62, "asha", "2026-01-03")
   book.payments = [
     payment("lotus", 62, "asha", "2026-02-03"),
