@@ -1,10 +1,12 @@
 // Writes a settlement for people to read. Names only ever go in tables, which make them safe to
 // print.
+import time { YearMonth }
 import unicode
 import ./compensation { Award }
 import ./ledger { Account }
 import ./settlement { Settlement }
 import ./statements { Earning, Statement, uncollected }
+import ./top_ups { Line }
 import ./transfers { Balance, Transfer }
 
 pub type Row = List<Text>
@@ -21,11 +23,7 @@ pub fn summary(settlement: Settlement) -> Text {
       "Collector|>Prepaid|>Same month|>Arrears|>Compensation|>Past transfers|>Balance",
       accounts.map(account_row),
     )
-    + section(
-      "Compensation",
-      "Month|Status|Redraw|Collector|>Old route|>Income|>From collectors|>From the fund",
-      compensation.flat_map(award_rows),
-    )
+    + compensation_section("Redraw|Collector", compensation.flat_map(award_rows))
     + section(
       "Arrears that aren't collected yet",
       "Earned by|>Rupees",
@@ -68,6 +66,28 @@ pub fn transfers_section(transfers: [Transfer]) -> Text {
   section("Transfers", "From|To|>Rupees", transfers.map(transfer_row))
 }
 
+// The rows are made by `compensation_row`, and `name_headings` are for their names.
+pub fn compensation_section(name_headings: Str, take rows: List<Row>) -> Text {
+  section(
+    "Compensation",
+    "Month|Status|{name_headings}|>Old route|>Income|>From collectors|>From the fund",
+    rows,
+  )
+}
+
+// A settlement names the redraw and the collector, and a slip names only the redraw.
+pub fn compensation_row(month: YearMonth, is_due: Bool, names: [Str], line: Line) -> Row {
+  var row = List<Text>()
+  row.reserve(names.size + 6)
+  row.push("{month}")
+  row.push(if is_due { "due" } else { "forecast" })
+  for name in names { row.push(name) }
+  amounts = [line.standing.old_route, line.standing.income, line.from_collectors, line.from_fund]
+  for rupees in amounts { row.push("{rupees}") }
+
+  row
+}
+
 fn transfer_row(transfer: Transfer) -> Row { [transfer.from, transfer.to, "{transfer.rupees}"] }
 
 fn payout_row(payout: Balance) -> Row { [payout.collector, "{payout.rupees}"] }
@@ -86,16 +106,9 @@ fn account_row(account: Account) -> Row {
 }
 
 fn award_rows(award: Award) -> List<Row> {
-  award.lines.map(line => [
-    "{award.month}",
-    if award.is_due { "due" } else { "forecast" },
-    award.redraw,
-    line.standing.collector,
-    "{line.standing.old_route}",
-    "{line.standing.income}",
-    "{line.from_collectors}",
-    "{line.from_fund}",
-  ])
+  award.lines.map(line => {
+    compensation_row(award.month, award.is_due, [award.redraw, line.standing.collector], line)
+  })
 }
 
 fn uncollected_rows(households: [Statement]) -> List<Row> {

@@ -3,9 +3,8 @@
 import unicode
 import ./fee_lines { FeeLine }
 import ./money { exact }
-import ./report { Row, section, transfers_section }
+import ./report { Row, compensation_row, compensation_section, section, transfers_section }
 import ./rounds { Stop }
-import ./slip_rows { AwardRow }
 import ./slips { Slip }
 
 const fee_headings = "Building|Collected by|Earned by|Months|>Rupees"
@@ -26,11 +25,9 @@ pub fn text_of(slip: Slip, with_round: Bool) -> Text {
       fee_headings,
       activity.earlier_payments.map(fee_row),
     )
-    + section(
-      "Compensation",
-      "Month|Status|Redraw|>Old route|>Income|>From collectors|>From the fund",
-      activity.compensation.map(award_row),
-    )
+    + compensation_section("Redraw", activity.compensation.map(row => {
+      compensation_row(row.month, row.is_due, [row.redraw.value], row.line)
+    }))
     + section("Past transfers", "On|From|To|>Rupees", activity.past_transfers.map(past => [
       "{past.on}",
       past.from,
@@ -78,18 +75,6 @@ fn fee_row(line: FeeLine) -> Row {
   FeeLine { first_month: first, last_month: last, .. } = line
   months = if first == last { "{first}" } else { "{first} to {last}" }
   [line.building, line.collected_by, line.earned_by, months, "{line.rupees}"]
-}
-
-fn award_row(row: AwardRow) -> Row {
-  [
-    "{row.month}",
-    if row.is_due { "due" } else { "forecast" },
-    row.redraw.value,
-    "{row.line.standing.old_route}",
-    "{row.line.standing.income}",
-    "{row.line.from_collectors}",
-    "{row.line.from_fund}",
-  ]
 }
 
 fn round_section(slip: Slip) -> Text {
