@@ -119,16 +119,16 @@ fn check_covers(covers: [Cover], collectors: Names, buildings: Names) {
 
   // Of each building's covers so far, this is the one that ends last.
   var longest = Map<Text, Stint>()
-  in_order = covers.sorted_by(each => each.from)
-  for at, cover in in_order {
-    invariant have_one_substitute(in_order[..at])
+  by_first_day = covers.sorted_by(each => each.from)
+  for at, cover in by_first_day {
+    invariant have_one_substitute(by_first_day[..at])
 
     // An earlier cover with another substitute than the longest one's is already over.
-    invariant every earlier in in_order[..at] {
+    invariant every earlier in by_first_day[..at] {
       every building in earlier.buildings {
         longest.get(building) is some(last)
           and earlier.through <= last.through
-          and (earlier.substitute == last.substitute or earlier.through < in_order[at - 1].from)
+          and (earlier.substitute == last.substitute or earlier.through < by_first_day[at - 1].from)
       }
     }
 

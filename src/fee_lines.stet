@@ -19,9 +19,9 @@ pub data FeeLine {
 pub data Parties { building: Text, collected_by: Text, earned_by: Text }
 
 // What each line has so far, for each month.
-data Tally { amounts: Map<Parties, Map<YearMonth, Money>> = Map() }
+data LineTotals { amounts: Map<Parties, Map<YearMonth, Money>> = Map() }
 
-spec fn Tally.paise(self, parties: Parties) -> Int {
+spec fn LineTotals.paise(self, parties: Parties) -> Int {
   if @amounts.get(parties) is some(amounts) { amounts.values().sum(each => each.units) } else { 0 }
 }
 
@@ -57,9 +57,9 @@ pub fn new_payments(households: [Statement], period: Period) -> List<FeeLine> {
     paise_on(result, parties) == paise_owed(households, parties, day => period.has(day))
   }
 
-  var tally = Tally {}
-  tally.add(households, 1, day => period.has(day))
-  tally.lines()
+  var totals = LineTotals {}
+  totals.add(households, 1, day => period.has(day))
+  totals.lines()
 }
 
 // Returns the lines for how the shares of older payments have changed. `before` has the statements
@@ -71,14 +71,14 @@ pub fn divided_again(before: [Statement], now: [Statement], period: Period) -> L
         - paise_owed(before, parties, _ => true)
   }
 
-  var tally = Tally {}
-  tally.add(now, 1, day => not period.has(day))
-  tally.add(before, -1, _ => true)
-  tally.lines()
+  var totals = LineTotals {}
+  totals.add(now, 1, day => not period.has(day))
+  totals.add(before, -1, _ => true)
+  totals.lines()
 }
 
 // Adds the payments whose day `counts` accepts, or takes them off if `sign` is -1.
-fn Tally.add(edit self, households: [Statement], sign: Int, counts: pure fn(Date) -> Bool) {
+fn LineTotals.add(edit self, households: [Statement], sign: Int, counts: pure fn(Date) -> Bool) {
   claim every parties: Parties {
     @paise(parties) == (old self).paise(parties) + sign * paise_owed(households, parties, counts)
   }
@@ -90,7 +90,7 @@ fn Tally.add(edit self, households: [Statement], sign: Int, counts: pure fn(Date
   }
 }
 
-fn Tally.add_receipt(edit self, building: Str, receipt: Receipt, sign: Int) {
+fn LineTotals.add_receipt(edit self, building: Str, receipt: Receipt, sign: Int) {
   claim every parties: Parties {
     @paise(parties) == (old self).paise(parties) + sign * paise_owed_of(receipt, building, parties)
   }
@@ -104,7 +104,7 @@ fn Tally.add_receipt(edit self, building: Str, receipt: Receipt, sign: Int) {
   }
 }
 
-fn Tally.add_amount(edit self, parties: Parties, month: YearMonth, rupees: Money) {
+fn LineTotals.add_amount(edit self, parties: Parties, month: YearMonth, rupees: Money) {
   claim every each: Parties {
     @paise(each) == (old self).paise(each) + if each == parties { rupees.units } else { 0 }
   }
@@ -113,7 +113,7 @@ fn Tally.add_amount(edit self, parties: Parties, month: YearMonth, rupees: Money
 }
 
 // They're in order of building, taker and earner.
-fn Tally.lines(self) -> List<FeeLine> {
+fn LineTotals.lines(self) -> List<FeeLine> {
   claim every parties: Parties { paise_on(result, parties) == @paise(parties) }
 
   var lines = @amounts.filter_map((parties, amounts) => line_for(parties, amounts))

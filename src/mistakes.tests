@@ -1,4 +1,4 @@
-// Makes one slip in a generated book, and compares the checks with a slow reading of NOTES.md.
+// Makes one change to a generated book, and compares the checks with a slow reading of NOTES.md.
 import ./book { Book, Cover }
 import ./books { Dice, clash }
 import ./helpers { date }
@@ -48,10 +48,10 @@ fn change_one<T: Copy>(edit items: List<T>, pick: Int, change: fn(edit T, T)) {
   change(edit items[pick % items.size], other)
 }
 
-const kinds_of_slip = 21
+const kinds_of_change = 21
 
-// Not every slip is a mistake: a cover may move to days on which it still clashes with no other.
-fn slip(edit book: Book, kind: Int, edit dice: Dice) {
+// Not every change is a mistake: a cover may move to days on which it still clashes with no other.
+fn tamper_with(edit book: Book, kind: Int, edit dice: Dice) {
   (pick, inner) = (dice.below(10_000), dice.below(10_000))
   (day, month, person) = (dice.day(), dice.month(), dice.person())
   edit building = book.buildings[pick % book.buildings.size]
@@ -101,9 +101,9 @@ test "a book is refused just when it has a mistake" (seed: u64) {
   sound = dice.book()
   expect is_sound(sound) and is_accepted(sound)
 
-  for kind in 0..kinds_of_slip {
+  for kind in 0..kinds_of_change {
     var book = copy sound
-    slip(edit book, kind, edit dice)
+    tamper_with(edit book, kind, edit dice)
     expect is_accepted(book) == is_sound(book)
   }
 }

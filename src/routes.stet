@@ -43,7 +43,7 @@ pub fn Routes.new(book: Book) -> Routes {
     histories[building.name] = steps
   }
 
-  Routes { book, histories, by_collector: in_order(by_collector, book) }
+  Routes { book, histories, by_collector: with_sorted_shifts(by_collector, book) }
 }
 
 fn add_building(edit routes: Map<Text, Route>, building: Size, steps: [Step], book: Book) {
@@ -60,7 +60,7 @@ fn add_building(edit routes: Map<Text, Route>, building: Size, steps: [Step], bo
   }
 }
 
-fn in_order(take routes: Map<Text, Route>, book: Book) -> Map<Text, Route> {
+fn with_sorted_shifts(take routes: Map<Text, Route>, book: Book) -> Map<Text, Route> {
   proved require are_routes_in(routes, book.buildings, book)
   claim are_routes_in(result, book.buildings, book)
   claim every _, route in result { route.is_in_order() }

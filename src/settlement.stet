@@ -8,7 +8,7 @@ import ./ledger { Account, Cell, Ledger, paise_in }
 import ./redraws { are_counted_from, counted_redraws }
 import ./routes { Routes }
 import ./statements {
-  Statement, are_statements_for, have_distinct_households, in_order, statements_of,
+  Statement, are_statements_for, have_distinct_households, in_applied_order, statements_of,
 }
 import ./transfers { Balance, Transfer, net, owed, received }
 
@@ -40,7 +40,7 @@ pub fn settle(whole_book: Book, day: Date) -> Settlement {
   // Each household has a statement, with a receipt for each of its payments so far. Those pay for
   // its months in turn, and it's asked for each month's fee just once, whoever its collectors were.
   // Each month's fee, paid or in arrears, is divided among those who did that month's work.
-  spec payments = in_order(whole_book.payments.filter(payment => payment.on <= day))
+  spec payments = in_applied_order(whole_book.payments.filter(payment => payment.on <= day))
   claim if succeeds {
     are_statements_for(
       result.households,

@@ -16,7 +16,7 @@ pub type Rows<Row> = Map<Text, List<Row>>
 
 pub fn rows_for<Row: Copy>(name: Str, rows: Rows<Row>) -> List<Row> { rows.get(name) else [] }
 
-pub fn transfer_rows(transfers: [Transfer]) -> Rows<Transfer> {
+pub fn transfers_by_collector(transfers: [Transfer]) -> Rows<Transfer> {
   var rows: Rows<Transfer> = Map()
   for transfer in transfers {
     rows.get_or_insert(transfer.from, []).push(transfer)
@@ -32,7 +32,7 @@ pub spec fn as_seen_by(name: Str, parties: Parties, paise: Int) -> Int {
     - (if name == parties.collected_by { paise } else { 0 })
 }
 
-pub fn fee_rows(lines: [FeeLine]) -> Rows<FeeLine> {
+pub fn fees_by_collector(lines: [FeeLine]) -> Rows<FeeLine> {
   claim every name: Text {
     every parties: Parties {
       paise_on(result.get(name) else [], parties)
@@ -76,7 +76,7 @@ spec fn own_from_fund(lines: [Line], name: Str) -> Int {
 }
 
 // These are for the months that ended in the period, and the forecasts.
-pub fn award_rows(awards: [Award], period: Period) -> Rows<AwardRow> {
+pub fn awards_by_collector(awards: [Award], period: Period) -> Rows<AwardRow> {
   claim every name: Text { are_rows_of(result.get(name) else [], name, awards, period) }
 
   var rows: Rows<AwardRow> = Map()
@@ -121,7 +121,10 @@ spec fn has_added(
       == due_from_fund(was) + (if is_due { own_from_fund(lines, name) } else { 0 })
 }
 
-pub fn past_transfer_rows(transfers: [PastTransfer], period: Period) -> Rows<PastTransfer> {
+pub fn past_transfers_by_collector(
+  transfers: [PastTransfer],
+  period: Period,
+) -> Rows<PastTransfer> {
   claim every name: Text {
     every past: PastTransfer {
       (result.get(name) else []).count_of(past)
@@ -149,7 +152,7 @@ pub fn past_transfer_rows(transfers: [PastTransfer], period: Period) -> Rows<Pas
   rows
 }
 
-pub fn past_payout_rows(payouts: [PastPayout], period: Period) -> Rows<PastPayout> {
+pub fn past_payouts_by_collector(payouts: [PastPayout], period: Period) -> Rows<PastPayout> {
   claim every name: Text {
     every past: PastPayout {
       (result.get(name) else []).count_of(past)
@@ -165,7 +168,7 @@ pub fn past_payout_rows(payouts: [PastPayout], period: Period) -> Rows<PastPayou
 // A collector's share of one building's arrears.
 pub data ArrearsRow { building: Text, now_with: Text, own_share: Money }
 
-pub fn arrears_rows(households: [Statement], collectors: NowWith) -> Rows<ArrearsRow> {
+pub fn arrears_by_collector(households: [Statement], collectors: NowWith) -> Rows<ArrearsRow> {
   var buildings = households.chunks_by(statement => statement.building[..])
   buildings.sort_by(statements => statements[0].building[..])
 
@@ -185,7 +188,7 @@ pub fn arrears_rows(households: [Statement], collectors: NowWith) -> Rows<Arrear
 // What a collector holds of a payment, and has to give back.
 pub data OverpaidRow { household: Text, receipt: Text, rupees: Rupees }
 
-pub fn overpaid_rows(households: [Statement]) -> Rows<OverpaidRow> {
+pub fn overpaid_by_collector(households: [Statement]) -> Rows<OverpaidRow> {
   var rows: Rows<OverpaidRow> = Map()
   for statement in households {
     for each in statement.receipts {

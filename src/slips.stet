@@ -12,8 +12,13 @@ import ./periods { Period }
 import ./rounds { Stop, has_next_routes, is_round_of, now_with, open_month, rounds_of }
 import ./rounds { share_a_household }
 import ./settlement { Reckoning, reckon, settle }
-import ./slip_rows { ArrearsRow, AwardRow, OverpaidRow, arrears_rows, award_rows, fee_rows }
-import ./slip_rows { overpaid_rows, past_payout_rows, past_transfer_rows, rows_for, transfer_rows }
+import ./slip_rows {
+  ArrearsRow, AwardRow, OverpaidRow, arrears_by_collector, awards_by_collector, fees_by_collector,
+}
+import ./slip_rows {
+  overpaid_by_collector, past_payouts_by_collector, past_transfers_by_collector, rows_for,
+  transfers_by_collector,
+}
 import ./slip_rows { are_rows_of, as_seen_by, due_from_collectors, due_from_fund }
 import ./statements { Statement }
 import ./transfers { Balance, Transfer, owed }
@@ -136,18 +141,18 @@ pub fn slips_for(whole_book: Book, period: Period) -> List<Slip> {
 
   now = settle(whole_book, period.on)
   before = reckon_before(whole_book, period)
-  opening = totals_by_name(before.accounts)
-  (opening_payouts, payouts) = (by_name(before.payouts), by_name(now.payouts))
+  opening = account_totals(before.accounts)
+  (opening_payouts, payouts) = (payout_totals(before.payouts), payout_totals(now.payouts))
 
-  transfers = transfer_rows(now.transfers)
-  new_fees = fee_rows(new_payments(now.households, period))
-  earlier_fees = fee_rows(divided_again(before.households, now.households, period))
-  awards = award_rows(now.compensation, period)
-  past_transfers = past_transfer_rows(whole_book.past_transfers, period)
-  past_payouts = past_payout_rows(whole_book.past_payouts, period)
+  transfers = transfers_by_collector(now.transfers)
+  new_fees = fees_by_collector(new_payments(now.households, period))
+  earlier_fees = fees_by_collector(divided_again(before.households, now.households, period))
+  awards = awards_by_collector(now.compensation, period)
+  past_transfers = past_transfers_by_collector(whole_book.past_transfers, period)
+  past_payouts = past_payouts_by_collector(whole_book.past_payouts, period)
   collectors = now_with(whole_book, period.on)
-  arrears = arrears_rows(now.households, collectors)
-  overpaid = overpaid_rows(now.households)
+  arrears = arrears_by_collector(now.households, collectors)
+  overpaid = overpaid_by_collector(now.households)
   month = open_month(period.on)
   rounds = rounds_of(whole_book.buildings, now.households, collectors, month)
 
@@ -185,7 +190,7 @@ fn reckon_before(whole_book: Book, period: Period) -> Reckoning {
   Reckoning { payouts: [], accounts: [], compensation: [], households: [] }
 }
 
-fn totals_by_name(accounts: [Account]) -> Map<Text, Money> {
+fn account_totals(accounts: [Account]) -> Map<Text, Money> {
   claim every name: Text { (result.get(name) else 0).units == paise_of(accounts, name) }
 
   var totals = Map<Text, Money>()
@@ -196,7 +201,7 @@ fn totals_by_name(accounts: [Account]) -> Map<Text, Money> {
   totals
 }
 
-fn by_name(payouts: [Balance]) -> Map<Text, Int> {
+fn payout_totals(payouts: [Balance]) -> Map<Text, Int> {
   claim every name: Text { (result.get(name) else 0) == owed(payouts, name) }
 
   var totals = Map<Text, Int>()

@@ -167,7 +167,7 @@ fn statement_for(
 }
 
 // Returns the payments in the order that they're applied in.
-pub fn in_order(payments: [Payment]) -> List<Payment> {
+pub fn in_applied_order(payments: [Payment]) -> List<Payment> {
   claim is_permutation(result, payments)
   claim every at in 1..result.size {
     (result[at - 1].on, result[at - 1].receipt) <= (result[at].on, result[at].receipt)
@@ -180,10 +180,16 @@ pub fn in_order(payments: [Payment]) -> List<Payment> {
 // checks, and have nothing after `day`.
 pub fn statements_of(book: Book, day: Date) -> List<Statement> {
   proved require book.is_unambiguous()
-  claim are_statements_for(result, book, homes_in(book.buildings), in_order(book.payments), day)
+  claim are_statements_for(
+    result,
+    book,
+    homes_in(book.buildings),
+    in_applied_order(book.payments),
+    day,
+  )
 
   rosters = rosters_of(book)
-  ordered = in_order(book.payments)
+  ordered = in_applied_order(book.payments)
   payments = ordered.group_by(payment => Text(payment.household))
 
   var statements = List<Statement>()
