@@ -2,6 +2,7 @@
 import decimal
 import time { Date, YearMonth }
 import ./book { Book, Building, Cover, Handover, Name, Percent, handovers_in, is_covering }
+import ./calendar { days_of }
 import ./money { Money, Rupees }
 
 // One building's first collector, with its own handovers and covers in any order.
@@ -182,13 +183,6 @@ pub spec fn Roster.is_unambiguous(self) -> Bool {
         }
       }
     }
-}
-
-pub fn days_of(month: YearMonth) -> List<Date> {
-  claim every day: Date { result.has(day) == (day.year_month() == month) }
-  claim result.size == month.last_day().day and result.all_distinct(day => day)
-
-  month.first_day().through(month.last_day())
 }
 
 // How a building's fees for one month are divided. Each day counts for 100.

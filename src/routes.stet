@@ -3,9 +3,9 @@ part route_proofs
 
 import time { Date, YearMonth }
 import ./book { Book, Building, Handover, handovers_in }
+import ./calendar { days_of }
 import ./dues { fee_for }
 import ./histories { Step, add_up_to_routes, are_steps_of, history_of, is_on_route }
-import ./roster { days_of }
 
 pub type Routes {
   pub readonly book: read Book,

@@ -4,9 +4,10 @@ part statement_rules
 import time { Date, YearMonth }
 import ./book { Book, Building, Fee, Home, Household, Payment, handovers_in, homes_in }
 import ./book { homes_have_the_households }
+import ./calendar { days_of }
 import ./dues { Dues, Portion, comes_before, fee_for }
 import ./money { Money, Rupees }
-import ./roster { Roster, Share, Split, days_of, paise_for, rosters_of, weighs_as_the_book_does }
+import ./roster { Roster, Share, Split, paise_for, rosters_of, weighs_as_the_book_does }
 
 pub data Statement {
   household: Text,
