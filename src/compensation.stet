@@ -4,10 +4,10 @@ part award_rules
 import json { Json }
 import time { Date, YearMonth }
 import ./book { Book, Handover, Percent, Redraw, Rules, gains_by, handovers_in, loses_by }
-import ./histories { is_in_term, term_length }
 import ./money { Rupees }
 import ./redraws { counted_redraws }
 import ./routes { Incomes, Routes, route_income }
+import ./terms { Term, is_in_term }
 import ./top_ups { Line, Standing, is_fair, top_up }
 
 // One month's compensation for one redraw. Until the month has ended, it's only a forecast.
@@ -170,18 +170,13 @@ fn running_by_month(changes: [Change], floor_count: Size) -> Map<YearMonth, List
 fn Change.protected_months(self, floor_count: Size) -> Set<YearMonth> {
   var months = Set<YearMonth>()
   for _, part in @parts {
-    for lost_on in part.lost_on {
-      for later in 0..term_length(lost_on, floor_count) {
-        months.add(lost_on.year_month().plus_months(later) else break)
-      }
-    }
+    for began in part.lost_on { months.extend(Term { began, floor_count }.months()) }
   }
 
   months
 }
 
-// Protection runs from the collector's latest loss in the redraw. The rest of a month that has
-// already begun has the first floor, and doesn't use it up.
+// The floor is that of the term of the collector's latest loss in the redraw.
 fn Part.floor_in(self, month: YearMonth, rules: Rules) -> Floor {
   // Protection never comes before a loss, and always runs out.
   claim result == Floor {} or any day in @lost_on {
@@ -194,11 +189,10 @@ fn Part.floor_in(self, month: YearMonth, rules: Rules) -> Floor {
   spec has_term = any day in @lost_on { is_in_term(month, day, rules.floor_percents.size) }
   claim result.rupees == if has_term { rules.floor_rupees } else { 0 }
 
-  lost_on = @latest_loss_by(month) else return Floor {}
-  months_since = lost_on.year_month().months_until(month)
-  step = if lost_on.day == 1 or months_since == 0 { months_since } else { months_since - 1 }
-  percent = rules.floor_percents.get(step) else return Floor {}
-  Floor { percent, rupees: rules.floor_rupees }
+  began = @latest_loss_by(month) else return Floor {}
+  term = Term { began, floor_count: rules.floor_percents.size }
+  position = term.floor_position(month) else return Floor {}
+  Floor { percent: rules.floor_percents[position], rupees: rules.floor_rupees }
 }
 
 fn Part.latest_loss_by(self, month: YearMonth) -> Date? {

@@ -1,8 +1,9 @@
 // One building's handovers in order of date, and which of them are returns.
 part history_rules, history_proofs
 
-import time { Date, YearMonth }
+import time { Date }
 import ./book { Book, Building, Handover, gains_by, handovers_in, loses_by }
+import ./terms { Term, is_in_term }
 
 pub data Step {
   handover: Handover,
@@ -72,20 +73,11 @@ fn find_undone(back: Handover, steps: [Step], arrival: Size?, book: Book) -> Siz
     invariant is_step_at(arrival_before(back.building, day, book), at, steps)
     invariant undone_by(back, book) == undoable(back, day, book)
 
-    given = steps[at].handover
-    if months_between(given.on, back.on) >= term_length(given.on, floor_count) { return none }
+    term = Term { began: steps[at].handover.on, floor_count }
+    if not term.has(back.on.year_month()) { return none }
     if back.to == steps[at].from { return at }
     loss = try steps[at].undoes
     spec day = steps[loss].handover.on
     at = try steps[loss].arrival
   }
-}
-
-// The number of calendar months for which a loss on this day is protected, including its own.
-pub fn term_length(day: Date, floor_count: Size) -> Int {
-  if day.day == 1 or floor_count == 0 { floor_count } else { floor_count + 1 }
-}
-
-pub fn months_between(first: Date, last: Date) -> Int {
-  first.year_month().months_until(last.year_month())
 }

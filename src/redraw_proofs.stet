@@ -37,6 +37,13 @@ spec fn are_unbroken_by(redraws: [Redraw], day: Date, floor_count: Int) -> Bool 
   }
 }
 
+// The first day's term has every month until the last day's.
+spec fn leaves_no_gap(first: Date, last: Date, floor_count: Int) -> Bool {
+  every month: YearMonth {
+    if first.year_month() <= month < last.year_month() { is_in_term(month, first, floor_count) }
+  }
+}
+
 // The move has gone into the redraw at this position, and nothing else has changed.
 spec fn Tally.has_added_at(self, to: Int, move: Move, before: Tally) -> Bool {
   0 <= to < @redraws.size
@@ -66,9 +73,8 @@ proof fn keeps_unbroken(before: Tally, after: Tally, move: Move, to: Int) {
 
   spec handovers = before.redraws[to].handovers
 
-  require handovers.is_empty() or any near in handovers {
-    months_between(near.on, move.handover.on) <= term_length(near.on, before.floor_count)
-  }
+  require handovers.is_empty()
+    or any near in handovers { leaves_no_gap(near.on, move.handover.on, before.floor_count) }
 
   claim are_unbroken_by(after.redraws, move.handover.on, after.floor_count)
 }
@@ -83,7 +89,7 @@ proof fn goes_with_its_origin(tally: Tally, moves: [Move], at: Int, book: Book) 
     tally.origins.get(move.key()) is some(to)
       and to < tally.redraws.size
       and any near in tally.redraws[to].handovers {
-        months_between(near.on, move.handover.on) <= term_length(near.on, tally.floor_count)
+        leaves_no_gap(near.on, move.handover.on, tally.floor_count)
       }
   } else {
     every each in moves[..at] { each.key() != move.key() }
@@ -91,7 +97,7 @@ proof fn goes_with_its_origin(tally: Tally, moves: [Move], at: Int, book: Book) 
 
   if undone_by(move.handover, book) is some(given) {
     prove any each in moves[..at] { each.handover == given and each.key() == move.key() }
-    prove months_between(given.on, move.handover.on) <= term_length(given.on, tally.floor_count)
+    prove leaves_no_gap(given.on, move.handover.on, tally.floor_count)
   }
 }
 

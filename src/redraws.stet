@@ -4,8 +4,9 @@ part redraw_rules, redraw_proofs
 import graph
 import time { Date, YearMonth }
 import ./book { Book, Handover, Name, Redraw, handovers_in }
-import ./histories { is_given_by, is_in_term, months_between, origin_of, term_length, undone_by }
+import ./histories { is_given_by, origin_of, undone_by }
 import ./routes { Routes }
+import ./terms { Term, is_in_term }
 
 // A handover, with the redraw that lists it, and the `from` and `origin` of its step.
 data Move { handover: Handover, listed_in: Text, from: Text, origin: Date }
@@ -166,5 +167,6 @@ fn Move.key(self) -> (Text, Date) { (@handover.building, @origin) }
 // last handover's.
 fn is_over(redraw: Redraw, day: Date, floor_count: Size) -> Bool {
   redraw.handovers.last() is some(last)
-    and months_between(last.on, day) > term_length(last.on, floor_count)
+    and day.year_month().plus_months(-1) is some(previous)
+    and Term { began: last.on, floor_count }.is_over_by(previous)
 }
