@@ -78,37 +78,36 @@ pub spec fn handovers_in(redraws: [Redraw]) -> [Handover] {
   redraws.flat_map(redraw => redraw.handovers)
 }
 
-// The building is on the route of whoever it was last handed to, or else its first collector's.
-// Handovers on or after `frozen_before` don't count.
-pub spec fn Book.has_route(
-  self,
-  name: Str,
-  building: Building,
-  day: Date,
-  frozen_before: Date?,
-) -> Bool {
-  so_far = handovers_in(@redraws)
-    .filter(handover => handover.counts_for(building, frozen_before) and handover.on <= day)
-  if so_far.size == 0 { return name == building.first_collector }
-  any latest in so_far {
-    latest.to == name and every other in so_far { other.on <= latest.on }
-  }
+// Whether the building is on this collector's route on this day.
+pub spec fn Book.has_route(self, name: Str, building: Building, day: Date) -> Bool {
+  so_far = handovers_in(@redraws).filter(each => each.building == building.name and each.on <= day)
+  is_left_with(name, building, so_far)
 }
 
-pub spec fn Handover.counts_for(self, building: Building, frozen_before: Date?) -> Bool {
-  @building == building.name and (frozen_before is not some(day) or @on < day)
+// The same, just before any handover of that day.
+pub spec fn Book.had_route_before(self, name: Str, building: Building, day: Date) -> Bool {
+  earlier = handovers_in(@redraws).filter(each => each.building == building.name and each.on < day)
+  is_left_with(name, building, earlier)
+}
+
+// After these handovers of it, a building is with whoever the latest gave it to, or else with its
+// first collector.
+pub spec fn is_left_with(name: Str, building: Building, handovers: [Handover]) -> Bool {
+  if handovers.size == 0 { return name == building.first_collector }
+  any latest in handovers {
+    latest.to == name and every other in handovers { other.on <= latest.on }
+  }
 }
 
 pub spec fn gains_by(handover: Handover, name: Str, book: Book) -> Bool {
   handover.to == name and every building in book.buildings {
-    building.name != handover.building
-      or not book.has_route(name, building, handover.on, handover.on)
+    building.name != handover.building or not book.had_route_before(name, building, handover.on)
   }
 }
 
 pub spec fn loses_by(handover: Handover, name: Str, book: Book) -> Bool {
   handover.to != name and every building in book.buildings {
-    building.name != handover.building or book.has_route(name, building, handover.on, handover.on)
+    building.name != handover.building or book.had_route_before(name, building, handover.on)
   }
 }
 
@@ -125,7 +124,7 @@ pub spec fn Book.percent_earned(self, name: Str, building: Building, day: Date) 
   is_covered = any cover in @covers { cover.includes(building.name, day) }
   for_cover = if is_covered { @rules.substitute_percent } else { 0 }
   (if is_covering(@covers, name, building.name, day) { for_cover } else { 0 })
-    + (if @has_route(name, building, day, none) { 100 - for_cover } else { 0 })
+    + (if @has_route(name, building, day) { 100 - for_cover } else { 0 })
 }
 
 // No building is listed twice, or has two new collectors or two substitutes on one day.

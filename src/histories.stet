@@ -2,7 +2,7 @@
 part history_rules, history_proofs
 
 import time { Date }
-import ./book { Book, Building, Handover, gains_by, handovers_in, loses_by }
+import ./book { Book, Building, Handover, gains_by, handovers_in, is_left_with, loses_by }
 import ./terms { Term, is_in_term }
 
 pub data Step {

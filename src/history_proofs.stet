@@ -140,7 +140,7 @@ proof fn holds_as_the_book_does(handovers: [Handover], at: Int, building: Buildi
   claim is_given_by(handover, holder_before(handovers, at, building), book)
 
   prove every name: Text {
-    book.has_route(name, building, handover.on, handover.on)
+    book.had_route_before(name, building, handover.on)
       == (name == holder_before(handovers, at, building))
   } by {
     if at > 0 { prove handovers.has(handovers[at - 1]) }
@@ -391,8 +391,7 @@ proof fn holds_on_a_day(
 ) {
   require are_handovers_of(handovers, building, book), 0 <= count <= handovers.size
   require every i in 0..handovers.size { (handovers[i].on <= day) == (i < count) }
-  claim book.has_route(name, building, day, none)
-    == (name == holder_before(handovers, count, building))
+  claim book.has_route(name, building, day) == (name == holder_before(handovers, count, building))
 
   if count > 0 { prove handovers.has(handovers[count - 1]) }
 }

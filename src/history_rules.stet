@@ -67,12 +67,9 @@ pub spec fn is_on_route(
   book: Book,
 ) -> Bool {
   opaque
-  first = measured_on else return book.has_route(name, building, day, none)
+  first = measured_on else return book.has_route(name, building, day)
   so_far = handovers_in(book.redraws).filter(
     each => each.building == building.name and each.on <= day and is_followed(each, first, book)
   )
-  if so_far.size == 0 { return name == building.first_collector }
-  any latest in so_far {
-    latest.to == name and every other in so_far { other.on <= latest.on }
-  }
+  is_left_with(name, building, so_far)
 }

@@ -216,7 +216,7 @@ pub proof fn routes_as_the_book_does(
       == (handovers_in(book.redraws).has(handover) and handover.building == building.name)
   }
 
-  claim (roster.collector_on(day) == name) == book.has_route(name, building, day, none)
+  claim (roster.collector_on(day) == name) == book.has_route(name, building, day)
 }
 
 pub proof fn weighs_as_the_book_does(

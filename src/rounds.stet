@@ -45,8 +45,7 @@ pub fn now_with(whole_book: Book, day: Date) -> NowWith {
 
     roster = rosters[building.name]
     prove every name: Text {
-      (roster.collector_on(next_day) == name)
-        == whole_book.has_route(name, building, next_day, none)
+      (roster.collector_on(next_day) == name) == whole_book.has_route(name, building, next_day)
     } by {
       routes_as_the_book_does(roster, whole_book, building, name, next_day)
     }
@@ -65,9 +64,7 @@ pub spec fn has_next_routes(collectors: NowWith, book: Book, day: Date) -> Bool 
 }
 
 spec fn is_only_holder(name: Str, building: Building, day: Date, book: Book) -> Bool {
-  every other: Text {
-    book.has_route(other, building, day, none) == (other == name)
-  }
+  every other: Text { book.has_route(other, building, day) == (other == name) }
 }
 
 // Each stop is a household in one of the collector's buildings, and none is left out if it will
