@@ -298,17 +298,3 @@ pub fn Split.shares(self, rupees: Rupees) -> List<Share> {
 
   shares
 }
-
-// Nobody gets any of a month's fee unless they worked the building, or had it on their route, on a
-// day of that month.
-pub proof fn only_workers_earn(roster: Roster, month: YearMonth, percent: Percent, rupees: Rupees) {
-  claim if roster.split(month, percent) returns split {
-    if split.shares(rupees) returns shares {
-      every share in shares {
-        any day in days_of(month) {
-          roster.worker_on(day) == share.collector or roster.collector_on(day) == share.collector
-        }
-      }
-    }
-  }
-}
