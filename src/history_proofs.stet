@@ -1,18 +1,25 @@
 // Why the steps keep the rules in history_rules.stet.
 part of histories
 
+// How many days of the calendar come before this one, from 0000-01-01. A `decreases` needs a count
+// that's never negative, and a day's own number is negative before 1970.
+spec fn days_before(day: Date) -> Int {
+  days_before_1970 = 719_528
+  days_before_1970 + day.day_number()
+}
+
 // The day of the handover that began a chain of returns.
 pub spec fn origin_of(handover: Handover, book: Book) -> Date {
   opaque
 
-  decreases handover.on.day_number() + 1_000_000
+  decreases days_before(handover.on)
   claim result <= handover.on
 
   if undone_by(handover, book) is some(given) { origin_of(given, book) } else { handover.on }
 }
 
 proof fn follows_by_origin(handover: Handover, measured_on: Date, book: Book) {
-  decreases handover.on.day_number() + 1_000_000
+  decreases days_before(handover.on)
   claim is_followed(handover, measured_on, book) == (origin_of(handover, book) < measured_on)
 
   if undone_by(handover, book) is some(given) { follows_by_origin(given, measured_on, book) }

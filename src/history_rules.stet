@@ -27,7 +27,7 @@ pub spec fn undone_by(back: Handover, book: Book) -> Handover? { undoable(back, 
 spec fn undoable(back: Handover, day: Date, book: Book) -> Handover? {
   opaque
 
-  decreases day.day_number() + 1_000_000
+  decreases days_before(day)
   claim result is not some(given)
     or (handovers_in(book.redraws).has(given)
       and given.building == back.building
@@ -51,7 +51,7 @@ spec fn fits(back: Handover, given: Handover, book: Book) -> Bool {
 spec fn is_followed(handover: Handover, measured_on: Date, book: Book) -> Bool {
   opaque
 
-  decreases handover.on.day_number() + 1_000_000
+  decreases days_before(handover.on)
 
   handover.on < measured_on
     or (undone_by(handover, book) is some(given) and is_followed(given, measured_on, book))

@@ -49,7 +49,8 @@ pub fn fees_by_collector(lines: [FeeLine]) -> Rows<FeeLine> {
   rows
 }
 
-// One collector's line in an award. A joint redraw's name can be long, so the rows share it.
+// One collector's line in an award. The award's rows share its redraw's name, which has to stay
+// Frozen, since the library's callers read it as `redraw.value`.
 pub data AwardRow { month: YearMonth, redraw: Frozen<Text>, is_due: Bool, line: Line }
 
 // The rows that are due come to just what the collector was awarded for the period's months.
