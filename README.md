@@ -124,7 +124,7 @@ A handover to whoever already has the building is never a return, nor the one by
 - A month that's paid in parts can be a few paise out, since each payment is divided and rounded by itself. A third of a fee of 100 that's paid in ten parts comes to 33.30.
 
 ## What's proved
-These hold for every settlement that `settle` returns, judged against the book that it was given. Its claims are at the top of the function in src/settlement.stet, and src/statement_rules.stet, src/history_rules.stet, src/redraw_rules.stet and src/award_rules.stet define their terms.
+These hold for every settlement that `settle` returns, judged against the book that it was given. Its claims are at the top of the function in src/settlement.stet, and the files in src/rules define their terms.
 
 **Households**
 - Each household has one statement, with one receipt for each of its payments so far. A book that lists a household or a receipt twice is refused.
@@ -160,7 +160,7 @@ Those rules hold for each award by itself. Someone who is topped up in one redra
 
 The fund pays nothing until those who contribute have given up their whole gain. That's proved only of the step that divides the cost, and it's only tested that every gainer who should contribute does.
 
-**Slips,** for each one that `slips_for` returns. Its claims are in src/slips.stet, and src/slip_rules.stet defines their terms.
+**Slips,** for each one that `slips_for` returns. Its claims are in src/slips.stet, and src/rules/slips.stet defines their terms.
 - Each account in that day's settlement has one slip, which ends at its balance and payout. Rounding is just what the settlement rounded, and Brought forward is what the settlement for `--since` owed them before rounding.
 - For each building, taker and earner, New payments totals the shares of the period's payments, and Earlier payments the change in the shares of older ones between those two settlements. That amount is on the earner's slip, is reversed on the taker's, and is 0 on every other.
 - The compensation that's due on it totals their awards for the months that ended in the period. It has each of their past transfers and payouts in the period as often as the book does, and no others. The account's rows total these tables.

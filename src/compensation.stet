@@ -1,5 +1,5 @@
 // Which collectors each redraw protects in each month, and what their routes are worth.
-part award_rules
+part rules/compensation
 
 import json { Json }
 import time { Date, YearMonth }

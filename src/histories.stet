@@ -1,5 +1,5 @@
 // One building's handovers in order of date, and which of them are returns.
-part history_rules, history_proofs
+part rules/histories, proofs/histories
 
 import time { Date }
 import ./book { Book, Building, Handover, gains_by, handovers_in, is_left_with, loses_by }

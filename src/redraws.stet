@@ -1,5 +1,5 @@
 // Which redraw each handover counts in for compensation, which isn't always the one that lists it.
-part redraw_rules, redraw_proofs
+part rules/redraws, proofs/redraws
 
 import graph
 import time { Date, YearMonth }

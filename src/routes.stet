@@ -1,5 +1,5 @@
 // What each collector's route brings in, as it is or as it was before a redraw.
-part route_proofs
+part proofs/routes
 
 import time { Date, YearMonth }
 import ./book { Book, Building, Handover, handovers_in }

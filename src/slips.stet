@@ -1,6 +1,6 @@
 // Each collector's slip, which explains their part of a settlement by what has happened since the
 // last one.
-part slip_rules
+part rules/slips
 
 import json { Json }
 import time { Date, YearMonth }

@@ -1,5 +1,5 @@
 // Each household's statement: who earned each of its payments, and whom it still owes.
-part statement_rules
+part rules/statements
 
 import time { Date, YearMonth }
 import ./book { Book, Building, Fee, Home, Household, Payment, handovers_in, homes_in }

@@ -1,4 +1,4 @@
-// Why the tally keeps the rules in redraw_rules.stet.
+// Why the tally keeps the rules in rules/redraws.stet.
 part of redraws
 
 spec fn are_moves_of(moves: [Move], book: Book) -> Bool {

@@ -1,4 +1,4 @@
-// Why the steps keep the rules in history_rules.stet.
+// Why the steps keep the rules in rules/histories.stet.
 part of histories
 
 // How many days of the calendar come before this one, from 0000-01-01. A `decreases` needs a count
