@@ -1,5 +1,5 @@
 // Which collectors each redraw protects in each month, and what their routes are worth.
-part rules/compensation
+part rules/compensation, proofs/compensation
 
 import json { Json }
 import time { Date, YearMonth }
@@ -128,35 +128,6 @@ fn change_of(redraw: Redraw, routes: Routes) -> Change? {
   Change { redraw, began, parts }
 }
 
-spec fn Change.is_true_of(self, book: Book) -> Bool {
-  @began == @redraw.handovers.map(handover => handover.on).min()
-    and are_parts_in(@parts, @redraw, book)
-    and has_parts_for(@parts, @redraw.handovers, book)
-}
-
-spec fn are_parts_in(parts: Map<Text, Part>, redraw: Redraw, book: Book) -> Bool {
-  every name, part in parts {
-    every day in part.took_over_on {
-      any handover in redraw.handovers { handover.on == day and gains_by(handover, name, book) }
-    }
-      and every day in part.lost_on {
-        any handover in redraw.handovers { handover.on == day and loses_by(handover, name, book) }
-      }
-  }
-}
-
-// No loss or takeover is left out.
-spec fn has_parts_for(parts: Map<Text, Part>, handovers: [Handover], book: Book) -> Bool {
-  every handover in handovers {
-    every name: Text {
-      (not loses_by(handover, name, book)
-          or (parts.get(name) is some(part) and part.lost_on.has(handover.on)))
-        and (not gains_by(handover, name, book)
-          or (parts.get(name) is some(part) and part.took_over_on.has(handover.on)))
-    }
-  }
-}
-
 // Returns each month that's in the term of a loss, with the positions of the changes that have one.
 fn running_by_month(changes: [Change], floor_count: Size) -> Map<YearMonth, List<Size>> {
   var running = Map<YearMonth, List<Size>>()
@@ -216,15 +187,7 @@ fn Part.days_measured(self, month: YearMonth) -> List<Date> {
 
   loss = @latest_loss_by(month) else return []
   last = min(loss, @took_over_on.keys().min() else loss)
-  prove every day: Date {
-    (day <= last) == (day <= loss and every takeover in @took_over_on { day <= takeover })
-  }
-
-  prove every day: Date {
-    (@lost_on.keys() + @took_over_on.keys()).has(day)
-      == (@lost_on.has(day) or @took_over_on.has(day))
-  }
-
+  proof measures_as_far_as(last, loss, self)
   (@lost_on.keys() + @took_over_on.keys()).filter(day => day <= last)
 }
 
@@ -237,11 +200,7 @@ fn Change.old_route(self, collector: Str, incomes: Incomes) -> Int {
 
   days = @parts[collector].days_measured(incomes.month)
   spec month = incomes.month
-  prove every day: Date {
-    is_measured_on(day, collector, @redraw, month, book) == (day == @began or days.has(day))
-  } by {
-    measures_as_the_book_does(self, collector, day, month, book)
-  }
+  proof measures_on_each_day(self, collector, month, book)
 
   var best = incomes.of(collector, measured_on: @began)
   for at, day in days {

@@ -1,5 +1,5 @@
 // What each collector's route brings in, as it is or as it was before a redraw.
-part proofs/routes
+part rules/routes, proofs/routes
 
 import time { Date, YearMonth }
 import ./book { Book, Building, Handover, handovers_in }
@@ -145,23 +145,4 @@ pub fn Incomes.of(self, collector: Str, measured_on: Date? = none) -> Int {
   proof counts_a_prefix(@routes.by_collector[collector], counted, @month, measured_on, @routes.book)
   @totals[collector][counted].mul_div(1, @month.last_day().day, :half_up)
     else panic("a month has days")
-}
-
-// The month's fees for the days that each building is on the route, to the nearest rupee.
-pub spec fn route_income(book: Book, name: Str, month: YearMonth, measured_on: Date?) -> Int {
-  opaque
-  total = book.buildings.sum(building => rupee_days_of(book, name, building, month, measured_on))
-  days = month.last_day().day
-  (2 * total + days) / (2 * days)
-}
-
-spec fn rupee_days_of(
-  book: Book,
-  name: Str,
-  building: Building,
-  month: YearMonth,
-  measured_on: Date?,
-) -> Int {
-  days_of(month).count(day => is_on_route(name, building, day, measured_on, book))
-    * building.households.sum(household => fee_for(household.fees, month))
 }

@@ -1,4 +1,6 @@
 // A handover's term: the months for which a loss on its day is protected, and the floor of each.
+part rules/terms
+
 import time { Date, YearMonth }
 
 // `floor_count` is how many `floor_percents` the rules have.
@@ -30,11 +32,4 @@ pub fn Term.months(self) -> List<YearMonth> {
   }
 
   months
-}
-
-// There's a floor for each full month, and the rest of a month that has begun uses the first.
-pub spec fn is_in_term(month: YearMonth, day: Date, floor_count: Int) -> Bool {
-  months_since = day.year_month().months_until(month)
-  full_months = if day.day == 1 { months_since + 1 } else { months_since }
-  months_since >= 0 and max(full_months, 1) <= floor_count
 }

@@ -92,53 +92,3 @@ spec fn awarded_by(lines: [Line], name: Str) -> Int {
     0
   })
 }
-
-proof fn one_more_award(earlier: [Award], award: Award, book: Book) {
-  require have_true_incomes(earlier, book)
-  require every line in award.lines {
-    line.standing.income
-      == route_income(book, line.standing.collector, award.month, none)
-        + awarded_in(earlier, award.month, line.standing.collector)
-  }
-
-  claim have_true_incomes(earlier + [award], book)
-}
-
-proof fn months_are_apart(earlier: [Award], added: [Award], month: YearMonth, book: Book) {
-  require have_true_incomes(earlier, book), have_true_incomes(added, book)
-  require earlier.all(award => award.month != month), added.all(award => award.month == month)
-  claim have_true_incomes(earlier + added, book)
-
-  prove every name: Text { awarded_in(earlier, month, name) == 0 }
-}
-
-spec fn Part.is_measured_on(self, day: Date, month: YearMonth) -> Bool {
-  (@lost_on.has(day) or @took_over_on.has(day))
-    and (any loss in @lost_on { day <= loss <= month.last_day() })
-    and every takeover in @took_over_on { day <= takeover }
-}
-
-proof fn measures_as_the_book_does(
-  change: Change,
-  name: Str,
-  day: Date,
-  month: YearMonth,
-  book: Book,
-) {
-  require change.is_true_of(book), change.parts.has(name)
-
-  spec redraw = change.redraw
-  spec part = change.parts[name]
-  claim is_measured_on(day, name, redraw, month, book)
-    == (day == change.began or part.is_measured_on(day, month))
-
-  prove every on: Date {
-    part.lost_on.has(on)
-      == any own in redraw.handovers { own.on == on and loses_by(own, name, book) }
-  }
-
-  prove every on: Date {
-    part.took_over_on.has(on)
-      == any own in redraw.handovers { own.on == on and gains_by(own, name, book) }
-  }
-}
