@@ -1,4 +1,6 @@
 // Finds the mistakes in a book that would send money to the wrong person.
+part proofs/checks
+
 import time { Date, YearMonth }
 import ./book {
   Book, Cover, Handover, Household, Name, Payment, handovers_in, have_one_collector,
@@ -105,12 +107,6 @@ fn check_redraws(book: Book, collectors: Names, buildings: Names) {
   }
 }
 
-spec fn are_seen_once(handovers: [Handover], seen: Set<(Text, Date)>) -> Bool {
-  have_one_collector(handovers)
-    and handovers.all_distinct(each => each)
-    and every each in handovers { seen.has((each.building, each.on)) }
-}
-
 // Who works a cover, and until when. It's kept for each building, so it leaves out their list.
 data Stint { substitute: Text, through: Date }
 
@@ -152,27 +148,6 @@ fn check_cover(cover: Cover, edit longest: Map<Text, Stint>, collectors: Names, 
     }
 
     if other.through < cover.through { other = stint }
-  }
-}
-
-// Each of these buildings was free for the cover's substitute, who now has its longest cover.
-spec fn is_added(
-  cover: Cover,
-  names: [Name],
-  before: Map<Text, Stint>,
-  after: Map<Text, Stint>,
-) -> Bool {
-  every name: Text {
-    if any each in names { each == name } {
-      after.get(name) is some(now)
-        and now.substitute == cover.substitute
-        and cover.through <= now.through
-        and (before.get(name) is not some(was)
-          or (was.through <= now.through
-            and (was.substitute == cover.substitute or was.through < cover.from)))
-    } else {
-      after.get(name) == before.get(name)
-    }
   }
 }
 

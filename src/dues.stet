@@ -1,5 +1,7 @@
 // Which months a household has paid for. Nothing here knows about collectors or routes, so a
 // handover can't change what a household owes.
+part rules/dues, proofs/dues
+
 import time { YearMonth }
 import ./book { Fee }
 import ./money { Rupees }
@@ -69,25 +71,6 @@ fn is_paid(fees: [Fee], paid: Map<YearMonth, Rupees>, month: YearMonth) -> Bool 
   fee_for(fees, month) <= (paid.get(month) else 0)
 }
 
-// With no `start`, this is about all months.
-spec fn is_first_unpaid(
-  fees: [Fee],
-  paid: Map<YearMonth, Rupees>,
-  start: YearMonth?,
-  first: YearMonth?,
-) -> Bool {
-  (first is not some(month) or (not is_paid(fees, paid, month) and is_from(start, month)))
-    and every month: YearMonth {
-      is_paid(fees, paid, month)
-        or not is_from(start, month)
-        or (first is some(found) and found <= month)
-    }
-}
-
-spec fn is_from(start: YearMonth?, month: YearMonth) -> Bool {
-  start is not some(first) or first <= month
-}
-
 // Returns the first month from `start` on that isn't paid in full.
 fn first_unpaid(fees: [Fee], paid: Map<YearMonth, Rupees>, start: YearMonth?) -> YearMonth? {
   claim if start is none { result is none } else { is_first_unpaid(fees, paid, start, result) }
@@ -150,25 +133,6 @@ pub fn Dues.pay(edit self, rupees: Rupees, for_month: YearMonth? = none) -> Appl
   }
 
   Applied { portions, overpaid: left }
-}
-
-// A payment's months take their turns from the one that it names, and then from the oldest.
-pub spec fn comes_before(one: YearMonth, another: YearMonth, for_month: YearMonth?) -> Bool {
-  if for_month is some(named) and (one < named) != (another < named) {
-    another < named
-  } else {
-    one < another
-  }
-}
-
-spec fn Dues.is_paid_up_to(self, last: YearMonth, for_month: YearMonth?) -> Bool {
-  every month: YearMonth {
-    if comes_before(month, last, for_month) { @unpaid_for(month) == 0 }
-  }
-}
-
-spec fn toward(portions: [Portion], month: YearMonth) -> Int {
-  portions.sum(portion => if portion.month == month { portion.rupees } else { 0 })
 }
 
 // Lists what's unpaid of the months that have ended by the close of `day`, oldest first.

@@ -1,5 +1,5 @@
 // Each household's statement: who earned each of its payments, and whom it still owes.
-part rules/statements
+part rules/statements, proofs/statements
 
 import time { Date, YearMonth }
 import ./book { Book, Building, Fee, Home, Household, Payment, handovers_in, homes_in }
@@ -78,10 +78,6 @@ fn Splits.new(book: Book, building: Building, roster: Roster) -> Splits {
   }
 
   Splits { book, building, roster }
-}
-
-spec fn Splits.is_like(self, other: Splits) -> Bool {
-  identical(@book, other.book) and identical(@building, other.building)
 }
 
 fn Splits.earning(edit self, month: YearMonth, rupees: Rupees) -> Earning {

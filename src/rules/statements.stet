@@ -97,21 +97,3 @@ pub spec fn paid_for(receipts: [Receipt], month: YearMonth) -> Int {
 spec fn toward(earnings: [Earning], month: YearMonth) -> Int {
   earnings.sum(earning => if earning.month == month { earning.rupees } else { 0 })
 }
-
-pub proof fn have_distinct_households(
-  statements: [Statement],
-  book: Book,
-  buildings: [Building],
-  payments: [Payment],
-  day: Date,
-) {
-  require are_statements_for(statements, book, homes_in(buildings), payments, day)
-
-  spec listed = buildings.flat_map(building => building.households)
-
-  require listed.all_distinct(household => household.name)
-
-  claim statements.all_distinct(statement => statement.household)
-
-  homes_have_the_households(buildings)
-}
