@@ -1,5 +1,7 @@
 // What each collector is owed by the others. Whatever is added to one account is taken from
 // others, so they always add up to zero.
+part rules/ledger, proofs/ledger
+
 import time { Date, YearMonth }
 import ./compensation { Award }
 import ./money { Money, exact }
@@ -35,10 +37,6 @@ pub fn Entries.total(self) -> Money {
   @prepaid + @same_month + @arrears + exact(@compensation + @past_transfers)
 }
 
-pub spec fn Entries.paise(self) -> Int {
-  @prepaid.units + @same_month.units + @arrears.units + (@compensation + @past_transfers) * 100
-}
-
 fn Entries.add_fee(edit self, timing: Timing, rupees: Money) {
   match timing {
     :prepaid => @prepaid += rupees
@@ -47,50 +45,8 @@ fn Entries.add_fee(edit self, timing: Timing, rupees: Money) {
   }
 }
 
-// Claims name one amount in one collector's account by its cell.
-pub data Cell { collector: Text, column: Column }
-pub type Column = fees(Timing) | compensation | past_transfers
-
-internal spec fn Entries.paise_in(self, column: Column) -> Int {
-  match column {
-    :fees(:prepaid) => @prepaid.units
-    :fees(:same_month) => @same_month.units
-    :fees(:arrears) => @arrears.units
-    :compensation => @compensation * 100
-    :past_transfers => @past_transfers * 100
-  }
-}
-
-// What this cell gets when `paise` are entered in a collector's column.
-pub spec fn Cell.gets(self, collector: Str, column: Column, paise: Int) -> Int {
-  if @collector == collector and @column == column { paise } else { 0 }
-}
-
-// The same, when `debtor` comes to owe them to `creditor`.
-pub spec fn Cell.of_debt(self, debtor: Str, creditor: Str, column: Column, paise: Int) -> Int {
-  @gets(creditor, column, paise) - @gets(debtor, column, paise)
-}
-
-// Whoever collected a payment owes each share of it to the collector who earned that share.
-pub spec fn Cell.of_receipt(self, receipt: Receipt) -> Int {
-  receipt.months.sum(earning => {
-    column = Column.fees(timing(earning.month, receipt.on))
-    earning.shares.sum(
-      share => @of_debt(receipt.collected_by, share.collector, column, share.rupees.units)
-    )
-  })
-}
-
-pub spec fn Cell.of_lines(self, lines: [Line]) -> Int {
-  lines.sum(line => @gets(line.standing.collector, :compensation, line.from_collectors * 100))
-}
-
 pub type Ledger { entries: Map<Text, Entries> }
   claim @entries.values().sum(entries => entries.paise()) == 0
-
-pub spec fn Ledger.paise_in(self, cell: Cell) -> Int {
-  if @entries.get(cell.collector) is some(entries) { entries.paise_in(cell.column) } else { 0 }
-}
 
 // The accounts are kept in order of name, so that rounding doesn't depend on the book's order.
 pub fn Ledger.new(collectors: [Text]) -> Ledger {
@@ -150,14 +106,6 @@ pub fn Ledger.add_past_transfer(edit self, from: Str, to: Str, rupees: Int) {
 
   @entries[from].past_transfers += rupees
   @entries[to].past_transfers -= rupees
-}
-
-pub spec fn paise_in(accounts: [Account], cell: Cell) -> Int {
-  accounts.sum(account => if account.collector == cell.collector {
-    account.entries.paise_in(cell.column)
-  } else {
-    0
-  })
 }
 
 // Rounding happens only here, once for each collector, so it can't pile up over many households.

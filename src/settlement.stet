@@ -1,4 +1,6 @@
 // Settles a book between its collectors.
+part rules/settlement
+
 import json { Json }
 import time { Date }
 import ./book { Book, PastPayout, PastTransfer, homes_in }
@@ -166,10 +168,6 @@ pub fn reckon(whole_book: Book, day: Date) -> Reckoning {
   Reckoning { payouts: payouts_owed(due, book.past_payouts), accounts, compensation, households }
 }
 
-spec fn balance_of(accounts: [Account], name: Str) -> Int {
-  accounts.sum(account => if account.collector == name { account.balance } else { 0 })
-}
-
 fn ledger_of(book: Book, households: [Statement], awards: [Award]) -> Ledger {
   claim every cell: Cell {
     result.paise_in(cell) == owed_in(cell, households, awards, book.past_transfers)
@@ -184,24 +182,6 @@ fn ledger_of(book: Book, households: [Statement], awards: [Award]) -> Ledger {
   for past in book.past_transfers { ledger.add_past_transfer(past.from, past.to, past.rupees) }
 
   ledger
-}
-
-spec fn owed_in(cell: Cell, households: [Statement], awards: [Award], past: [PastTransfer]) -> Int {
-  households.sum(statement => statement.receipts.sum(receipt => cell.of_receipt(receipt)))
-    + awards.sum(award => cell.of_lines(award.lines))
-    + past.sum(each => cell.of_debt(each.to, each.from, :past_transfers, each.rupees * 100))
-}
-
-spec fn from_fund(awards: [Award], name: Str) -> Int {
-  awards.sum(award => award.lines.sum(line => if line.standing.collector == name {
-    line.from_fund
-  } else {
-    0
-  }))
-}
-
-spec fn paid_out(payouts: [PastPayout], name: Str) -> Int {
-  payouts.sum(payout => if payout.collector == name { payout.rupees } else { 0 })
 }
 
 fn payouts_owed(awards: [Award], past_payouts: [PastPayout]) -> List<Balance> {

@@ -1,4 +1,6 @@
 // Turns what collectors owe each other into a few transfers of whole rupees.
+part rules/transfers
+
 import decimal
 
 // What a collector is owed by the others, which is negative if they owe.
@@ -80,17 +82,4 @@ pub fn net(balances: [Balance]) -> List<Transfer> {
   }
 
   transfers
-}
-
-// What the transfers bring a collector, less what they take.
-pub spec fn received(transfers: [Transfer], name: Str) -> Int {
-  transfers.sum(transfer => {
-    paid_in = if transfer.to == name { transfer.rupees } else { 0 }
-    paid_out = if transfer.from == name { transfer.rupees } else { 0 }
-    paid_in - paid_out
-  })
-}
-
-pub spec fn owed(balances: [Balance], name: Str) -> Int {
-  balances.sum(balance => if balance.collector == name { balance.rupees } else { 0 })
 }
