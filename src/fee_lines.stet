@@ -1,4 +1,6 @@
 // Totals the shares of payments that one collector took and another earned.
+part rules/fee_lines, proofs/fee_lines
+
 import time { Date, YearMonth }
 import ./money { Money }
 import ./periods { Period }
@@ -20,36 +22,6 @@ pub data Parties { building: Text, collected_by: Text, earned_by: Text }
 
 // What each line has so far, for each month.
 data LineTotals { amounts: Map<Parties, Map<YearMonth, Money>> = Map() }
-
-spec fn LineTotals.paise(self, parties: Parties) -> Int {
-  if @amounts.get(parties) is some(amounts) { amounts.values().sum(each => each.units) } else { 0 }
-}
-
-spec fn FeeLine.is_about(self, parties: Parties) -> Bool {
-  @building == parties.building
-    and @collected_by == parties.collected_by
-    and @earned_by == parties.earned_by
-}
-
-pub spec fn paise_on(lines: [FeeLine], parties: Parties) -> Int {
-  lines.sum(line => if line.is_about(parties) { line.rupees.units } else { 0 })
-}
-
-// What the taker owes the earner for the building's payments whose day `counts` accepts.
-pub spec fn paise_owed(households: [Statement], parties: Parties, counts: fn(Date) -> Bool) -> Int {
-  households.sum(statement => statement.receipts.sum(receipt => {
-    if counts(receipt.on) { paise_owed_of(receipt, statement.building, parties) } else { 0 }
-  }))
-}
-
-spec fn paise_owed_of(receipt: Receipt, building: Str, parties: Parties) -> Int {
-  receipt.months.sum(earning => earning.shares.sum(share => {
-    is_theirs = building == parties.building
-      and receipt.collected_by == parties.collected_by
-      and share.collector == parties.earned_by
-    if is_theirs and share.collector != receipt.collected_by { share.rupees.units } else { 0 }
-  }))
-}
 
 // Returns the lines for the payments that are dated in the period.
 pub fn new_payments(households: [Statement], period: Period) -> List<FeeLine> {

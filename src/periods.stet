@@ -1,4 +1,6 @@
 // The days that a slip covers.
+part rules/periods
+
 import time { Date }
 
 // From the day after `since` through `on`. With no `since`, it's from the start of the book.
@@ -25,11 +27,4 @@ pub fn Period.has(self, day: Date) -> Bool {
   claim result != (@on < day or (@since is some(last) and day <= last))
 
   (@since is not some(last) or last < day) and day <= @on
-}
-
-// Two periods that are back to back share no day, and leave none out.
-pub proof fn back_to_back(first: Period, second: Period, both: Period, day: Date) {
-  require both.since == first.since, second.since == first.on, both.on == second.on
-  claim both.has(day) == (first.has(day) or second.has(day))
-  claim not (first.has(day) and second.has(day))
 }

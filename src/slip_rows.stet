@@ -1,5 +1,7 @@
 // Hands each row of a settlement to the collectors whose slips it's on. Each table is read just
 // once, however many collectors there are.
+part rules/slip_rows, proofs/slip_rows
+
 import time { YearMonth }
 import ./book { PastPayout, PastTransfer }
 import ./compensation { Award }
@@ -26,12 +28,6 @@ pub fn transfers_by_collector(transfers: [Transfer]) -> Rows<Transfer> {
   rows
 }
 
-// How a line's amount shows on a collector's slip. It's 0 for someone who has no part in it.
-pub spec fn as_seen_by(name: Str, parties: Parties, paise: Int) -> Int {
-  (if name == parties.earned_by { paise } else { 0 })
-    - (if name == parties.collected_by { paise } else { 0 })
-}
-
 pub fn fees_by_collector(lines: [FeeLine]) -> Rows<FeeLine> {
   claim every name: Text {
     every parties: Parties {
@@ -52,29 +48,6 @@ pub fn fees_by_collector(lines: [FeeLine]) -> Rows<FeeLine> {
 // One collector's line in an award. The award's rows share its redraw's name, which has to stay
 // Frozen, since the library's callers read it as `redraw.value`.
 pub data AwardRow { month: YearMonth, redraw: Frozen<Text>, is_due: Bool, line: Line }
-
-// The rows that are due come to just what the collector was awarded for the period's months.
-pub spec fn are_rows_of(rows: [AwardRow], name: Str, awards: [Award], period: Period) -> Bool {
-  ended = awards.filter(award => award.is_due and period.has(award.month.last_day()))
-  due_from_collectors(rows) == ended.sum(award => own_from_collectors(award.lines, name))
-    and due_from_fund(rows) == ended.sum(award => own_from_fund(award.lines, name))
-}
-
-pub spec fn due_from_collectors(rows: [AwardRow]) -> Int {
-  rows.sum(row => if row.is_due { row.line.from_collectors } else { 0 })
-}
-
-pub spec fn due_from_fund(rows: [AwardRow]) -> Int {
-  rows.sum(row => if row.is_due { row.line.from_fund } else { 0 })
-}
-
-spec fn own_from_collectors(lines: [Line], name: Str) -> Int {
-  lines.sum(line => if line.standing.collector == name { line.from_collectors } else { 0 })
-}
-
-spec fn own_from_fund(lines: [Line], name: Str) -> Int {
-  lines.sum(line => if line.standing.collector == name { line.from_fund } else { 0 })
-}
 
 // These are for the months that ended in the period, and the forecasts.
 pub fn awards_by_collector(awards: [Award], period: Period) -> Rows<AwardRow> {
@@ -105,21 +78,6 @@ fn add_award(edit rows: Rows<AwardRow>, award: Award) {
     row = AwardRow { month: award.month, redraw, is_due: award.is_due, line }
     rows.get_or_insert(line.standing.collector, []).push(row)
   }
-}
-
-spec fn has_added(
-  before: Rows<AwardRow>,
-  after: Rows<AwardRow>,
-  name: Str,
-  is_due: Bool,
-  lines: [Line],
-) -> Bool {
-  was: [AwardRow] = before.get(name) else []
-  now: [AwardRow] = after.get(name) else []
-  due_from_collectors(now)
-      == due_from_collectors(was) + (if is_due { own_from_collectors(lines, name) } else { 0 })
-    and due_from_fund(now)
-      == due_from_fund(was) + (if is_due { own_from_fund(lines, name) } else { 0 })
 }
 
 pub fn past_transfers_by_collector(

@@ -13,13 +13,10 @@ import ./rounds { Stop, has_next_routes, is_round_of, now_with, open_month, roun
 import ./rounds { share_a_household }
 import ./settlement { Reckoning, reckon, settle }
 import ./slip_rows {
-  ArrearsRow, AwardRow, OverpaidRow, arrears_by_collector, awards_by_collector, fees_by_collector,
+  ArrearsRow, AwardRow, OverpaidRow, are_rows_of, arrears_by_collector, as_seen_by,
+  awards_by_collector, due_from_collectors, due_from_fund, fees_by_collector, overpaid_by_collector,
+  past_payouts_by_collector, past_transfers_by_collector, rows_for, transfers_by_collector,
 }
-import ./slip_rows {
-  overpaid_by_collector, past_payouts_by_collector, past_transfers_by_collector, rows_for,
-  transfers_by_collector,
-}
-import ./slip_rows { are_rows_of, as_seen_by, due_from_collectors, due_from_fund }
 import ./statements { Statement }
 import ./transfers { Balance, Transfer, owed }
 
