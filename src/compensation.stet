@@ -141,7 +141,9 @@ fn running_by_month(changes: [Change], floor_count: Size) -> Map<YearMonth, List
 fn Change.protected_months(self, floor_count: Size) -> Set<YearMonth> {
   var months = Set<YearMonth>()
   for _, part in @parts {
-    for began in part.lost_on { months.extend(Term { began, floor_count }.months()) }
+    for began in part.lost_on {
+      Term { began, floor_count }.for_each_month(month => months.add(month))
+    }
   }
 
   months

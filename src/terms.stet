@@ -23,13 +23,11 @@ pub fn Term.is_over_by(self, month: YearMonth) -> Bool {
   @began.year_month() <= month and not @has(month)
 }
 
-// Returns the term's months in order. The calendar may end before the floors do.
-pub fn Term.months(self) -> List<YearMonth> {
-  var months = List<YearMonth>(), month = @began.year_month()
+// Goes through the term's months in order. The calendar may end before the floors do.
+pub fn Term.for_each_month(self, visit: fn(YearMonth)) {
+  var month = @began.year_month()
   while @has(month) {
-    months.push(month)
+    visit(month)
     month = month.plus_months(1) else break
   }
-
-  months
 }

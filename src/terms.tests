@@ -3,9 +3,13 @@ import ./helpers { date, month }
 // Each of the term's months, with the position of its floor.
 fn described(began: Str, floor_count: Size) -> Text {
   term = Term { began: date(began), floor_count }
-  term.months()
-    .map(each => "{each} {term.floor_position(each) else panic("it has a floor")}")
-    .join(", ")
+  var floors = List<Text>()
+  term.for_each_month(each => {
+    position = term.floor_position(each) else panic("each month of a term has a floor")
+    floors.push("{each} {position}")
+  })
+
+  floors.join(", ")
 }
 
 test "a term that begins on the 1st has one month for each floor" {
