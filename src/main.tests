@@ -124,6 +124,19 @@ test "JSON has the month's percentage, and no field for the floor in rupees" wit
   })
 }
 
+test "a settlement or a slip that's read back from JSON has lost its floor in rupees" {
+  book = json.decode<Book>(example_file("floors/two_months.json"))
+  settlement = settle(book, date("2026-04-30"))
+  read_back = json.decode<Settlement>(json.encode(settlement))
+  expect settlement.compensation[0].lines[0].standing.floor_rupees == 3500
+  expect read_back.compensation[0].lines[0].standing.floor_rupees == 0
+
+  slip = slips_for(book, Period(settlement.on))[0]
+  slip_read_back = json.decode<Slip>(json.encode(slip))
+  expect slip.activity.compensation[0].line.standing.floor_rupees == 3500
+  expect slip_read_back.activity.compensation[0].line.standing.floor_rupees == 0
+}
+
 test "a joint redraw's short name is on slips and in JSON too" with scenarios {
   with_tool(() => {
     input = example_file("joint_redraws/joint_names.json")

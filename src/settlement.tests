@@ -40,6 +40,18 @@ test "what has been handed over isn't asked for again, and a later redraw passes
   expect transfers_on(book, "2026-10-01") == "bina>chand 300"
 }
 
+test "a one-day loan on a settlement's day moves the prepaid fees, and a cover doesn't" {
+  var book = handed_over("2026-04-30")
+  book.redraws.push(redraw("lotus", "asha", "2026-05-01"))
+  book.payments.push(payment("lotus", 1200, "asha", "2026-01-02"))
+  expect transfers_on(book, "2026-04-30") == "asha>bina 803"
+  expect transfers_on(book, "2026-05-01") == "asha>bina 3"
+
+  book.redraws = []
+  book.covers.push(cover("lotus", "bina", "2026-04-30", "2026-04-30"))
+  expect transfers_on(book, "2026-04-30") == "asha>bina 3"
+}
+
 test "a substitute is paid only for the days that they've worked so far" {
   var book = handed_over("2026-04-01")
   book.payments.push(payment("lotus", 400, "bina", "2026-04-01"))
