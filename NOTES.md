@@ -26,8 +26,8 @@ These are the ones that neither SPEC.md nor README.md gives.
 **Fees and payments**
 - Fees are for whole calendar months. A household that moves out gets a fee of 0 from the next month.
 - Paying ahead doesn't fix the price. If the fee rises, the money covers fewer months. To honor the old price, start that household's new fee after its prepaid months.
-- Payments on the same day are applied in order of receipt, compared as text, so "10" comes before "9".
-- A receipt that names a month pays for it even if older ones are unpaid, so a new collector can put off the old one's arrears by naming their own month. If that month is already paid, the money goes to the next unpaid one. With no later month to pay for, it goes to the household's older arrears, and then is overpaid.
+- Receipts are compared as text, so "10" is applied before "9" on the same day.
+- A new collector can put off the old one's arrears by naming their own month on a receipt. If that month is already paid, the money goes to the next unpaid one. With no later month to pay for, it goes to the household's older arrears, and then is overpaid.
 - An overpayment stays with whoever took it. Once they give it back, lower that payment in the book.
 - A part payment is divided among the whole month's workers.
 - A month is in arrears from the end of its last day. In an account, a fee counts as prepaid, same month or arrears by the day that it was paid.
@@ -41,12 +41,12 @@ These are the ones that neither SPEC.md nor README.md gives.
 - Someone who gives up a building by choice, or retires, is compensated like anyone else.
 - Route income is the fees that a route's households are charged, whether or not they pay, and even for days that a substitute covered. So poor collecting, a fee cut or a household that moves out earns no compensation. Someone who takes over a building pays compensation in cash even if its households pay nothing, and a fee rise there raises the old collector's floor too.
 - Route income is rounded to the nearest rupee, and a floor is rounded down.
-- A collector pays toward a redraw only from the month of their own first takeover in it. Their gain may come partly from a later redraw, and isn't capped at the buildings that they took over.
+- A collector's gain in a redraw may come partly from a later redraw, and isn't capped at the buildings that they took over.
 - Where redraws overlap, the newest is worked out first, and an older one counts those awards as income. So a gainer who has passed a building on may pass on their top-up too. Each holds `floor_rupees` to its own old route, so the newer one makes up the fall as far as its old route, and the older one may add the rest.
 - Redraws that began together but stay apart are worked out in order of name, and a joint one goes by all of its names, even if they aren't all printed.
 
 **Slips**
-- A listed collector gets a slip even if there's nothing on it. All the slips take at most about three times as long as a settlement.
+- All the slips take at most about three times as long as a settlement.
 - A round, like the rest of a slip, goes by the payments through `--on`. So one for a past day doesn't know of later payments.
 - On the calendar's last day every month has ended, so a round has no column for the month that hasn't.
 - A `--since` that's too late is refused before the book is read. A `--collector` is looked up only in a sound book, so a mistake in the book is reported first.
