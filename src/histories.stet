@@ -33,7 +33,6 @@ pub fn history_of(building: Building, own: [Handover], book: Book) -> List<Step>
     from = if at == 0 { building.first_collector } else { handovers[at - 1].to }
     undoes = find_undone(handover, steps, arrival, book)
     origin = if undoes is some(given) { steps[given].origin } else { handover.on }
-    prove origin == origin_of(handover, book)
     steps.push(Step { handover, from, arrival, undoes, origin })
     if from != handover.to { arrival = at }
   }

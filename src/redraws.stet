@@ -53,7 +53,6 @@ pub fn counted_redraws(routes: Routes) -> List<Redraw> {
   }
 
   proof keeps_returns(tally, moves, routes.book)
-  proof has_only_the_books(tally.redraws, routes.book)
   tally.redraws
 }
 

@@ -71,6 +71,8 @@ proof fn measures_on_each_day(change: Change, name: Str, month: YearMonth, book:
   }
 }
 
+// The days up to `last` are those that aren't after the loss or any takeover, and the joined list
+// has just the collector's own handovers.
 proof fn measures_as_far_as(last: Date, loss: Date, part: Part) {
   require last == min(loss, part.took_over_on.keys().min() else loss)
   claim every day: Date {

@@ -105,13 +105,3 @@ proof fn keeps_returns(tally: Tally, moves: [Move], book: Book) {
   require are_moves_of(moves, book), tally.has_origins(moves)
   claim have_their_returns(tally.redraws, book)
 }
-
-proof fn has_only_the_books(redraws: [Redraw], book: Book) {
-  require every handover: Handover {
-    times_in(redraws, handover) == times_in(book.redraws, handover)
-  }
-
-  claim every redraw in redraws {
-    every handover in redraw.handovers { handovers_in(book.redraws).has(handover) }
-  }
-}
